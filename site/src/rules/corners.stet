@@ -1,0 +1,69 @@
+// Finds a track's corners from the curvature of its center line.
+import ./track { Track, spacing }
+
+// Anything gentler than a radius of 400 m counts as straight.
+const least_curvature = 1.0 / 400.0
+const least_degrees = 12.0
+
+// Bends with less than 40 m between them are driven as one corner.
+const least_straight = 20
+
+pub data Corner {
+  start: Int,
+  // By this station, half of the corner's turning is done.
+  middle: Int,
+  end: Int,
+  left_degrees: F64,
+  right_degrees: F64,
+  tightest_radius: F64,
+}
+
+pub fn find_corners(track: Track) -> List<Corner> {
+  bends(track)
+    .map(((start, end)) => measure(track, start, end))
+    .filter(corner => corner.degrees() >= least_degrees)
+}
+
+// The first and last station of each stretch that isn't straight.
+fn bends(track: Track) -> List<(Int, Int)> {
+  var found = List<(Int, Int)>()
+  for i, station in track.stations {
+    if station.curvature.abs() < least_curvature { continue }
+    if found.last() is some((start, end)) and i - end < least_straight {
+      found[found.size - 1] = (start, i)
+    } else {
+      found.push((i, i))
+    }
+  }
+
+  found
+}
+
+fn measure(track: Track, start: Int, end: Int) -> Corner {
+  stations = track.stations[start..end + 1]
+  turns = stations.map(station => (station.curvature * spacing).to_degrees())
+  left_degrees = turns.sum(turn => max(-turn, 0.0))
+  right_degrees = turns.sum(turn => max(turn, 0.0))
+
+  var middle = start, turned = 0.0, sharpest = 0.0
+  for i, station in stations {
+    if turned < (left_degrees + right_degrees) / 2.0 { middle = start + i }
+    turned += turns[i].abs()
+    sharpest = max(sharpest, station.curvature.abs())
+  }
+
+  Corner { start, middle, end, left_degrees, right_degrees, tightest_radius: 1.0 / sharpest }
+}
+
+pub fn Corner.degrees(self) -> F64 { @left_degrees + @right_degrees }
+
+pub fn Corner.is_chicane(self) -> Bool { min(@left_degrees, @right_degrees) >= least_degrees }
+
+// What a driver would call it, such as "Left hairpin".
+pub fn Corner.shape(self) -> Text {
+  if @is_chicane() { return "Chicane" }
+  side = if @right_degrees > @left_degrees { "Right" } else { "Left" }
+  if @degrees() < 30.0 { return "{side} kink" }
+  if @degrees() > 140.0 and @tightest_radius < 45.0 { return "{side} hairpin" }
+  if @tightest_radius > 57.0 { "{side} sweeper" } else { "{side}-hander" }
+}
