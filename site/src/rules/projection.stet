@@ -1,0 +1,143 @@
+// Finds where on the center line each of a lap's samples is.
+//
+// The nearest point of the whole track is the wrong one on a bridge, or beside a neighboring
+// straight. So a car is only looked for close to where it just was.
+import ./point { Point }
+import ./telemetry { Sample }
+import ./track { Track, spacing }
+
+// How many segments a car can move between two samples. That's 16 m in a twentieth of a second.
+pub const reach = 8
+
+// A car is still on the road while its middle is this far over the edge, with two wheels inside.
+const curb_meters = 1.0
+
+// A car that has left the road has to drive 50 m along another part before it's believed.
+const segments_to_rejoin = 25
+
+// Segment n is the piece of center line from station n to the next.
+pub data Fix {
+  segment: Int,
+  // The distance along the track in stations, such as 12.5.
+  place: F64,
+  // Meters to the right of the center line.
+  offset: F64,
+  is_on_road: Bool,
+  // The car left the road, and from here on it's driving along another part of the track.
+  has_changed_road: Bool = false,
+}
+
+pub fn project(track: Track, samples: [Sample]) -> List<Fix> {
+  claim result.size == samples.size
+
+  // A lap starts at the start, and never jumps without saying so.
+  claim every i, fix in result {
+    fix.has_changed_road or (fix.segment - segment_before(result, i)).abs() <= reach
+  }
+
+  // A car that's still on the road where it was is never moved to another, however close that is.
+  claim every i, fix in result {
+    if is_on_road_near(track, samples[i].position, segment_before(result, i)) {
+      fix.is_on_road and not fix.has_changed_road
+    }
+  }
+
+  var fixes = List<Fix>(), segment = 0
+  for i in 0..samples.size {
+    invariant fixes.size == i and segment == segment_before(fixes, i)
+    invariant 0 <= segment < track.finish()
+
+    fix = next_fix(track, samples[i..], segment)
+    segment = fix.segment
+    fixes.push(fix)
+  }
+
+  fixes
+}
+
+pub spec fn segment_before(fixes: [Fix], i: Int) -> Int {
+  if i == 0 { 0 } else { fixes[i - 1].segment }
+}
+
+spec fn is_on_road_near(track: Track, position: Point, segment: Int) -> Bool {
+  any near in 0..track.finish() {
+    (near - segment).abs() <= reach
+      and miss(track, position, near) <= track.half_width + curb_meters
+  }
+}
+
+// The fix for the first of the samples that are still to come.
+fn next_fix(track: Track, coming: [Sample], segment: Int) -> Fix {
+  require 0 <= segment < track.finish()
+  claim 0 <= result.segment < track.finish()
+  claim result.has_changed_road or (result.segment - segment).abs() <= reach
+  claim if is_on_road_near(track, coming[0].position, segment) {
+    result.is_on_road and not result.has_changed_road
+  }
+
+  nearby = follow(track, coming[0].position, segment)
+  if nearby.is_on_road { return nearby }
+  anywhere = nearest(track, coming[0].position, 0, track.finish() - 1)
+  if not drives_along(track, coming, anywhere.segment) { return nearby }
+  Fix { ..anywhere, has_changed_road: true }
+}
+
+fn follow(track: Track, position: Point, segment: Int) -> Fix {
+  nearest(track, position, max(segment - reach, 0), min(segment + reach, track.finish() - 1))
+}
+
+// A car that only slides onto a neighboring road, or across it, doesn't get far along it.
+fn drives_along(track: Track, coming: [Sample], from: Int) -> Bool {
+  var segment = from
+  for sample in coming {
+    fix = follow(track, sample.position, segment)
+    if not fix.is_on_road { return false }
+    segment = fix.segment
+    if segment >= from + segments_to_rejoin { return true }
+  }
+
+  false
+}
+
+fn nearest(track: Track, position: Point, first: Int, last: Int) -> Fix {
+  require 0 <= first <= last < track.finish()
+  claim first <= result.segment <= last and not result.has_changed_road
+  claim every near in first..=last {
+    if miss(track, position, near) <= track.half_width + curb_meters { result.is_on_road }
+  }
+
+  var segment = first, least = F64.infinity()
+  for candidate in first..=last {
+    invariant first <= segment <= last and not least.is_nan()
+    invariant every near in first..candidate { not (miss(track, position, near) < least) }
+
+    meters = miss(track, position, candidate)
+    if meters < least {
+      segment = candidate
+      least = meters
+    }
+  }
+
+  from = track.stations[segment].position
+  side = (track.stations[segment + 1].position - from).cross(position - from)
+  Fix {
+    segment,
+    place: F64(segment) + share_along(track, position, segment),
+    offset: least.copysign(side),
+    is_on_road: least <= track.half_width + curb_meters,
+  }
+}
+
+// How far a position is from a segment, in meters.
+fn miss(track: Track, position: Point, segment: Int) -> F64 {
+  share = share_along(track, position, segment)
+  track.stations[segment].position.toward(track.stations[segment + 1].position, share)
+    .distance_to(position)
+}
+
+// How far along a segment the nearest point to a position is, from 0 to 1.
+fn share_along(track: Track, position: Point, segment: Int) -> F64 {
+  from = track.stations[segment].position
+  along = track.stations[segment + 1].position - from
+  ((position - from).dot(along) / (spacing * spacing)).clamp(0.0, 1.0)
+}

@@ -1,0 +1,55 @@
+import ./circuits { Circuit }
+import ./made_up { cutting_lap, steady_lap, swerve }
+
+// How many samples the nearest point of the whole track would put on the wrong part.
+fn misled_count(track: Track, samples: [Sample]) -> Int {
+  var count = 0
+  for i in 20..samples.size - 20 {
+    anywhere = nearest(track, samples[i].position, 0, track.finish() - 1)
+    if (anywhere.segment - i).abs() > reach { count += 1 }
+  }
+
+  count
+}
+
+fn expect_followed(track: Track, samples: [Sample]) {
+  for i, fix in project(track, samples) {
+    expect fix.place.is_near(F64(i), 0.25) and not fix.has_changed_road
+  }
+}
+
+test "each sample is found at its own distance and offset" {
+  track = each(Circuit.all).track()
+  offset = each(-6.0, 0.0, 4.5)
+  samples = steady_lap(track, _ => offset)
+  expect_followed(track, samples)
+  expect project(track, samples).all(fix => fix.is_on_road and fix.offset.is_near(offset, 0.05))
+}
+
+test "a lap keeps to its own road on the bridge, where the other one is nearer" {
+  track = Circuit.kestrel.track()
+  samples = steady_lap(track, _ => 6.0)
+  expect misled_count(track, samples) > 0
+  expect_followed(track, samples)
+}
+
+test "a car that strays onto the next straight is still on its own part of the lap" {
+  // At station 1160 the main straight is 18 m to the right, and runs the other way.
+  track = Circuit.paperclip.track()
+  meters = each(12.0, 18.0, 24.0)
+  samples = steady_lap(track, i => swerve(i, 1160, meters))
+  expect misled_count(track, samples) > 10
+  expect_followed(track, samples)
+  expect not project(track, samples)[1160].is_on_road
+}
+
+test "a car that crosses the grass to another part is found there, and that's marked" {
+  track = Circuit.kestrel.track()
+  fixes = project(track, cutting_lap(track, 820, 960))
+  expect fixes.count(fix => fix.has_changed_road) == 1
+  for back in 0..=track.finish() - 960 {
+    expect fixes[fixes.size - 1 - back].place.is_near(F64(track.finish() - back), 0.01)
+  }
+}
+
+test "a lap with no samples has no fixes" { expect project(Circuit.meadow.track(), []).is_empty() }
