@@ -1,0 +1,66 @@
+// Spots shortcuts and resets in a lap, from its samples alone.
+import ./projection { Fix }
+import ./telemetry { Sample }
+import ./track { Track, spacing }
+
+// A car can be this much farther on than its speed explains, before that counts as a reset.
+const leap_meters = 5.0
+
+// Leaving the road is a shortcut if it saves more than this. Running wide saves nothing.
+const saving_meters = 0.5
+
+pub type Offense = shortcut | reset
+pub data Incident { offense: Offense, station: Int }
+
+// A reset takes precedence, since the leap back to the road can look like a shortcut too.
+pub fn find_incident(track: Track, samples: [Sample], fixes: [Fix]) -> Incident? {
+  require samples.size == fixes.size and samples.size > 0
+  claim (result is none) == is_fair(track, samples, fixes)
+
+  for i in 1..samples.size {
+    if is_leap(samples[i - 1], samples[i]) {
+      return Incident { offense: :reset, station: fixes[i - 1].segment }
+    }
+  }
+
+  for i in 0..samples.size {
+    if fixes[i].has_changed_road or begins_shortcut(samples, fixes, i) {
+      return Incident { offense: :shortcut, station: fixes[i].segment }
+    }
+  }
+
+  // The car got to the finish line by some way that wasn't the track.
+  last = fixes[fixes.size - 1]
+  if last.segment < track.finish() - 1 {
+    return Incident { offense: :shortcut, station: last.segment }
+  }
+
+  none
+}
+
+pub spec fn is_fair(track: Track, samples: [Sample], fixes: [Fix]) -> Bool {
+  (every i in 1..samples.size { not is_leap(samples[i - 1], samples[i]) })
+    and (every i in 0..samples.size { not begins_shortcut(samples, fixes, i) })
+    and (every fix in fixes { not fix.has_changed_road })
+    and fixes[fixes.size - 1].segment >= track.finish() - 1
+}
+
+fn is_leap(before: Sample, after: Sample) -> Bool {
+  driven = max(before.speed, after.speed) * F64(after.ms - before.ms) / 1000.0
+  before.position.distance_to(after.position) > driven + leap_meters
+}
+
+// Whether the car leaves the road after this sample, and gets farther along the track than it
+// drives before it's back.
+fn begins_shortcut(samples: [Sample], fixes: [Fix], last_on_road: Int) -> Bool {
+  if not fixes[last_on_road].is_on_road { return false }
+  var i = last_on_road + 1, driven = 0.0
+  while i < fixes.size {
+    driven += samples[i - 1].position.distance_to(samples[i].position)
+    if fixes[i].is_on_road or i == fixes.size - 1 { break }
+    i += 1
+  }
+
+  if i == last_on_road + 1 { return false }
+  (fixes[i].place - fixes[last_on_road].place) * spacing > driven + saving_meters
+}

@@ -1,0 +1,82 @@
+// A lap that's aligned by distance: it has one reading and one time for each station.
+import ./incidents { Incident, find_incident, is_fair }
+import ./point { mix }
+import ./projection { Fix, project, reach, segment_before }
+import ./telemetry { Recording, Sample }
+import ./timing { Timing }
+import ./track { Track }
+
+pub data Reading { speed: F64, throttle: F64, brake: F64, offset: F64 }
+
+pub data Lap {
+  number: Int,
+  driver: Text,
+  timing: Timing,
+  readings: List<Reading>,
+  incident: Incident?,
+  // Kept for drawing, since the readings can't show a way across the grass.
+  samples: List<Sample>,
+}
+
+pub fn align(track: Track, number: Int, recording: Recording) -> Lap {
+  require recording.samples.size >= 2 and recording.samples[recording.samples.size - 1].ms >= 0
+  spec found = project(track, recording.samples)
+  claim result.ms() == recording.samples[recording.samples.size - 1].ms
+  claim result.is_clean() == is_fair(track, recording.samples, found)
+
+  // A lap that counts was followed in small steps all the way from the start to the finish.
+  claim if result.is_clean() {
+    (every i, fix in found { (fix.segment - segment_before(found, i)).abs() <= reach })
+      and found[found.size - 1].segment >= track.finish() - 1
+  }
+
+  samples = recording.samples
+  fixes = project(track, samples)
+  passings = find_passings(fixes, track.stations.size)
+  Lap {
+    number,
+    driver: recording.driver,
+    timing: Timing(passings.map(it => it.ms(samples)), samples[samples.size - 1].ms),
+    readings: passings.map(it => it.reading(samples, fixes)),
+    incident: find_incident(track, samples, fixes),
+    samples,
+  }
+}
+
+pub fn Lap.ms(self) -> Int { @timing.lap_ms() }
+
+pub fn Lap.is_clean(self) -> Bool { @incident is none }
+
+// A station was passed this share of the way from one sample to the next.
+data Passing { sample: Int, share: F64 }
+
+// The first time that the car got to each station. After a reset it drives some stations again, and
+// all of that time is lost at the farthest one that it had reached.
+fn find_passings(fixes: [Fix], station_count: Size) -> List<Passing> {
+  claim result.size == station_count
+
+  var passings = List<Passing>(), sample = 0
+  for station in 0..station_count {
+    place = F64(station)
+    while sample < fixes.size - 2 and fixes[sample + 1].place < place { sample += 1 }
+    (before, after) = (fixes[sample].place, fixes[sample + 1].place)
+    share = if after > before { (place - before) / (after - before) } else { 1.0 }
+    passings.push(Passing { sample, share: share.clamp(0.0, 1.0) })
+  }
+
+  passings
+}
+
+fn Passing.ms(self, samples: [Sample]) -> Int {
+  mix(F64(samples[@sample].ms), F64(samples[@sample + 1].ms), @share).round().to_int_clamped()
+}
+
+fn Passing.reading(self, samples: [Sample], fixes: [Fix]) -> Reading {
+  (before, after) = (samples[@sample], samples[@sample + 1])
+  Reading {
+    speed: mix(before.speed, after.speed, @share),
+    throttle: mix(before.throttle, after.throttle, @share),
+    brake: mix(before.brake, after.brake, @share),
+    offset: mix(fixes[@sample].offset, fixes[@sample + 1].offset, @share),
+  }
+}

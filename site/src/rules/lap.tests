@@ -1,0 +1,53 @@
+import ./circuits { Circuit }
+import ./made_up { center_line, cutting_lap, timed }
+
+fn aligned(track: Track, samples: [Sample]) -> Lap {
+  align(track, 1, Recording { driver: "Test", samples })
+}
+
+test "times and readings are read off between the samples" {
+  // This car covers two and a half stations for each sample, and its readings climb evenly.
+  track = Circuit.meadow.track()
+  samples = List.filled_by(track.finish() * 2 / 5 + 2, i => {
+    place = min(F64(i) * 2.5, F64(track.finish()))
+    Sample {
+      ms: (place * 20.0).to_int_clamped(),
+      position: track.beside_place(place, place / 1000.0),
+      speed: 100.0 + place / 100.0,
+      throttle: place / 2000.0,
+      brake: 1.0 - place / 2000.0,
+    }
+  })
+
+  lap = aligned(track, samples)
+  expect lap.is_clean() and lap.ms() == track.finish() * 20
+  for station, reading in lap.readings {
+    place = F64(station)
+    expect (lap.timing.ms[station] - station * 20).abs() <= 1
+    expect reading.speed.is_near(100.0 + place / 100.0, 0.001)
+    expect reading.throttle.is_near(place / 2000.0, 0.001)
+    expect reading.brake.is_near(1.0 - place / 2000.0, 0.001)
+    expect reading.offset.is_near(place / 1000.0, 0.03)
+  }
+}
+
+test "a reset's time is lost where it happened, and nowhere else" {
+  track = Circuit.meadow.track()
+  lap = aligned(
+    track,
+    timed(center_line(track, 0, 101) + center_line(track, 81, track.finish() + 1)),
+  )
+  expect not lap.is_clean()
+  expect lap.timing.ms[99] == 99 * 50 and lap.timing.ms[101] == 121 * 50
+  expect lap.timing.between(101, track.finish()) == (track.finish() - 101) * 50
+}
+
+test "a lap with a shortcut lines up with the others again afterward" {
+  track = Circuit.kestrel.track()
+  lap = aligned(track, cutting_lap(track, 820, 960))
+  expect not lap.is_clean() and lap.readings.size == track.stations.size
+  expect lap.timing.ms[820] == 820 * 50
+
+  // The car is level with station 960 from the road's edge on, so 961 is the first to compare.
+  expect lap.timing.between(961, track.finish()) == (track.finish() - 961) * 50
+}
