@@ -1,0 +1,100 @@
+// Generates a day's test laps. The same seed always gives the same choices and mistakes.
+import random { Rng }
+import ../rules/corners { Corner }
+import ../rules/telemetry { Recording }
+import ../rules/track { Track }
+import ./car { Waypoint }
+import ./mishaps { Mishap, drive_cleanly, drive_with }
+import ./racing_line { Approach, racing_line }
+
+// `skill` is the share of the tires' grip that a driver dares to use.
+table Driver | title: Str | skill: F64 {
+  ada        | "Ada"      | 1.0
+  bruno      | "Bruno"    | 0.994
+  chidi      | "Chidi"    | 0.988
+  dana       | "Dana"     | 0.982
+  emil       | "Emil"     | 0.976
+  farah      | "Farah"    | 0.97
+}
+
+const repertoire: List<Approach> = [
+  Approach { hug: 0.05 },
+  Approach { lean: 1.1, hug: 0.2 },
+  Approach { lean: -1.1, hug: 0.2 },
+  Approach { hug: 3.0 },
+  Approach { hug: -0.9 },
+]
+
+const laps_each = 10
+const days_mishaps: List<Mishap> = [:cuts, :cuts, :cuts, :crashes, :crashes, :crashes, :runs_wide]
+const slow_exit_chance = 0.1
+
+// What a driver does at one corner of one lap.
+data Attempt { approach: Approach, grip: F64, exit_throttle: F64 }
+
+data Plan { driver: Driver, attempts: List<Attempt>, mishap: (Mishap, Corner)? = none }
+
+pub fn test_laps(track: Track, corners: [Corner], seed: Int) -> List<Recording> {
+  plan_day(corners, seed).map(plan => record(plan, track, corners))
+}
+
+fn plan_day(corners: [Corner], seed: Int) -> List<Plan> {
+  var rng = random.new(seed), plans = List<Plan>()
+  for driver in Driver.all { plans.append(plan_stint(driver, corners.size, edit rng)) }
+  rng.shuffle(edit plans)
+
+  sharp = corners.filter(corner => corner.degrees() > 70.0)
+  unlucky = rng.sample(List.filled_by(plans.size, i => i), days_mishaps.size)
+  for n, mishap in days_mishaps {
+    if rng.choice(sharp) is some(corner) { plans[unlucky[n]].mishap = (mishap, corner) }
+  }
+
+  plans
+}
+
+// Each driver tries each approach equally often at each corner, so that no line looks quick just
+// because the quick drivers took it.
+fn plan_stint(driver: Driver, corner_count: Size, edit rng: Rng) -> List<Plan> {
+  var plans = List.filled(laps_each, Plan { driver, attempts: [] })
+  for _ in 0..corner_count {
+    var order = List.filled_by(laps_each, i => repertoire[i % repertoire.size])
+    rng.shuffle(edit order)
+    for i, approach in order { plans[i].attempts.push(attempt(approach, driver, edit rng)) }
+  }
+
+  plans
+}
+
+fn attempt(intended: Approach, driver: Driver, edit rng: Rng) -> Attempt {
+  Attempt {
+    approach: Approach {
+      lean: intended.lean + 0.12 * rng.normal(),
+      hug: intended.hug * (0.8 + 0.4 * rng.float()),
+    },
+    grip: driver.skill - 0.015 * rng.float(),
+    exit_throttle: if rng.chance(slow_exit_chance) { 0.35 + 0.35 * rng.float() } else { 1.0 },
+  }
+}
+
+fn record(plan: Plan, track: Track, corners: [Corner]) -> Recording {
+  route = route_for(plan, track, corners)
+  samples = match plan.mishap {
+    some((mishap, corner)) => drive_with(mishap, corner, track, route)
+    none => drive_cleanly(route)
+  }
+
+  Recording { driver: plan.driver.title, samples }
+}
+
+fn route_for(plan: Plan, track: Track, corners: [Corner]) -> List<Waypoint> {
+  offsets = racing_line(track, corners, plan.attempts.map(it => it.approach))
+  var route = List.filled_by(offsets.size, i => Waypoint { position: track.beside(i, offsets[i]) })
+  var from = 0
+  for n, corner in corners {
+    for i in from..=corner.end { route[i].grip = plan.attempts[n].grip }
+    for i in corner.middle..=corner.end { route[i].throttle = plan.attempts[n].exit_throttle }
+    from = corner.end + 1
+  }
+
+  route
+}
