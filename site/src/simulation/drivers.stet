@@ -10,19 +10,19 @@ import ./racing_line { Approach, racing_line }
 // `skill` is the share of the tires' grip that a driver dares to use.
 table Driver | title: Str | skill: F64 {
   ada        | "Ada"      | 1.0
-  bruno      | "Bruno"    | 0.994
-  chidi      | "Chidi"    | 0.988
-  dana       | "Dana"     | 0.982
-  emil       | "Emil"     | 0.976
-  farah      | "Farah"    | 0.97
+  bruno      | "Bruno"    | 0.996
+  chidi      | "Chidi"    | 0.992
+  dana       | "Dana"     | 0.988
+  emil       | "Emil"     | 0.984
+  farah      | "Farah"    | 0.98
 }
 
 const repertoire: List<Approach> = [
   Approach { hug: 0.05 },
-  Approach { lean: 1.1, hug: 0.2 },
-  Approach { lean: -1.1, hug: 0.2 },
-  Approach { hug: 3.0 },
-  Approach { hug: -0.9 },
+  Approach { lean: 0.9, hug: 0.15 },
+  Approach { lean: -0.9, hug: 0.15 },
+  Approach { hug: 4.0 },
+  Approach { hug: -0.8 },
 ]
 
 const laps_each = 10
@@ -68,10 +68,10 @@ fn plan_stint(driver: Driver, corner_count: Size, edit rng: Rng) -> List<Plan> {
 fn attempt(intended: Approach, driver: Driver, edit rng: Rng) -> Attempt {
   Attempt {
     approach: Approach {
-      lean: intended.lean + 0.12 * rng.normal(),
+      lean: intended.lean + 0.06 * rng.normal(),
       hug: intended.hug * (0.8 + 0.4 * rng.float()),
     },
-    grip: driver.skill - 0.015 * rng.float(),
+    grip: driver.skill - 0.01 * rng.float(),
     exit_throttle: if rng.chance(slow_exit_chance) { 0.35 + 0.35 * rng.float() } else { 1.0 },
   }
 }

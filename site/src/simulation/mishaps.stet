@@ -11,7 +11,6 @@ pub type Mishap = runs_wide | cuts | crashes
 // Every lap has the same rolling start, so none inherits time from the lap before.
 const rolling_start = 50.0
 const restart_speed = 6.0
-const grass_grip = 0.85
 
 pub fn drive_cleanly(route: [Waypoint]) -> List<Sample> { drive(route, rolling_start) }
 
@@ -47,7 +46,7 @@ fn crash_and_reset(corner: Corner, track: Track, route: [Waypoint]) -> List<Samp
 
 // The corner is replaced by one smooth curve over the grass, from well before it to well after.
 fn cut_across(corner: Corner, route: [Waypoint]) -> List<Waypoint> {
-  (from, to) = (max(corner.start - 35, 1), min(corner.end + 35, route.size - 2))
+  (from, to) = (max(corner.start - 42, 1), min(corner.end + 42, route.size - 2))
   (start, end) = (route[from].position, route[to].position)
   leaving = (start - route[from - 1].position).unit()
   landing = (route[to + 1].position - end).unit()
@@ -58,7 +57,7 @@ fn cut_across(corner: Corner, route: [Waypoint]) -> List<Waypoint> {
   curve = List.filled_by(steps, i => {
     share = F64(i) / F64(steps)
     position = bezier(start, start + leaving * handle, end - landing * handle, end, share)
-    Waypoint { position, grip: grass_grip }
+    Waypoint { position }
   })
 
   route[..from] + curve + route[to..]

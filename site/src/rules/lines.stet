@@ -1,0 +1,52 @@
+// The different ways that the clean laps take through one corner, and how quick each is.
+import ./corners { Corner }
+import ./grouping { group_alike }
+import ./lap { Lap }
+import ./line_names { name_lines }
+import ./sections { Section }
+import ./track { Track }
+
+// Lines that are closer than about half a car's width count as the same.
+const alike_meters = 1.1
+
+// A group that's smaller than this is a stray, and says nothing about the corner.
+const fewest_laps = 4
+
+// A line is compared from 8 m before the corner to 8 m after it.
+const margin = 4
+
+pub data Line {
+  name: Text,
+  // Positions in the list of laps, with the quickest through this section first.
+  laps: List<Int>,
+  // The lap that's a quarter of the way down that list. It stands for the line when it's driven
+  // well, and neither one fluke nor a few slow exits can move it far.
+  typical: Int,
+  // That lap's time for the section, with the straight that follows.
+  ms: Int,
+}
+
+// The lines, quickest first. `clean` has the positions of the laps to consider.
+pub fn find_lines(
+  track: Track,
+  corner: Corner,
+  section: Section,
+  laps: [Lap],
+  clean: [Int],
+) -> List<Line> {
+  (from, to) = (max(corner.start - margin, 0), min(corner.end + margin, track.finish()))
+  shapes = clean.map(i => laps[i].readings[from..to].map(reading => reading.offset))
+
+  groups = group_alike(shapes, alike_meters)
+    .filter(group => group.size >= fewest_laps)
+    .map(group => group.map(n => clean[n]).sorted_by(i => section.ms(laps[i].timing)))
+    .sorted_by(group => section.ms(laps[typical_of(group)].timing))
+
+  names = name_lines(track, corner, laps, groups)
+  List.filled_by(groups.size, n => {
+    typical = typical_of(groups[n])
+    Line { name: names[n], laps: groups[n], typical, ms: section.ms(laps[typical].timing) }
+  })
+}
+
+fn typical_of(quickest_first: [Int]) -> Int { quickest_first[quickest_first.size / 4] }

@@ -1,0 +1,64 @@
+// Everything that's worked out from a track and its recordings.
+import ./best { best_through, ideal_ms, ranking }
+import ./corners { Corner }
+import ./lap { Lap, align }
+import ./lines { Line, find_lines }
+import ./pedals { braking_points, is_flat_out }
+import ./sections { Section, Sections }
+import ./telemetry { Recording }
+import ./track { Track }
+import ./verdict { Verdict, judge }
+
+// One corner, with the straight that follows it.
+pub data Turn {
+  number: Int,
+  corner: Corner,
+  section: Section,
+  lines: List<Line>,
+  is_flat_out: Bool,
+  best_lap: Int?,
+}
+
+pub type Study {
+  pub readonly track: Track,
+  pub readonly laps: List<Lap>,
+  pub readonly ranking: List<Int>,
+  pub readonly sections: Sections,
+  pub readonly turns: List<Turn>,
+}
+  // No lap with a shortcut or a reset is ranked, or holds the best time through a corner.
+  claim every i in @ranking { counts(@laps, i) }
+  claim every turn in @turns {
+    if turn.best_lap is some(i) { counts(@laps, i) }
+  }
+
+spec fn counts(laps: [Lap], i: Int) -> Bool { 0 <= i < laps.size and laps[i].incident is none }
+
+pub fn Study.new(track: Track, corners: [Corner], recordings: [Recording]) -> Study {
+  laps = List.filled_by(recordings.size, i => align(track, i + 1, recordings[i]))
+  clean = ranking(laps)
+  sections = Sections(corners, braking_points(corners, laps, clean), track.finish())
+
+  var turns = List<Turn>()
+  for i, section in sections.all {
+    turns.push(Turn {
+      number: i + 1,
+      corner: corners[i],
+      section,
+      lines: find_lines(track, corners[i], section, laps, clean),
+      is_flat_out: is_flat_out(corners[i], laps, clean),
+      best_lap: best_through(laps, section),
+    })
+  }
+
+  Study { track, laps, ranking: clean, sections, turns }
+}
+
+pub fn Study.ideal_ms(self) -> Int? { ideal_ms(@laps, @sections.all) }
+
+// The turn whose section a station is in.
+pub fn Study.turn_at(self, station: Int) -> Turn {
+  @turns.last_where(turn => turn.section.from <= station) else @turns[0]
+}
+
+pub fn Turn.verdict(self, tolerance: Int) -> Verdict { judge(@lines, @is_flat_out, tolerance) }

@@ -1,0 +1,94 @@
+import ./circuits { Circuit }
+import ./corners { find_corners }
+import ./made_up { cutting_lap, steady_lap }
+import ./telemetry { Sample }
+
+// These laps differ only around the figure eight's first corner. It turns left from station 137 to
+// 171, with its middle at 154, so a negative offset is toward its inside.
+type Way = classic | late | early | tight | wide
+
+fn offset_of(way: Way, station: Int) -> F64 {
+  (apex, depth, length) = match way {
+    :classic => (154, -5.0, 20.0)
+    :late => (166, -5.0, 20.0)
+    :early => (142, -5.0, 20.0)
+    :tight => (154, -6.5, 70.0)
+    :wide => (154, 3.0, 30.0)
+  }
+
+  depth * max(1.0 - F64((station - apex).abs()) / length, 0.0)
+}
+
+// It brakes from station 110 to 140, and loses `lost_ms` on the straight after the corner.
+fn lap_by(track: Track, way: Way, lost_ms: Int) -> Recording {
+  var samples = steady_lap(track, i => offset_of(way, i))
+  for i in 0..samples.size {
+    samples[i].brake = if 110 <= i <= 140 { 1.0 } else { 0.0 }
+    samples[i].throttle = 1.0 - samples[i].brake
+    if i > 200 { samples[i].ms += lost_ms }
+  }
+
+  Recording { driver: "Test", samples }
+}
+
+fn study_of(laps: [(Way, Int)], extra: [Sample] = []) -> Study {
+  track = Circuit.kestrel.track()
+  var recordings = laps.map(((way, lost_ms)) => lap_by(track, way, lost_ms))
+  if not extra.is_empty() {
+    recordings.push(Recording { driver: "Extra", samples: extra })
+  }
+
+  Study(track, find_corners(track), recordings)
+}
+
+fn four_laps(way: Way, lost_ms: Int) -> List<(Way, Int)> {
+  [(way, lost_ms + 900), (way, lost_ms), (way, lost_ms - 10), (way, lost_ms + 20)]
+}
+
+test "lines are grouped, named and timed with the straight that follows" {
+  study = study_of(
+    four_laps(:wide, 500)
+      + four_laps(:classic, 110)
+      + four_laps(:late, 30)
+      + four_laps(:tight, 400)
+      + four_laps(:early, 300)
+  )
+
+  turn = study.turns[0]
+  expect turn.lines.map(line => line.name)
+    == ["Late apex", "Classic", "Early apex", "Tight", "Wide"]
+  expect turn.lines.map(line => line.ms - turn.section.to * 50) == [30, 110, 300, 400, 500]
+  expect turn.lines[0].laps == [10, 9, 11, 8] and turn.lines[0].typical == 9
+  expect turn.verdict(80) == :choice and turn.verdict(79) == :one_line
+  expect turn.best_lap == 10
+}
+
+test "a few stray laps aren't a line, however quick they are" {
+  turn = study_of(four_laps(:classic, 100) + [(:wide, 0), (:wide, 0), (:wide, 0)]).turns[0]
+  expect turn.lines.map(line => line.laps.size) == [4] and turn.verdict(500) == :one_line
+}
+
+test "a lap with a shortcut elsewhere is in no line and holds no best time" {
+  cheat = cutting_lap(Circuit.kestrel.track(), 820, 960)
+  study = study_of(four_laps(:classic, 100), extra: cheat)
+  expect study.laps[4].ms() < study.laps[2].ms() and study.ranking == [2, 1, 3, 0]
+  for turn in study.turns {
+    expect turn.best_lap != 4 and turn.lines.all(line => not line.laps.has(4))
+  }
+}
+
+test "a section begins where the first clean lap brakes, and a corner with no braking is flat out" {
+  track = Circuit.kestrel.track()
+  var early = lap_by(track, :classic, 0).samples
+  for i in 270..300 { early[i].brake = 0.5 }
+  study = study_of(four_laps(:classic, 0), extra: early)
+  expect study.turns[..3].map(turn => turn.section.from) == [0, 221, 270]
+  expect study.turns[..3].map(turn => turn.is_flat_out) == [false, true, true]
+  expect [0, 220, 221, 1527].map(station => study.turn_at(station).number) == [1, 1, 2, 11]
+}
+
+test "a study with no laps has corners but no times" {
+  study = study_of([])
+  expect study.turns.size == 11 and study.ideal_ms() is none
+  expect study.turns.all(turn => turn.lines.is_empty() and turn.best_lap is none)
+}

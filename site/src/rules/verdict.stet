@@ -1,0 +1,34 @@
+// What a corner asks of the player.
+import ./lines { Line }
+
+pub table Verdict | title: Str {
+  choice          | "A real choice"
+  one_line        | "One right line"
+  flat_out        | "Asks nothing"
+}
+
+// How many of the lines are within `tolerance` milliseconds of the quickest.
+pub fn quick_count(lines: [Line], tolerance: Int) -> Int {
+  lines.count(line => is_quick(line, lines, tolerance))
+}
+
+pub fn is_quick(line: Line, lines: [Line], tolerance: Int) -> Bool {
+  lines.all(other => line.ms - other.ms <= tolerance)
+}
+
+// A corner that's flat out may have many equal lines, but choosing among them takes no skill.
+pub fn judge(lines: [Line], is_flat_out: Bool, tolerance: Int) -> Verdict {
+  if is_flat_out { return :flat_out }
+  if quick_count(lines, tolerance) >= 2 { :choice } else { :one_line }
+}
+
+fn timed(times: [Int]) -> List<Line> {
+  times.map(ms => Line { name: "", laps: [], typical: 0, ms })
+}
+
+expect judge(timed([5000, 5100, 5300]), false, 100) == :choice
+expect judge(timed([5000, 5101, 5102]), false, 100) == :one_line
+expect judge(timed([5300, 5000, 5000]), false, 0) == :choice
+expect judge(timed([5000]), false, 100) == :one_line
+expect judge(timed([5000, 5000]), true, 100) == :flat_out
+expect quick_count(timed([5000, 5080, 5160]), 100) == 2
