@@ -1,0 +1,34 @@
+// The part of the ground that the map shows.
+import ../rules/point { Point }
+import ../rules/track { Track }
+
+pub data Frame { left: F64, top: F64, width: F64, height: F64 }
+
+// The smallest frame around the track from one place to another, with some room to spare.
+pub fn frame_around(track: Track, from: F64, to: F64) -> Frame {
+  (start, end) = (track.beside_place(from, 0.0), track.beside_place(to, 0.0))
+  var low = Point { x: min(start.x, end.x), y: min(start.y, end.y) }
+  var high = Point { x: max(start.x, end.x), y: max(start.y, end.y) }
+  for i in from.ceil().to_int_clamped()..=to.floor().to_int_clamped() {
+    position = track.stations[i].position
+    low = Point { x: min(low.x, position.x), y: min(low.y, position.y) }
+    high = Point { x: max(high.x, position.x), y: max(high.y, position.y) }
+  }
+
+  room = track.half_width * 2.0 + low.distance_to(high) * 0.035
+  Frame {
+    left: low.x - room,
+    top: low.y - room,
+    width: high.x - low.x + 2.0 * room,
+    height: high.y - low.y + 2.0 * room,
+  }
+}
+
+// Where a point is, in percent of the frame's width and height.
+pub fn Frame.percent_of(self, point: Point) -> Point {
+  Point { x: (point.x - @left) / @width * 100.0, y: (point.y - @top) / @height * 100.0 }
+}
+
+pub fn Frame.view_box(self) -> Text {
+  "{@left.to_fixed(2)} {@top.to_fixed(2)} {@width.to_fixed(2)} {@height.to_fixed(2)}"
+}
