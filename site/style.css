@@ -19,8 +19,10 @@
   grid-template: auto minmax(0, 1fr) / minmax(0, 1fr);
   font-variant-numeric: tabular-nums;
 }
+.app :is(h1, h2, h3, p) { margin: 0 }
 
 .app > main { display: grid; grid-template: minmax(0, 1fr) / minmax(0, 1fr) }
+.stage { display: grid; grid-template: auto minmax(0, 1fr) / minmax(0, 1fr) }
 
 .top-bar {
   display: flex;
@@ -59,3 +61,18 @@
 
 .turn-number.is-choice { background: var(--verdict); color: var(--ground) }
 .turn-number.is-flat_out { border-style: dashed }
+
+.lap-a { --lap: var(--lap-a) }
+.lap-b { --lap: var(--lap-b) }
+
+.lap-letter {
+  display: inline-grid;
+  place-items: center;
+  flex: none;
+  width: 1.5rem;
+  height: 1.5rem;
+  border-radius: 0.35rem;
+  background: var(--lap);
+  color: var(--ground);
+  font-weight: 700;
+}

@@ -1,25 +1,43 @@
 import icons { Icon }
+import extra/panes { Pane, Panes }
+import widgets/tooltips
 import ./rules/circuits { Circuit }
 import ./state/session
 import ./views/map { TrackMap }
+import ./views/pickers { Pickers }
+import ./views/traces { Traces }
+
+const stage_panes = [Pane { label: "Map", least: 160 }, Pane { label: "Traces", least: 260 }]
 
 view Page() {
   <div class="app dark">
     <TopBar/>
     <main>
-      <section class="stage" aria-label="Track and traces"><TrackMap/></section>
+      <section class="stage" aria-label="Track and traces">
+        <Pickers/>
+        <Panes panes={stage_panes} is_stacked={true}>
+          view pane(index) {
+            if index == 0 { <TrackMap/> } else { <Traces/> }
+          }
+        </Panes>
+      </section>
     </main>
+    <tooltips.Tooltips/>
   </div>
 }
 
 view TopBar() {
   <header class="top-bar">
     <h1><Icon name={icons.route}/>"Corner by Corner"</h1>
-    <select aria-label="Circuit" value={session.circuit} on.change={session.choose_circuit(value)}>
+    <select
+      aria-label="Circuit"
+      value={session.day.circuit}
+      on.change={session.choose_circuit(value)}
+    >
       for circuit in Circuit.all { <option value={circuit.name}>{circuit.title}</option> }
     </select>
     <p class="facts muted">
-      "{session.track.meters().with_commas()} m · {session.study.turns.size} corners · {session.study.laps.size} laps from test day {session.seed}"
+      "{session.track.meters().with_commas()} m · {session.study.turns.size} corners · {session.study.laps.size} laps from test day {session.day.number}"
     </p>
     <button on.click={session.drive_new_laps()}><Icon name={icons.dices}/>"New laps"</button>
   </header>

@@ -4,16 +4,18 @@ import ../rules/corners { find_corners }
 import ../rules/study { Study }
 import ../simulation/drivers { test_laps }
 
-pub var circuit = Circuit.kestrel
-pub var seed = 1
+// A day's laps on a circuit come from its number, so the same day always has the same laps.
+pub data Day { circuit: Circuit = :kestrel, number: Int = 1 }
+
+pub var day = Day {}
 
 // Lines that are within this many milliseconds of the quickest count as equally quick.
 pub var tolerance = 150
 
-pub live track = @circuit.track()
+pub live track = @day.circuit.track()
 live corners = find_corners(@track)
-pub live study = Study(@track, @corners, test_laps(@track, @corners, @seed))
+pub live study = Study(@track, @corners, test_laps(@track, @corners, @day.number))
 
-pub fn choose_circuit(circuit: Circuit) { @circuit = circuit }
+pub fn choose_circuit(circuit: Circuit) { @day.circuit = circuit }
 
-pub fn drive_new_laps() { @seed += 1 }
+pub fn drive_new_laps() { @day.number += 1 }

@@ -9,7 +9,7 @@ pub view TrackMap() {
 
   <div class="map">
     <div class="frame" style.--shape={@frame.width / @frame.height}>
-      <svg viewBox={@frame.view_box()} role="img" aria-label="A map of {session.circuit.title}">
+      <svg viewBox={@frame.view_box()} role="img" aria-label="A map of {session.day.circuit.title}">
         <Road/>
       </svg>
       <StartLabel frame={@frame}/>

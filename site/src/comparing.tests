@@ -1,0 +1,68 @@
+import test_tabs { css, open_tab }
+import ./reading { first_recordings, pick, text_of, trace_of }
+import ./rules/circuits { Circuit }
+import ./rules/telemetry { Sample }
+
+with test_tabs
+
+fn lap_ms(samples: [Sample]) -> Int { samples[samples.size - 1].ms }
+
+// The sample that's nearest to a station, which will do away from the bridge and the hairpin.
+fn sample_at(samples: [Sample], station: Int) -> Sample {
+  position = Circuit.kestrel.track().stations[station].position
+  samples.min_by(it => it.position.distance_to(position).ordered_bits()) else panic("no samples")
+}
+
+test "the traces show the chosen laps' own recordings" {
+  recordings = first_recordings()
+  tab = open_tab("/")
+  pick(tab, "A", 3)
+  pick(tab, "B", 8)
+
+  // These are on a straight, under braking and in a corner.
+  for station in [60, 125, 330] {
+    for (lap, number) in [("a", 3), ("b", 8)] {
+      sample = sample_at(recordings[number - 1].samples, station)
+      expect trace_of(tab, ".speed .lap-{lap}")[station].is_near(sample.speed * 3.6, 1.6)
+      expect trace_of(tab, ".throttle .lap-{lap}")[station].is_near(sample.throttle * 100.0, 6.0)
+      expect trace_of(tab, ".brake .lap-{lap}")[station].is_near(sample.brake * 100.0, 6.0)
+    }
+  }
+}
+
+test "the running gap starts at zero and ends at the difference in lap times" {
+  recordings = first_recordings()
+  (a, b) = (recordings[2].samples, recordings[7].samples)
+  tab = open_tab("/")
+  pick(tab, "A", 3)
+  pick(tab, "B", 8)
+  gaps = trace_of(tab, ".running-gap")
+  expect gaps[0] == 0.0 and gaps[1527] == F64(lap_ms(b) - lap_ms(a))
+  expect gaps[800].is_near(F64(sample_at(b, 800).ms - sample_at(a, 800).ms), 50.0)
+
+  tab.click("Swap the laps")
+  expect trace_of(tab, ".running-gap") == gaps.map(ms => -ms)
+}
+
+test "the outcome says which lap is quicker, and by how much" {
+  recordings = first_recordings()
+  expect lap_ms(recordings[59].samples) == 73_796 and lap_ms(recordings[23].samples) == 76_214
+
+  tab = open_tab("/")
+  expect tab.texts(css(".lap-a option"))[0] == "1:13.796 · Lap 60 · Chidi"
+  expect tab.value("Lap A") == "59" and tab.value("Lap B") == "23"
+  expect text_of(tab, ".outcome") == "B is 2.418 s slower"
+  tab.click("Swap the laps")
+  expect text_of(tab, ".outcome") == "B is 2.418 s quicker"
+  pick(tab, "A", 5)
+  pick(tab, "B", 5)
+  expect text_of(tab, ".outcome") == "That's the same lap twice."
+}
+
+test "new laps start again from the best one" {
+  tab = open_tab("/")
+  pick(tab, "A", 5)
+  tab.click("New laps")
+  expect tab.value("Lap A")
+    == tab.attribute(css(".lap-a optgroup:first-child option:first-child"), "value")
+}

@@ -1,0 +1,45 @@
+// Helpers for page tests, which read figures and drawings back from the page.
+import test_tabs { BrowserTab, css }
+import ./rules/circuits { Circuit }
+import ./rules/corners { find_corners }
+import ./rules/telemetry { Recording }
+import ./simulation/drivers { test_laps }
+
+// The raw recordings behind the first screen, from which a test works out its own answers.
+pub fn first_recordings() -> List<Recording> {
+  track = Circuit.kestrel.track()
+  test_laps(track, find_corners(track), 1)
+}
+
+pub fn number_in(text: Str) -> F64 {
+  text.replace("−", "-").to_float() else panic("{text} isn't a number")
+}
+
+// Reads "−0.050" or "1:13.796".
+pub fn ms_in(text: Str) -> Int {
+  if text.cut(':') is (minutes, some(rest)) { return ms_in(minutes) * 60_000 + ms_in(rest) }
+  text.replace("−", "-").replace(".", "").to_int() else panic("{text} isn't a time")
+}
+
+pub fn text_of(tab: BrowserTab, selector: Str) -> Text {
+  [text] = tab.texts(css(selector)) else panic("{selector} doesn't match just one element")
+  text
+}
+
+pub fn numbers_of(tab: BrowserTab, selector: Str, attribute: Str) -> List<F64> {
+  text = tab.attribute(css(selector), attribute) else panic("{selector} has no {attribute}")
+  text.replace(",", " ").words().list().map(number_in)
+}
+
+pub fn points_of(tab: BrowserTab, selector: Str) -> List<(F64, F64)> {
+  numbers = numbers_of(tab, selector, "points")
+  List.filled_by(numbers.size / 2, i => (numbers[2 * i], numbers[2 * i + 1]))
+}
+
+// A trace's value at each station.
+pub fn trace_of(tab: BrowserTab, selector: Str) -> List<F64> {
+  points_of(tab, selector).map(point => -point.1)
+}
+
+// Picks a lap by its number.
+pub fn pick(tab: BrowserTab, letter: Str, number: Int) { tab.type("Lap {letter}", "{number - 1}") }

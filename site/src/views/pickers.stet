@@ -1,0 +1,61 @@
+// The bar where the two laps are chosen.
+import icons { Icon }
+import ../drawing/words { lap_time, seconds }
+import ../rules/lap { Lap }
+import ../state/pair { Side }
+import ../state/session
+
+pub view Pickers() {
+  live difference = pair.b.ms() - pair.a.ms()
+
+  <div class="pickers">
+    <Picker side={:a}/>
+    <button
+      class="ghost icon"
+      aria-label="Swap the laps"
+      data-tip="Swap the laps"
+      on.click={pair.swap()}
+    >
+      <Icon name={icons.arrow_left_right}/>
+    </button>
+    <Picker side={:b}/>
+    <p class="outcome" role="status">
+      if pair.a.number == pair.b.number {
+        "That's the same lap twice."
+      } else if @difference == 0 {
+        "A dead heat."
+      } else {
+        "B is "
+        <strong>"{seconds(@difference)} s"</strong>
+        if @difference > 0 { " slower" } else { " quicker" }
+      }
+    </p>
+  </div>
+}
+
+view Picker(side: Side) {
+  live laps = session.study.laps
+
+  <label class="picker lap-{side.name}">
+    <span class="lap-letter" aria-hidden="true">{side.letter}</span>
+    <select
+      aria-label="Lap {side.letter}"
+      value={pair.position(side)}
+      on.change={pair.choose(side, value)}
+    >
+      <optgroup label="Clean laps">
+        for i in session.study.ranking { <option value={i}>{describe(@laps[i])}</option> }
+      </optgroup>
+      <optgroup label="Left out of the best times">
+        for i in 0..@laps.size if not @laps[i].is_clean() {
+          <option value={i}>{describe(@laps[i])}</option>
+        }
+      </optgroup>
+    </select>
+  </label>
+}
+
+fn describe(lap: Lap) -> Text {
+  remark = if lap.incident is some(incident) { " · {incident.offense.name}" } else { "" }
+  "{lap_time(lap.ms())} · Lap {lap.number} · {lap.driver}{remark}"
+}

@@ -1,0 +1,40 @@
+/* The captions and the ticks hang in the padding, so that the plots fill their own box exactly. */
+.traces { height: 100%; padding: 0.4rem 3.6rem 0.2rem 6.6rem; user-select: none }
+
+.plots {
+  position: relative;
+  height: 100%;
+  display: grid;
+  grid-template: 1.5rem minmax(0, 3fr) minmax(0, 3.4fr) minmax(0, 1.6fr) minmax(0, 1.6fr) 1.2rem / minmax(0, 1fr);
+  gap: 0.3rem;
+}
+
+.sections, .chart, .axis { position: relative }
+
+.sections > * {
+  position: absolute;
+  height: 100%;
+  min-height: 0;
+  padding: 0;
+  overflow: hidden;
+  border-inline-end: 2px solid var(--background);
+  background: var(--muted);
+  color: var(--muted-foreground);
+  font-size: 0.75rem;
+  text-align: center;
+}
+
+svg { display: block; width: 100%; height: 100%; background: rgb(255 255 255 / 0.015) }
+line, polyline { vector-effect: non-scaling-stroke }
+.bend { fill: rgb(255 255 255 / 0.04) }
+.rule { stroke: rgb(255 255 255 / 0.08) }
+.spread { fill: rgb(190 200 220 / 0.17) }
+.lead { fill: var(--lap); opacity: 0.2 }
+.trace { fill: none; stroke: var(--lap); stroke-width: 1.5; stroke-linejoin: round }
+.running-gap { stroke: var(--foreground) }
+
+.caption { position: absolute; top: 0; left: -5.6rem; width: 5.3rem; display: grid; line-height: 1.25 }
+.caption strong { font-size: 0.85rem }
+.caption small, .tick, .axis { color: var(--muted-foreground); font-size: 0.72rem }
+.tick { position: absolute; left: calc(100% + 0.35rem); translate: 0 50% }
+.axis span { position: absolute; translate: -50% 0; white-space: nowrap }

@@ -1,0 +1,122 @@
+// The gap, speed and pedals of the two laps, against distance.
+import ../drawing/channels { Channel, area_points, line_points }
+import ../drawing/scale { Scale, scale_around }
+import ../drawing/words { signed_seconds }
+import ../rules/track { spacing }
+import ../state/pair
+import ../state/session
+
+// The stations that are in view.
+live along = Scale { low: 0.0, high: F64(session.track.finish()) }
+
+fn in_view(values: [F64]) -> [F64] {
+  values[@along.low.floor().to_int_clamped()..@along.high.ceil().to_int_clamped() + 1]
+}
+
+pub view Traces() {
+  <div class="traces">
+    <div class="plots">
+      <SectionStrip/>
+      <GapChart/>
+      for channel in Channel.all { <ChannelChart channel={channel}/> }
+      <DistanceAxis/>
+    </div>
+  </div>
+}
+
+view SectionStrip() {
+  <div class="sections">
+    for turn in session.study.turns key turn.number {
+      left = @along.percent_of(F64(turn.section.from)).clamp(0.0, 100.0)
+      right = @along.percent_of(F64(turn.section.to)).clamp(0.0, 100.0)
+      if right > left {
+        <span style.left="{left}%" style.width="{right - left}%">"T{turn.number}"</span>
+      }
+    }
+  </div>
+}
+
+view GapChart() {
+  live gaps = pair.gaps.map(ms => F64(ms))
+  live scale = scale_around(in_view(@gaps), 40.0)
+  live ticks = @scale.ticks(4).map(ms => (ms, signed_seconds(ms.round().to_int_clamped())))
+
+  <Chart name="gap" title="Gap" unit="s behind A" scale={@scale} ticks={@ticks}>
+    <polygon class="lead lap-a" points={area_points(@gaps.map(ms => max(ms, 0.0)))}/>
+    <polygon class="lead lap-b" points={area_points(@gaps.map(ms => min(ms, 0.0)))}/>
+    <polyline class="trace running-gap" points={line_points(@gaps)}/>
+  </Chart>
+}
+
+view ChannelChart(channel: Channel) {
+  live a = channel.values(pair.a)
+  live b = channel.values(pair.b)
+  live spread = channel.spread(session.study.laps, session.study.ranking)
+  live scale = if channel == :speed {
+    scale_around(in_view(@a) + in_view(@b), 20.0)
+  } else {
+    Scale { low: -12.0, high: 112.0 }
+  }
+
+  live ticks = @scale.ticks(if channel == :speed { 5 } else { 2 }).map(it => (it, it.to_fixed(0)))
+
+  <Chart
+    name={channel.name}
+    title={channel.title}
+    unit={channel.unit}
+    scale={@scale}
+    ticks={@ticks}
+  >
+    <polygon class="spread" points={@spread.points()}/>
+    <polyline class="trace lap-b" points={line_points(@b)}/>
+    <polyline class="trace lap-a" points={line_points(@a)}/>
+  </Chart>
+}
+
+// Its children are drawn in stations and values, so a zoom only has to change the viewBox.
+view Chart(
+  name: Literal,
+  title: Str,
+  unit: Str,
+  scale: Scale,
+  ticks: [(F64, Text)],
+  children: view(),
+) {
+  <div class="chart {name}">
+    <div class="caption"><strong>{title}</strong><small>{unit}</small></div>
+    <svg
+      viewBox="{@along.low} {-scale.high} {@along.range()} {scale.range()}"
+      preserveAspectRatio="none"
+      role="img"
+      aria-label="{title} by distance"
+    >
+      for turn in session.study.turns key turn.number {
+        width = turn.corner.end - turn.corner.start
+        <rect
+          class="bend"
+          x={turn.corner.start}
+          width={width}
+          y={-scale.high}
+          height={scale.range()}
+        />
+      }
+      for i, tick in ticks key i {
+        <line class="rule" x1={@along.low} x2={@along.high} y1={-tick.0} y2={-tick.0}/>
+      }
+      children()
+    </svg>
+    for i, tick in ticks key i {
+      <span class="tick" style.bottom="{scale.percent_of(tick.0)}%">{tick.1}</span>
+    }
+  </div>
+}
+
+view DistanceAxis() {
+  live meters = Scale { low: @along.low * spacing, high: @along.high * spacing }
+
+  <div class="axis">
+    for i, tick in @meters.ticks(7) key i {
+      <span style.left="{@meters.percent_of(tick)}%">"{tick.to_fixed(0)} m"</span>
+    }
+  </div>
+}
