@@ -2,6 +2,7 @@ import icons { Icon }
 import extra/panes { Pane, Panes }
 import widgets/tooltips
 import ./rules/circuits { Circuit }
+import ./state/focus
 import ./state/session
 import ./views/map { TrackMap }
 import ./views/pickers { Pickers }
@@ -32,7 +33,10 @@ view TopBar() {
     <select
       aria-label="Circuit"
       value={session.day.circuit}
-      on.change={session.choose_circuit(value)}
+      on.change={
+        focus.reset()
+        session.choose_circuit(value)
+      }
     >
       for circuit in Circuit.all { <option value={circuit.name}>{circuit.title}</option> }
     </select>

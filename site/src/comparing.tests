@@ -23,9 +23,10 @@ test "the traces show the chosen laps' own recordings" {
   for station in [60, 125, 330] {
     for (lap, number) in [("a", 3), ("b", 8)] {
       sample = sample_at(recordings[number - 1].samples, station)
-      expect trace_of(tab, ".speed .lap-{lap}")[station].is_near(sample.speed * 3.6, 1.6)
-      expect trace_of(tab, ".throttle .lap-{lap}")[station].is_near(sample.throttle * 100.0, 6.0)
-      expect trace_of(tab, ".brake .lap-{lap}")[station].is_near(sample.brake * 100.0, 6.0)
+      expect trace_of(tab, ".speed polyline.lap-{lap}")[station].is_near(sample.speed * 3.6, 1.6)
+      expect trace_of(tab, ".throttle polyline.lap-{lap}")[station]
+        .is_near(sample.throttle * 100.0, 6.0)
+      expect trace_of(tab, ".brake polyline.lap-{lap}")[station].is_near(sample.brake * 100.0, 6.0)
     }
   }
 }

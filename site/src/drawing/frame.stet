@@ -32,3 +32,19 @@ pub fn Frame.percent_of(self, point: Point) -> Point {
 pub fn Frame.view_box(self) -> Text {
   "{@left.to_fixed(2)} {@top.to_fixed(2)} {@width.to_fixed(2)} {@height.to_fixed(2)}"
 }
+
+// How many pixels a meter takes, when the frame is fitted into the middle of a box.
+pub fn Frame.pixels_a_meter(self, box: Point) -> F64 { min(box.x / @width, box.y / @height) }
+
+// The point of the ground that's at a pixel of that box.
+pub fn Frame.point_under(self, pixel: Point, box: Point) -> Point {
+  middle = Point { x: @left + @width / 2.0, y: @top + @height / 2.0 }
+  middle + (pixel - box / 2.0) / @pixels_a_meter(box)
+}
+
+test "a frame is centered in a box of another shape" {
+  frame = Frame { left: 10.0, top: 20.0, width: 100.0, height: 50.0 }
+  box = Point { x: 600.0, y: 100.0 }
+  expect frame.point_under(Point { x: 200.0, y: 100.0 }, box) == Point { x: 10.0, y: 70.0 }
+  expect frame.percent_of(Point { x: 35.0, y: 70.0 }) == Point { x: 25.0, y: 100.0 }
+}

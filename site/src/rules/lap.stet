@@ -1,6 +1,6 @@
 // A lap that's aligned by distance: it has one reading and one time for each station.
 import ./incidents { Incident, find_incident, is_fair }
-import ./point { mix }
+import ./point { Point, mix }
 import ./projection { Fix, project, reach, segment_before }
 import ./telemetry { Recording, Sample }
 import ./timing { Timing }
@@ -46,6 +46,14 @@ pub fn align(track: Track, number: Int, recording: Recording) -> Lap {
 pub fn Lap.ms(self) -> Int { @timing.lap_ms() }
 
 pub fn Lap.is_clean(self) -> Bool { @incident is none }
+
+// Where the car was at a time. Once it has finished, it waits on the line.
+pub fn Lap.position_at(self, ms: F64) -> Point {
+  next = @samples.partition_point(sample => F64(sample.ms) <= ms).clamp(1, @samples.size - 1)
+  (before, after) = (@samples[next - 1], @samples[next])
+  share = (ms - F64(before.ms)) / F64(after.ms - before.ms)
+  before.position.toward(after.position, share.clamp(0.0, 1.0))
+}
 
 // A station was passed this share of the way from one sample to the next.
 data Passing { sample: Int, share: F64 }

@@ -24,6 +24,12 @@ pub fn Timing.between(self, from: Int, to: Int) -> Int { @ms[to] - @ms[from] }
 // How far lap `b` is behind lap `a` at a station. It's negative where `b` is ahead.
 pub fn gap(a: Timing, b: Timing, station: Int) -> Int { b.ms[station] - a.ms[station] }
 
+// When the lap was at a place between two stations.
+pub fn Timing.ms_at(self, place: F64) -> F64 {
+  before = place.floor().to_int_clamped(0, @ms.size - 2)
+  F64(@ms[before]) + F64(@between(before, before + 1)) * (place - F64(before))
+}
+
 // Where the lap was at a time, in stations.
 pub fn Timing.place_at(self, ms: F64) -> F64 {
   next = @ms.partition_point(arrival => F64(arrival) <= ms)
@@ -39,4 +45,5 @@ test "a place is found between the stations on either side" {
   timing = Timing([0, 100, 100, 300], 300)
   expect [-5.0, 25.0, 100.0, 250.0, 999.0].map(ms => timing.place_at(ms))
     == [0.0, 0.25, 2.0, 2.75, 3.0]
+  expect [0.25, 2.75, 3.0].map(place => timing.ms_at(place)) == [25.0, 250.0, 300.0]
 }

@@ -3,11 +3,13 @@
   height: 100%;
   display: grid;
   place-items: center;
-  overflow: hidden;
+  overflow: clip;
   container-type: size;
   background: radial-gradient(ellipse at center, #15221f, var(--ground) 85%);
   user-select: none;
 }
+
+.ground { position: absolute; inset: 0; display: grid; place-items: center; touch-action: pan-y; cursor: crosshair }
 
 /* The largest box of the drawing's shape that fits, so that labels can be placed in percent. */
 .frame {
@@ -15,6 +17,9 @@
   width: min(100cqw, 100cqh * var(--shape));
   height: min(100cqh, 100cqw / var(--shape));
 }
+.labels { pointer-events: none }
+.pin { pointer-events: auto }
+.pin[aria-pressed=true] { outline: 2px solid white; outline-offset: 2px }
 
 svg { display: block; width: 100%; height: 100%; overflow: visible }
 polyline { fill: none; stroke-linejoin: round }

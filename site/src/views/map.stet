@@ -1,19 +1,55 @@
 // The drawing of the track. Its SVG is in meters, and its labels are laid over that.
-import ../drawing/frame { Frame, frame_around }
+import extra/gestures
+import extra/zoomable/buttons
 import ../drawing/paths { across, center_line }
 import ../rules/study { Turn }
+import ../state/focus
+import ../state/pair
 import ../state/session
+import ./map_laps { Cars, LapPath }
+import ./steering
 
 pub view TrackMap() {
-  live frame = frame_around(session.track, 0.0, F64(session.track.finish()))
+  <div class="map" style.--shape={steering.frame.width / steering.frame.height}>
+    <Ground/>
+    <div class="frame labels">
+      <StartLabel/>
+      for turn in session.study.turns key turn.number { <Pin turn={turn}/> }
+    </div>
+    <buttons.Buttons
+      can_zoom_in={focus.span.can_zoom_in()}
+      can_zoom_out={focus.span.can_zoom_out()}
+      on.zoom={focus.zoom_by(value)}
+    />
+  </div>
+}
 
-  <div class="map">
-    <div class="frame" style.--shape={@frame.width / @frame.height}>
-      <svg viewBox={@frame.view_box()} role="img" aria-label="A map of {session.day.circuit.title}">
+view Ground() {
+  var pointers = gestures.Pointers.new()
+
+  <div
+    class="ground"
+    on.pointerdown={if event.button == 0 { @pointers.press(event) }}
+    on.pointermove={
+      if @pointers.move(event) is some(motion) { steering.move_map(motion, event) }
+      steering.point_on_map(event)
+    }
+    on.pointerup={if @pointers.lift(event) { steering.point_on_map(event) }}
+    on.pointercancel={@pointers.cancel(event)}
+    on.pointerleave={if not event.touch { focus.point_at(none) }}
+    on.wheel.prevent={steering.move_map(gestures.wheel(event, always_zooms: true), event)}
+  >
+    <div class="frame">
+      <svg
+        viewBox={steering.frame.view_box()}
+        role="img"
+        aria-label="A map of {session.day.circuit.title}"
+      >
         <Road/>
+        <LapPath lap={pair.b} side={:b}/>
+        <LapPath lap={pair.a} side={:a}/>
+        if focus.cursor is some(place) { <Cars place={place}/> }
       </svg>
-      <StartLabel frame={@frame}/>
-      for turn in session.study.turns key turn.number { <Pin turn={turn} frame={@frame}/> }
     </div>
   </div>
 }
@@ -48,8 +84,8 @@ view Road() {
   <polyline class="start-line" points={across(session.track, 0.0)}/>
 }
 
-view StartLabel(frame: Frame) {
-  live at = frame.percent_of(session.track.beside(0, 0.0))
+view StartLabel() {
+  live at = steering.frame.percent_of(session.track.beside(0, 0.0))
   live degrees =
     session.track.stations[0].heading.y.atan2(session.track.stations[0].heading.x).to_degrees()
 
@@ -59,21 +95,26 @@ view StartLabel(frame: Frame) {
 }
 
 // A corner's number, just outside the bend.
-view Pin(turn: Turn, frame: Frame) {
+view Pin(turn: Turn) {
   live station = session.track.stations[turn.corner.middle]
   live side = -@station.curvature.sign()
-  live at =
-    frame.percent_of(session.track.beside(turn.corner.middle, @side * session.track.half_width))
+  live at = steering.frame.percent_of(
+    session.track.beside(turn.corner.middle, @side * session.track.half_width)
+  )
   live outward = @station.heading.right() * @side
   live verdict = turn.verdict(session.tolerance)
 
-  <span
+  <button
     class="pin turn-number is-{@verdict.name}"
+    aria-label="Turn {turn.number} on the map"
+    aria-pressed={focus.turn?.number == turn.number}
+    data-tip="{turn.corner.shape()}: {@verdict.title}"
+    on.click={focus.show_turn(turn)}
     style.left="{@at.x}%"
     style.top="{@at.y}%"
     style.--out-x={@outward.x}
     style.--out-y={@outward.y}
   >
     "{turn.number}"
-  </span>
+  </button>
 }

@@ -1,11 +1,12 @@
 /* The captions and the ticks hang in the padding, so that the plots fill their own box exactly. */
-.traces { height: 100%; padding: 0.4rem 3.6rem 0.2rem 6.6rem; user-select: none }
+.traces { height: 100%; display: grid; grid-template: 1.5rem minmax(0, 1fr) / minmax(0, 1fr); gap: 0.3rem; padding: 0.4rem 3.6rem 0.2rem 6.6rem; user-select: none }
 
 .plots {
   position: relative;
-  height: 100%;
+  touch-action: pan-y;
+  cursor: crosshair;
   display: grid;
-  grid-template: 1.5rem minmax(0, 3fr) minmax(0, 3.4fr) minmax(0, 1.6fr) minmax(0, 1.6fr) 1.2rem / minmax(0, 1fr);
+  grid-template: minmax(0, 3fr) minmax(0, 3.4fr) minmax(0, 1.6fr) minmax(0, 1.6fr) 1.2rem / minmax(0, 1fr);
   gap: 0.3rem;
 }
 
@@ -23,6 +24,26 @@
   font-size: 0.75rem;
   text-align: center;
 }
+
+.sections > :hover:enabled, .sections > [aria-pressed=true] { background: #3a4150; color: white }
+.sections > .whole { left: -5.6rem; width: 5.2rem; border-radius: 0.3rem }
+
+.cursor { position: absolute; inset-block: 0; border-left: 1px solid white; pointer-events: none }
+
+.cursor-distance {
+  position: absolute;
+  bottom: 0.05rem;
+  translate: -50% 0;
+  padding: 0 0.35rem;
+  border-radius: 0.25rem;
+  background: white;
+  color: black;
+  font-size: 0.72rem;
+  white-space: nowrap;
+}
+
+.readout { display: flex; gap: 0.6rem; font-weight: 700 }
+.readout output { color: var(--lap, inherit); min-width: 1.7rem }
 
 svg { display: block; width: 100%; height: 100%; background: rgb(255 255 255 / 0.015) }
 line, polyline { vector-effect: non-scaling-stroke }

@@ -1,36 +1,71 @@
 // The gap, speed and pedals of the two laps, against distance.
+import extra/gestures
 import ../drawing/channels { Channel, area_points, line_points }
 import ../drawing/scale { Scale, scale_around }
 import ../drawing/words { signed_seconds }
-import ../rules/track { spacing }
+import ../rules/track { spacing, station_meters }
+import ../state/focus
 import ../state/pair
 import ../state/session
+import ./steering
 
 // The stations that are in view.
-live along = Scale { low: 0.0, high: F64(session.track.finish()) }
+live along = Scale { low: focus.span.from, high: focus.span.to }
 
 fn in_view(values: [F64]) -> [F64] {
   values[@along.low.floor().to_int_clamped()..@along.high.ceil().to_int_clamped() + 1]
 }
 
 pub view Traces() {
+  var pointers = gestures.Pointers.new()
+
   <div class="traces">
-    <div class="plots">
-      <SectionStrip/>
+    <SectionStrip/>
+    <div
+      class="plots"
+      on.pointerdown={if event.button == 0 { @pointers.press(event) }}
+      on.pointermove={
+        if @pointers.move(event) is some(motion) { steering.move_traces(motion, event.width) }
+        steering.point_on_traces(event)
+      }
+      on.pointerup={if @pointers.lift(event) { steering.point_on_traces(event) }}
+      on.pointercancel={@pointers.cancel(event)}
+      on.pointerleave={if not event.touch { focus.point_at(none) }}
+      on.wheel.prevent={steering.move_traces(
+        gestures.wheel(event, always_zooms: true),
+        event.width,
+      )}
+    >
       <GapChart/>
       for channel in Channel.all { <ChannelChart channel={channel}/> }
       <DistanceAxis/>
+      <Cursor/>
     </div>
   </div>
 }
 
 view SectionStrip() {
   <div class="sections">
+    <button
+      class="plain whole"
+      disabled={not focus.span.can_zoom_out() and focus.turn is none}
+      on.click={focus.show_whole_lap()}
+    >
+      "Whole lap"
+    </button>
     for turn in session.study.turns key turn.number {
       left = @along.percent_of(F64(turn.section.from)).clamp(0.0, 100.0)
       right = @along.percent_of(F64(turn.section.to)).clamp(0.0, 100.0)
       if right > left {
-        <span style.left="{left}%" style.width="{right - left}%">"T{turn.number}"</span>
+        <button
+          class="plain"
+          aria-pressed={focus.turn?.number == turn.number}
+          style.left="{left}%"
+          style.width="{right - left}%"
+          on.click={focus.show_turn(turn)}
+        >
+          "T{turn.number}"
+        </button>
       }
     }
   </div>
@@ -41,10 +76,13 @@ view GapChart() {
   live scale = scale_around(in_view(@gaps), 40.0)
   live ticks = @scale.ticks(4).map(ms => (ms, signed_seconds(ms.round().to_int_clamped())))
 
-  <Chart name="gap" title="Gap" unit="s behind A" scale={@scale} ticks={@ticks}>
+  <Chart name="gap" title="Gap" unit="B − A" scale={@scale} ticks={@ticks}>
     <polygon class="lead lap-a" points={area_points(@gaps.map(ms => max(ms, 0.0)))}/>
     <polygon class="lead lap-b" points={area_points(@gaps.map(ms => min(ms, 0.0)))}/>
     <polyline class="trace running-gap" points={line_points(@gaps)}/>
+    view readout(station) {
+      <output aria-live="off">{signed_seconds(pair.gaps[station])}</output>
+    }
   </Chart>
 }
 
@@ -70,6 +108,10 @@ view ChannelChart(channel: Channel) {
     <polygon class="spread" points={@spread.points()}/>
     <polyline class="trace lap-b" points={line_points(@b)}/>
     <polyline class="trace lap-a" points={line_points(@a)}/>
+    view readout(station) {
+      <output class="lap-a" aria-live="off">{@a[station].to_fixed(0)}</output>
+      <output class="lap-b" aria-live="off">{@b[station].to_fixed(0)}</output>
+    }
   </Chart>
 }
 
@@ -81,9 +123,13 @@ view Chart(
   scale: Scale,
   ticks: [(F64, Text)],
   children: view(),
+  readout: view(Int),
 ) {
   <div class="chart {name}">
-    <div class="caption"><strong>{title}</strong><small>{unit}</small></div>
+    <div class="caption">
+      <span><strong>{title}</strong>" "<small>{unit}</small></span>
+      if focus.station is some(station) { <span class="readout">readout(station)</span> }
+    </div>
     <svg
       viewBox="{@along.low} {-scale.high} {@along.range()} {scale.range()}"
       preserveAspectRatio="none"
@@ -109,6 +155,16 @@ view Chart(
       <span class="tick" style.bottom="{scale.percent_of(tick.0)}%">{tick.1}</span>
     }
   </div>
+}
+
+view Cursor() {
+  (some(place), some(station)) = (focus.cursor, focus.station) else return
+
+  if focus.span.holds(place) {
+    <div class="cursor" style.left="{@along.percent_of(place)}%">
+      <span class="cursor-distance">"{station * station_meters} m"</span>
+    </div>
+  }
 }
 
 view DistanceAxis() {

@@ -1,0 +1,9 @@
+polyline { fill: none; stroke-linejoin: round; vector-effect: non-scaling-stroke }
+.path { stroke: var(--lap); stroke-width: 2; transition: opacity 0.25s }
+.hidden { opacity: 0 }
+.cursor { stroke: white; stroke-width: 1.5 }
+
+/* A car is a line with no length, whose round caps stay the same size at any zoom. */
+.car, .car-rim { stroke-linecap: round }
+.car { stroke: var(--lap); stroke-width: 12 }
+.car-rim { stroke: var(--ground); stroke-width: 16 }

@@ -1,0 +1,103 @@
+import test_tabs { BrowserTab, css, open_tab, wait }
+import ./reading { ms_in, number_in, numbers_of, points_of, text_of, trace_of }
+import ./rules/circuits { Circuit }
+import ./rules/point { Point }
+
+with test_tabs
+
+// The stations that the traces show, once it's checked that the map shows the same.
+fn span_of(tab: BrowserTab) -> (F64, F64) {
+  [from, _, length, _] = numbers_of(tab, ".gap svg", "viewBox") else panic("no viewBox")
+  for chart in ["speed", "throttle", "brake"] {
+    box = numbers_of(tab, ".{chart} svg", "viewBox")
+    expect box[0] == from and box[2] == length
+  }
+
+  [left, top, width, height] = numbers_of(tab, ".frame svg", "viewBox") else panic("no viewBox")
+  stations = Circuit.kestrel.track().stations
+  for station in stations[from.to_int_clamped()..(from + length).to_int_clamped()] {
+    expect left < station.position.x < left + width and top < station.position.y < top + height
+  }
+
+  expect max(width, height) < length * 2.0 * 1.07 + 57.0
+  (from, from + length)
+}
+
+test "choosing a corner zooms the map and the traces to it" {
+  tab = open_tab("/")
+  expect span_of(tab) == (0.0, 1527.0) and tab.is_disabled("Zoom out")
+  tab.click("Turn 7 on the map")
+  wait(200ms)
+  expect 0.0 < span_of(tab).0 < 818.0
+  wait(1s)
+  expect span_of(tab) == (818.0, 959.0)
+  tab.click("Whole lap")
+  wait(1s)
+  expect span_of(tab) == (0.0, 1527.0)
+}
+
+test "the wheel zooms about the pointer, and a drag moves along the lap" {
+  tab = open_tab("/")
+  width = tab.bounding_box(css(".plots")).width
+  tab.point_at(css(".plots"), width / 2.0, 100.0)
+  for _ in 0..3 { tab.scroll_by(css(".plots"), 0, -120) }
+  (from, to) = span_of(tab)
+  expect to - from < 1000.0 and ((from + to) / 2.0).is_near(763.5, 2.0)
+
+  tab.pointer_down()
+  tab.point_at(css(".plots"), width / 4.0, 100.0)
+  tab.pointer_up()
+  expect span_of(tab).0.is_near(from + (to - from) / 4.0, 2.0)
+
+  (before, after) = span_of(tab)
+  tab.scroll_by(css(".ground"), 0, -300)
+  expect before < span_of(tab).0 and span_of(tab).1 < after
+}
+
+test "the cursor reads the traces, and puts the cars on the map" {
+  tab = open_tab("/")
+  width = tab.bounding_box(css(".plots")).width
+  tab.point_at(css(".plots"), width * 0.4, 100.0)
+  station = (number_in(text_of(tab, ".cursor-distance").replace(" m", "")) / 2.0).to_int_clamped()
+  expect (station - 611).abs() <= 1
+
+  gap = trace_of(tab, ".running-gap")[station]
+  expect F64(ms_in(text_of(tab, ".gap output"))) == gap
+  for chart in ["speed", "throttle", "brake"] {
+    for lap in ["a", "b"] {
+      shown = number_in(text_of(tab, ".{chart} output.lap-{lap}"))
+      expect shown.is_near(trace_of(tab, ".{chart} polyline.lap-{lap}")[station], 0.55)
+    }
+  }
+
+  // This is on a straight, so B is behind by about its speed times the gap.
+  (a, b) = (car_of(tab, "a"), car_of(tab, "b"))
+  expect a.distance_to(Circuit.kestrel.track().stations[station].position) < 7.0
+  speed = number_in(text_of(tab, ".speed output.lap-b")) / 3.6
+  expect b.x > a.x and a.distance_to(b).is_near(speed * gap / 1000.0, 3.0)
+
+  tab.hover("New laps")
+  expect tab.count(css(".car")) == 0
+}
+
+fn car_of(tab: BrowserTab, lap: Str) -> Point {
+  (x, y) = points_of(tab, ".car.lap-{lap}")[0]
+  Point { x, y }
+}
+
+test "pointing at the map moves the cursor on the traces" {
+  tab = open_tab("/")
+  (line, ground) = (tab.bounding_box(css(".start-line")), tab.bounding_box(css(".ground")))
+  tab.point_at(css(".ground"), line.x - ground.x + 40.0, line.y - ground.y + 4.0)
+  expect 30.0 < number_in(text_of(tab, ".cursor-distance").replace(" m", "")) < 70.0
+}
+
+test "changing circuit in the middle of a zoom shows all of the new one" {
+  tab = open_tab("/")
+  tab.type("Circuit", "Paperclip Quay")
+  tab.click("Turn 10 on the map")
+  wait(100ms)
+  tab.type("Circuit", "Kestrel Crossing")
+  wait(1s)
+  expect span_of(tab) == (0.0, 1527.0)
+}
