@@ -47,14 +47,16 @@ test "the running gap starts at zero and ends at the difference in lap times" {
 
 test "the outcome says which lap is quicker, and by how much" {
   recordings = first_recordings()
-  expect lap_ms(recordings[59].samples) == 73_796 and lap_ms(recordings[23].samples) == 76_214
+  (quick, slow) = (lap_ms(recordings[59].samples), lap_ms(recordings[7].samples))
+  difference = (F64(slow - quick) / 1000.0).to_fixed(3)
 
   tab = open_tab("/")
-  expect tab.texts(css(".lap-a option"))[0] == "1:13.796 · Lap 60 · Chidi"
-  expect tab.value("Lap A") == "59" and tab.value("Lap B") == "23"
-  expect text_of(tab, ".outcome") == "B is 2.418 s slower"
+  expect tab.texts(css(".lap-a option"))[0]
+    == "1:{(F64(quick - 60_000) / 1000.0).to_fixed(3)} · Lap 60 · Chidi"
+  pick(tab, "B", 8)
+  expect text_of(tab, ".outcome") == "B is {difference} s slower"
   tab.click("Swap the laps")
-  expect text_of(tab, ".outcome") == "B is 2.418 s quicker"
+  expect text_of(tab, ".outcome") == "B is {difference} s quicker"
   pick(tab, "A", 5)
   pick(tab, "B", 5)
   expect text_of(tab, ".outcome") == "That's the same lap twice."

@@ -2,6 +2,7 @@
 import test_tabs { BrowserTab, css }
 import ./rules/circuits { Circuit }
 import ./rules/corners { find_corners }
+import ./rules/study { Study }
 import ./rules/telemetry { Recording }
 import ./simulation/drivers { test_laps }
 
@@ -9,6 +10,11 @@ import ./simulation/drivers { test_laps }
 pub fn first_recordings() -> List<Recording> {
   track = Circuit.kestrel.track()
   test_laps(track, find_corners(track), 1)
+}
+
+pub fn first_study() -> Study {
+  track = Circuit.kestrel.track()
+  Study(track, find_corners(track), first_recordings())
 }
 
 pub fn number_in(text: Str) -> F64 {

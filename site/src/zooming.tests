@@ -1,5 +1,5 @@
 import test_tabs { BrowserTab, css, open_tab, wait }
-import ./reading { ms_in, number_in, numbers_of, points_of, text_of, trace_of }
+import ./reading { first_study, ms_in, number_in, numbers_of, points_of, text_of, trace_of }
 import ./rules/circuits { Circuit }
 import ./rules/point { Point }
 
@@ -30,7 +30,7 @@ test "choosing a corner zooms the map and the traces to it" {
   wait(200ms)
   expect 0.0 < span_of(tab).0 < 818.0
   wait(1s)
-  expect span_of(tab) == (818.0, 959.0)
+  expect span_of(tab) == (818.0, F64(first_study().turns[7].section.from))
   tab.click("Whole lap")
   wait(1s)
   expect span_of(tab) == (0.0, 1527.0)
@@ -70,11 +70,11 @@ test "the cursor reads the traces, and puts the cars on the map" {
     }
   }
 
-  // This is on a straight, so B is behind by about its speed times the gap.
+  // This is on a straight that runs to the left, so B is behind by about its speed times the gap.
   (a, b) = (car_of(tab, "a"), car_of(tab, "b"))
   expect a.distance_to(Circuit.kestrel.track().stations[station].position) < 7.0
   speed = number_in(text_of(tab, ".speed output.lap-b")) / 3.6
-  expect b.x > a.x and a.distance_to(b).is_near(speed * gap / 1000.0, 3.0)
+  expect (b.x > a.x) == (gap > 0.0) and a.distance_to(b).is_near(speed * gap.abs() / 1000.0, 3.0)
 
   tab.hover("New laps")
   expect tab.count(css(".car")) == 0

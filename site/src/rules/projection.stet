@@ -122,22 +122,25 @@ fn nearest(track: Track, position: Point, first: Int, last: Int) -> Fix {
   side = (track.stations[segment + 1].position - from).cross(position - from)
   Fix {
     segment,
-    place: F64(segment) + share_along(track, position, segment),
+    place: place_beside(track, position, segment),
     offset: least.copysign(side),
     is_on_road: least <= track.half_width + curb_meters,
   }
 }
 
-// How far a position is from a segment, in meters.
-fn miss(track: Track, position: Point, segment: Int) -> F64 {
-  share = share_along(track, position, segment)
-  track.stations[segment].position.toward(track.stations[segment + 1].position, share)
-    .distance_to(position)
+// The nearest point of a chain of segments sticks and slips at each joint of a bend, which would
+// show as ripples in a gap. This goes by the lines across the road at the two stations instead.
+fn place_beside(track: Track, position: Point, segment: Int) -> F64 {
+  (from, to) = (track.stations[segment], track.stations[segment + 1])
+  past = (position - from.position).dot(from.heading)
+  short = (to.position - position).dot(to.heading)
+  share = if past + short > 0.0 { past / (past + short) } else { 0.5 }
+  (F64(segment) + share.clamp(-0.5, 1.5)).clamp(0.0, F64(track.finish()))
 }
 
-// How far along a segment the nearest point to a position is, from 0 to 1.
-fn share_along(track: Track, position: Point, segment: Int) -> F64 {
-  from = track.stations[segment].position
-  along = track.stations[segment + 1].position - from
-  ((position - from).dot(along) / (spacing * spacing)).clamp(0.0, 1.0)
+// How far a position is from a segment, in meters.
+fn miss(track: Track, position: Point, segment: Int) -> F64 {
+  (from, to) = (track.stations[segment].position, track.stations[segment + 1].position)
+  share = (position - from).dot(to - from) / (spacing * spacing)
+  from.toward(to, share.clamp(0.0, 1.0)).distance_to(position)
 }

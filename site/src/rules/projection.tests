@@ -14,7 +14,7 @@ fn misled_count(track: Track, samples: [Sample]) -> Int {
 
 fn expect_followed(track: Track, samples: [Sample]) {
   for i, fix in project(track, samples) {
-    expect fix.place.is_near(F64(i), 0.25) and not fix.has_changed_road
+    expect fix.place.is_near(F64(i), 0.001) and not fix.has_changed_road
   }
 }
 

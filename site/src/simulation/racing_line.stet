@@ -1,7 +1,7 @@
 // The line that a test driver takes. It's the smoothest one that stays on the road, for someone who
 // minds steering more in some places than in others.
 import ../rules/corners { Corner }
-import ../rules/point { ease }
+import ../rules/point { curvature, ease }
 import ../rules/track { Track, spacing }
 import ./band { Band }
 
@@ -13,6 +13,7 @@ pub data Approach {
   hug: F64 = 0.0,
 }
 
+const drafts = 2
 const edge_margin = 0.9
 const hug_stiffness = 0.00004
 const softest_spring = 0.000001
@@ -24,16 +25,27 @@ const lead_in = 40
 // The line's offset from the center line at each station. There's an approach for each corner.
 pub fn racing_line(track: Track, corners: [Corner], approaches: [Approach]) -> List<F64> {
   limit = track.half_width - edge_margin
-  var wishes = smoothness(track, steering_weights(track, corners, approaches))
-  for n, corner in corners {
-    hug = approaches[n].hug
-    for i in corner.start..=corner.end {
-      edge = limit * hug.sign() * track.stations[i].curvature.sign()
-      wishes.pull(i, edge, hug.abs() * hug_stiffness)
+  weights = steering_weights(track, corners, approaches)
+
+  // Curvature is only estimated well near a known line, so each draft starts from the one before.
+  var offsets = List.filled(track.stations.size, 0.0)
+  for _ in 0..drafts {
+    var wishes = smoothness(track, offsets, weights)
+    for n, corner in corners {
+      hug_edge(edit wishes, track, corner, approaches[n].hug, limit)
     }
+
+    offsets = solve_within(wishes, limit)
   }
 
-  solve_within(wishes, limit)
+  offsets
+}
+
+fn hug_edge(edit wishes: Band, track: Track, corner: Corner, hug: F64, limit: F64) {
+  for i in corner.start..=corner.end {
+    edge = limit * hug.sign() * track.stations[i].curvature.sign()
+    wishes.pull(i, edge, hug.abs() * hug_stiffness)
+  }
 }
 
 // Wherever the line has left the road, a spring pulls it back, and it's solved again. The springs
@@ -69,11 +81,15 @@ fn steering_weights(track: Track, corners: [Corner], approaches: [Approach]) -> 
   weights
 }
 
-// A line's curvature is about the center line's plus the second derivative of its offset.
-fn smoothness(track: Track, weights: [F64]) -> Band {
-  var band = Band(track.stations.size)
+// A line's curvature is about the draft's, plus the second derivative of how far it is from that.
+fn smoothness(track: Track, draft: [F64], weights: [F64]) -> Band {
+  points = List.filled_by(draft.size, i => track.beside(i, draft[i]))
+  var band = Band(draft.size)
   for i in 1..track.finish() {
-    band.bend(i, -track.stations[i].curvature * spacing * spacing, weights[i])
+    step = points[i - 1].distance_to(points[i + 1]) / 2.0
+    bend = curvature(points[i - 1], points[i], points[i + 1]) * step * step
+    straight = draft[i - 1] - 2.0 * draft[i] + draft[i + 1] - bend
+    band.bend(i, straight, weights[i] * (spacing / step).powi(3))
   }
 
   // Every lap begins and ends straight down the middle of the road.
