@@ -9,7 +9,7 @@ import ./simulation/drivers { test_laps }
 // The raw recordings behind the first screen, from which a test works out its own answers.
 pub fn first_recordings() -> List<Recording> {
   track = Circuit.kestrel.track()
-  test_laps(track, find_corners(track), 1)
+  test_laps(track, find_corners(track), [8, 0, 0, 0, 8, 0, 0, 0, 0, 0, 0], 1)
 }
 
 pub fn first_study() -> Study {

@@ -1,5 +1,5 @@
 import test_tabs { BrowserTab, css, open_tab, wait }
-import ./reading { first_study, ms_in, number_in, numbers_of, points_of, text_of, trace_of }
+import ./reading { first_study, ms_in, number_in, numbers_of, pick, points_of, text_of, trace_of }
 import ./rules/circuits { Circuit }
 import ./rules/point { Point }
 
@@ -56,6 +56,8 @@ test "the wheel zooms about the pointer, and a drag moves along the lap" {
 
 test "the cursor reads the traces, and puts the cars on the map" {
   tab = open_tab("/")
+  pick(tab, "A", 3)
+  pick(tab, "B", 8)
   width = tab.bounding_box(css(".plots")).width
   tab.point_at(css(".plots"), width * 0.4, 100.0)
   station = (number_in(text_of(tab, ".cursor-distance").replace(" m", "")) / 2.0).to_int_clamped()
@@ -70,11 +72,13 @@ test "the cursor reads the traces, and puts the cars on the map" {
     }
   }
 
-  // This is on a straight that runs to the left, so B is behind by about its speed times the gap.
-  (a, b) = (car_of(tab, "a"), car_of(tab, "b"))
-  expect a.distance_to(Circuit.kestrel.track().stations[station].position) < 7.0
-  speed = number_in(text_of(tab, ".speed output.lap-b")) / 3.6
-  expect (b.x > a.x) == (gap > 0.0) and a.distance_to(b).is_near(speed * gap.abs() / 1000.0, 3.0)
+  // Each car is where its own recording has it, at the moment when A got to the cursor.
+  laps = first_study().laps
+  (a, b) = (laps[2], laps[7])
+  sample = (a.timing.ms[station] + 25) / 50
+  expect car_of(tab, "a").distance_to(a.samples[sample].position) < 3.0
+  expect car_of(tab, "b").distance_to(b.samples[sample].position) < 3.0
+  expect car_of(tab, "a").distance_to(car_of(tab, "b")) > 10.0
 
   tab.hover("New laps")
   expect tab.count(css(".car")) == 0

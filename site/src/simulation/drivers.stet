@@ -3,6 +3,7 @@ import random { Rng }
 import ../rules/corners { Corner }
 import ../rules/telemetry { Recording }
 import ../rules/track { Track }
+import ./banking { Degrees, banked_grip }
 import ./car { Waypoint }
 import ./mishaps { Mishap, drive_cleanly, drive_with }
 import ./racing_line { Approach, racing_line }
@@ -34,8 +35,14 @@ data Attempt { approach: Approach, grip: F64, exit_throttle: F64 }
 
 data Plan { driver: Driver, attempts: List<Attempt>, mishap: (Mishap, Corner)? = none }
 
-pub fn test_laps(track: Track, corners: [Corner], seed: Int) -> List<Recording> {
-  plan_day(corners, seed).map(plan => record(plan, track, corners))
+// `banking` has an entry for each corner.
+pub fn test_laps(
+  track: Track,
+  corners: [Corner],
+  banking: [Degrees],
+  seed: Int,
+) -> List<Recording> {
+  plan_day(corners, seed).map(plan => record(plan, track, corners, banking))
 }
 
 fn plan_day(corners: [Corner], seed: Int) -> List<Plan> {
@@ -76,8 +83,8 @@ fn attempt(intended: Approach, driver: Driver, edit rng: Rng) -> Attempt {
   }
 }
 
-fn record(plan: Plan, track: Track, corners: [Corner]) -> Recording {
-  route = route_for(plan, track, corners)
+fn record(plan: Plan, track: Track, corners: [Corner], banking: [Degrees]) -> Recording {
+  route = route_for(plan, track, corners, banking)
   samples = match plan.mishap {
     some((mishap, corner)) => drive_with(mishap, corner, track, route)
     none => drive_cleanly(route)
@@ -86,13 +93,17 @@ fn record(plan: Plan, track: Track, corners: [Corner]) -> Recording {
   Recording { driver: plan.driver.title, samples }
 }
 
-fn route_for(plan: Plan, track: Track, corners: [Corner]) -> List<Waypoint> {
+fn route_for(plan: Plan, track: Track, corners: [Corner], banking: [Degrees]) -> List<Waypoint> {
   offsets = racing_line(track, corners, plan.attempts.map(it => it.approach))
   var route = List.filled_by(offsets.size, i => Waypoint { position: track.beside(i, offsets[i]) })
   var from = 0
   for n, corner in corners {
     for i in from..=corner.end { route[i].grip = plan.attempts[n].grip }
     for i in corner.middle..=corner.end { route[i].throttle = plan.attempts[n].exit_throttle }
+    for i in corner.start..=corner.end {
+      route[i].grip *= banked_grip(track, corner, banking[n], i, offsets[i])
+    }
+
     from = corner.end + 1
   }
 
