@@ -6,6 +6,7 @@
   --font-size: 14px;
   --spacing: 3.5px;
   --ground: #0d1413;
+  --asphalt: #262c36;
   --lap-a: #45c8f5;
   --lap-b: #ff9d45;
   --choice: #6fe3a1;
@@ -21,7 +22,7 @@
 }
 .app :is(h1, h2, h3, p) { margin: 0 }
 
-.app > main { display: grid; grid-template: minmax(0, 1fr) / minmax(0, 1fr) }
+.app > main { display: grid; grid-template: minmax(0, 1fr) / minmax(0, 1fr) 31rem }
 .stage { display: grid; grid-template: auto minmax(0, 1fr) / minmax(0, 1fr) }
 
 .top-bar {
@@ -76,3 +77,9 @@
   color: var(--ground);
   font-weight: 700;
 }
+
+.panel { display: grid; grid-template: minmax(0, 1fr) / minmax(0, 1fr); border-inline-start: 1px solid var(--border) }
+.panel-body { display: grid; gap: 0.85rem; grid-template-columns: minmax(0, 1fr); grid-auto-rows: max-content; padding: 1rem; overflow-y: auto }
+.panel h2 { display: flex; align-items: center; gap: 0.55rem; font-size: 1.1rem }
+.panel :is(td, th) { padding: 0.3rem 0.5rem; white-space: nowrap }
+.panel .note { color: var(--muted-foreground); font-size: 0.85rem }

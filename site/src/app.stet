@@ -4,6 +4,7 @@ import widgets/tooltips
 import ./rules/circuits { Circuit }
 import ./state/focus
 import ./state/session
+import ./views/gains { Gains }
 import ./views/map { TrackMap }
 import ./views/pickers { Pickers }
 import ./views/traces { Traces }
@@ -22,6 +23,7 @@ view Page() {
           }
         </Panes>
       </section>
+      <aside class="panel" aria-label="Analysis"><div class="panel-body"><Gains/></div></aside>
     </main>
     <tooltips.Tooltips/>
   </div>

@@ -56,9 +56,9 @@ pub fn Study.new(track: Track, corners: [Corner], recordings: [Recording]) -> St
 
 pub fn Study.ideal_ms(self) -> Int? { ideal_ms(@laps, @sections.all) }
 
-// The turn whose section a station is in.
-pub fn Study.turn_at(self, station: Int) -> Turn {
-  @turns.last_where(turn => turn.section.from <= station) else @turns[0]
+// The turn whose bend is nearest to a station, along the track.
+pub fn Study.turn_near(self, station: Int) -> Turn {
+  @turns.min_by(turn => max(turn.corner.start - station, station - turn.corner.end)) else @turns[0]
 }
 
 pub fn Turn.verdict(self, tolerance: Int) -> Verdict { judge(@lines, @is_flat_out, tolerance) }

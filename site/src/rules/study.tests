@@ -84,7 +84,7 @@ test "a section begins where the first clean lap brakes, and a corner with no br
   study = study_of(four_laps(:classic, 0), extra: early)
   expect study.turns[..3].map(turn => turn.section.from) == [0, 221, 270]
   expect study.turns[..3].map(turn => turn.is_flat_out) == [false, true, true]
-  expect [0, 220, 221, 1527].map(station => study.turn_at(station).number) == [1, 1, 2, 11]
+  expect [0, 195, 197, 1527].map(station => study.turn_near(station).number) == [1, 1, 2, 11]
 }
 
 test "a study with no laps has corners but no times" {

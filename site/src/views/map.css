@@ -27,7 +27,7 @@ polyline { fill: none; stroke-linejoin: round }
 .verge { stroke: #0a100f }
 .edge { stroke: #76818f }
 .curb { stroke: #b9565a; stroke-dasharray: 3 3 }
-.asphalt { stroke: #262c36 }
+.asphalt { stroke: var(--asphalt) }
 .start-line { stroke: white; stroke-width: 2.5; stroke-dasharray: 1.75 1.1 }
 
 .start, .pin { position: absolute; white-space: nowrap }

@@ -6,7 +6,7 @@ import ../rules/study { Turn }
 import ../state/focus
 import ../state/pair
 import ../state/session
-import ./map_laps { Cars, LapPath }
+import ./map_laps { Cars, GainTints, LapPath }
 import ./steering
 
 pub view TrackMap() {
@@ -46,6 +46,7 @@ view Ground() {
         aria-label="A map of {session.day.circuit.title}"
       >
         <Road/>
+        <GainTints/>
         <LapPath lap={pair.b} side={:b}/>
         <LapPath lap={pair.a} side={:a}/>
         if focus.cursor is some(place) { <Cars place={place}/> }

@@ -1,4 +1,12 @@
 polyline { fill: none; stroke-linejoin: round; vector-effect: non-scaling-stroke }
+.tints { transition: opacity 0.25s }
+
+.tints polyline {
+  stroke: color-mix(in oklab, var(--lap) calc(var(--strength) * 100%), var(--asphalt));
+  vector-effect: none;
+}
+
+.faint { opacity: 0.18 }
 .path { stroke: var(--lap); stroke-width: 2; transition: opacity 0.25s }
 .hidden { opacity: 0 }
 .cursor { stroke: white; stroke-width: 1.5 }

@@ -1,14 +1,36 @@
-// What the map shows of the two laps: their paths, and where they are at the cursor.
-import ../drawing/paths { across, points_of }
+// What the map shows of the two laps: which is quicker where, their paths, and where they are at
+// the cursor.
+import ../drawing/paths { across, center_line, points_of }
 import ../rules/lap { Lap }
 import ../state/focus
 import ../state/pair { Side }
 import ../state/session
 
+const tint_stations = 8
+
+// A tint is at its strongest where a lap gains this many milliseconds in its 16 m.
+const full_tint_ms = 45.0
+
+live is_close = focus.span.length() < F64(session.track.finish()) / 2.0
+
+pub view GainTints() {
+  <g class="tints" class.faint={@is_close} stroke-width={session.track.half_width * 1.3}>
+    for n in 0..session.track.finish().ceil_div(tint_stations) {
+      from = n * tint_stations
+      to = min(from + tint_stations, session.track.finish())
+      loss = pair.gaps[to] - pair.gaps[from]
+      <polyline
+        class={if loss > 0 { "lap-a" } else { "lap-b" }}
+        points={center_line(session.track, from, to + 1)}
+        style.--strength={min(F64(loss.abs()) / full_tint_ms, 1.0).pow(0.75)}
+      />
+    }
+  </g>
+}
+
 // A path is only worth drawing from close up, unless it has a shortcut or a reset to show.
 pub view LapPath(lap: Lap, side: Side) {
   live points = points_of(lap.samples.map(sample => sample.position))
-  live is_close = focus.span.length() < F64(session.track.finish()) / 2.0
 
   <polyline
     class="path lap-{side.name}"

@@ -1,0 +1,35 @@
+// Says in words what happened between two laps at one corner.
+import ../rules/sections { Loss }
+import ./words { seconds }
+
+// `exit_speed` is how many km/h faster B is than A at the corner's end.
+pub fn story_of(loss: Loss, exit_speed: F64, straight_meters: Int) -> Text {
+  in_corner = "B {change(loss.entry + loss.exit)} up to the corner’s end"
+  speed = if exit_speed.abs() < 0.05 {
+    "at the same speed"
+  } else {
+    "{exit_speed.abs().to_fixed(1)} km/h {if exit_speed > 0.0 { "faster" } else { "slower" }}"
+  }
+
+  if straight_meters == 0 {
+    return "{in_corner}, and leaves {speed}, straight into the next corner."
+  }
+
+  "{in_corner}, and leaves {speed}. It {change(loss.straight)} on the {straight_meters} m that follow, which counts toward this corner."
+}
+
+fn change(ms: Int) -> Text {
+  if ms == 0 {
+    "matches A"
+  } else if ms > 0 {
+    "loses {seconds(ms)} s"
+  } else {
+    "gains {seconds(ms)} s"
+  }
+}
+
+expect story_of(Loss { entry: -30, exit: 10, straight: 145 }, -6.24, 320)
+  == "B gains 0.020 s up to the corner’s end, and leaves 6.2 km/h slower. It loses 0.145 s on the 320 m that follow, which counts toward this corner."
+
+expect story_of(Loss { entry: 5, exit: -5, straight: 0 }, 0.01, 0)
+  == "B matches A up to the corner’s end, and leaves at the same speed, straight into the next corner."
