@@ -78,8 +78,23 @@
   font-weight: 700;
 }
 
-.panel { display: grid; grid-template: minmax(0, 1fr) / minmax(0, 1fr); border-inline-start: 1px solid var(--border) }
-.panel-body { display: grid; gap: 0.85rem; grid-template-columns: minmax(0, 1fr); grid-auto-rows: max-content; padding: 1rem; overflow-y: auto }
+.panel { display: grid; grid-template: auto minmax(0, 1fr) / minmax(0, 1fr); border-inline-start: 1px solid var(--border) }
+.panel-body { display: grid; margin: 0; gap: 0.85rem; grid-template-columns: minmax(0, 1fr); grid-auto-rows: max-content; padding: 1rem; overflow-y: auto }
 .panel h2 { display: flex; align-items: center; gap: 0.55rem; font-size: 1.1rem }
 .panel :is(td, th) { padding: 0.3rem 0.5rem; white-space: nowrap }
 .panel .note { color: var(--muted-foreground); font-size: 0.85rem }
+.panel > [role=tablist] { padding: 0.55rem 1rem 0 }
+
+.slider { gap: 0.1rem; font-weight: 400 }
+.slider input { width: 100% }
+
+/* A driving line's color goes with its name. A second line of that name gets a neighboring hue. */
+.line { --line: oklch(from var(--kind) l c calc(h + 45 * var(--namesakes))) }
+.kind-classic { --kind: #f2f4f8 }
+.kind-late { --kind: #b18cff }
+.kind-early { --kind: #f5d547 }
+.kind-tight { --kind: #ff6f6f }
+.kind-wide { --kind: #3fd9c4 }
+
+.line-chip { display: inline-flex; align-items: center; gap: 0.35rem; white-space: nowrap }
+.line-chip::before { content: ""; width: 0.8rem; height: 3px; border-radius: 2px; background: var(--line) }

@@ -4,8 +4,8 @@ import widgets/tooltips
 import ./rules/circuits { Circuit }
 import ./state/focus
 import ./state/session
-import ./views/gains { Gains }
 import ./views/map { TrackMap }
+import ./views/panel { Panel }
 import ./views/pickers { Pickers }
 import ./views/traces { Traces }
 
@@ -23,7 +23,7 @@ view Page() {
           }
         </Panes>
       </section>
-      <aside class="panel" aria-label="Analysis"><div class="panel-body"><Gains/></div></aside>
+      <Panel/>
     </main>
     <tooltips.Tooltips/>
   </div>

@@ -1,4 +1,5 @@
 // The points of the map's lines, as SVG wants them.
+import ../rules/lap { Lap }
 import ../rules/point { Point }
 import ../rules/track { Track }
 
@@ -19,4 +20,11 @@ pub fn across(track: Track, place: F64) -> Text {
     track.beside_place(place, -track.half_width),
     track.beside_place(place, track.half_width),
   ])
+}
+
+// The way that a lap took between two stations.
+pub fn driven_line(track: Track, lap: Lap, from: Int, to: Int) -> Text {
+  points_of(
+    List.filled_by(to - from + 1, n => track.beside(from + n, lap.readings[from + n].offset))
+  )
 }

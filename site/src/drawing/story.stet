@@ -1,5 +1,7 @@
-// Says in words what happened between two laps at one corner.
+// Says in words what the figures for a corner mean.
+import ../rules/lines { Line }
 import ../rules/sections { Loss }
+import ../rules/verdict { Verdict, is_quick }
 import ./words { seconds }
 
 // `exit_speed` is how many km/h faster B is than A at the corner's end.
@@ -33,3 +35,22 @@ expect story_of(Loss { entry: -30, exit: 10, straight: 145 }, -6.24, 320)
 
 expect story_of(Loss { entry: 5, exit: -5, straight: 0 }, 0.01, 0)
   == "B matches A up to the corner’s end, and leaves at the same speed, straight into the next corner."
+
+// Says why a corner got its verdict. `lines` has the quickest first.
+pub fn reason_for(verdict: Verdict, lines: [Line], tolerance: Int) -> Text {
+  if verdict == :flat_out {
+    return "Most laps take it without lifting, so there’s nothing here for a player to get right."
+  }
+
+  if verdict == :choice {
+    names = lines.filter(line => is_quick(line, lines, tolerance)).map(line => line.name.text())
+    listed = "{names[..names.size - 1].join(", ")} and {names[names.size - 1]}"
+    return "{listed} are within {seconds(tolerance)} s of each other, counting the straight that follows."
+  }
+
+  match lines {
+    [] => "No line was driven often enough to judge."
+    [_] => "Only one line was driven often enough to judge."
+    [best, next, ..] => "{best.name.text()} beats every other line by at least {seconds(next.ms - best.ms)} s, counting the straight that follows."
+  }
+}

@@ -3,19 +3,40 @@ import ./corners { Corner }
 import ./lap { Lap }
 import ./track { Track }
 
+pub table Kind | title: Str {
+  classic      | "Classic"
+  late         | "Late apex"
+  early        | "Early apex"
+  tight        | "Tight"
+  wide         | "Wide"
+}
+
+// `namesakes` counts the quicker lines of the same kind.
+pub data LineName { kind: Kind, namesakes: Int = 0 }
+
+pub fn LineName.text(self) -> Text {
+  if @namesakes == 0 { @kind.title } else { "{@kind.title} {@namesakes + 1}" }
+}
+
 // Both are measured in half widths of the road. `depth` is how far a lap keeps to the inside, and
 // `lateness` is how much more it does so on the way out than on the way in.
 data Character { depth: F64, lateness: F64 }
 
 // A name for each group of laps. The most ordinary one is the classic line, and each of the others
 // is named for how it differs most from that.
-pub fn name_lines(track: Track, corner: Corner, laps: [Lap], groups: [List<Int>]) -> List<Text> {
-  characters = groups.map(group => median(group.map(i => character_of(track, corner, laps[i]))))
-  classic = characters.min_by(it => oddness(it, characters).ordered_bits()) else return []
-  names = characters.map(it => name_for(it, classic))
-  List.filled_by(names.size, i => {
-    namesakes = names[..i].count(name => name == names[i])
-    if namesakes == 0 { names[i] } else { "{names[i]} {namesakes + 1}" }
+pub fn name_lines(
+  track: Track,
+  corner: Corner,
+  laps: [Lap],
+  groups: [List<Int>],
+) -> List<LineName> {
+  members = groups.map(group => group.map(i => character_of(track, corner, laps[i])))
+  (characters, everyone) = (members.map(group => median(group)), members.flat_map(group => group))
+  classic = characters.min_by(it => oddness(it, everyone).ordered_bits()) else return []
+  kinds = characters.map(it => kind_of(it, classic))
+  List.filled_by(kinds.size, i => LineName {
+    kind: kinds[i],
+    namesakes: kinds[..i].count(it => it == kinds[i]),
   })
 }
 
@@ -42,7 +63,7 @@ fn median(characters: [Character]) -> Character {
   }
 }
 
-// How far a line is from all the others. Between two that are equally odd, the deeper is the more
+// How far a line is from all the laps. Between two that are equally odd, the deeper is the more
 // ordinary, since a racing line clips the inside.
 fn oddness(line: Character, all: [Character]) -> F64 {
   all.sum(
@@ -50,12 +71,12 @@ fn oddness(line: Character, all: [Character]) -> F64 {
   )
 }
 
-fn name_for(line: Character, classic: Character) -> Text {
-  if line == classic { return "Classic" }
+fn kind_of(line: Character, classic: Character) -> Kind {
+  if line == classic { return :classic }
   (deeper, later) = (line.depth - classic.depth, line.lateness - classic.lateness)
   if later.abs() > deeper.abs() {
-    if later > 0.0 { "Late apex" } else { "Early apex" }
+    if later > 0.0 { :late } else { :early }
   } else {
-    if deeper > 0.0 { "Tight" } else { "Wide" }
+    if deeper > 0.0 { :tight } else { :wide }
   }
 }

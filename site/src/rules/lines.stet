@@ -2,7 +2,7 @@
 import ./corners { Corner }
 import ./grouping { group_alike }
 import ./lap { Lap }
-import ./line_names { name_lines }
+import ./line_names { LineName, name_lines }
 import ./sections { Section }
 import ./track { Track }
 
@@ -16,7 +16,7 @@ const fewest_laps = 4
 const margin = 4
 
 pub data Line {
-  name: Text,
+  name: LineName,
   // Positions in the list of laps, with the quickest through this section first.
   laps: List<Int>,
   // The lap that's a quarter of the way down that list. It stands for the line when it's driven

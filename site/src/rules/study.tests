@@ -55,7 +55,7 @@ test "lines are grouped, named and timed with the straight that follows" {
   )
 
   turn = study.turns[0]
-  expect turn.lines.map(line => line.name)
+  expect turn.lines.map(line => line.name.text())
     == ["Late apex", "Classic", "Early apex", "Tight", "Wide"]
   expect turn.lines.map(line => line.ms - turn.section.to * 50) == [30, 110, 300, 400, 500]
   expect turn.lines[0].laps == [10, 9, 11, 8] and turn.lines[0].typical == 9

@@ -1,4 +1,5 @@
 // What a corner asks of the player.
+import ./line_names { LineName }
 import ./lines { Line }
 
 pub table Verdict | title: Str {
@@ -23,7 +24,7 @@ pub fn judge(lines: [Line], is_flat_out: Bool, tolerance: Int) -> Verdict {
 }
 
 fn timed(times: [Int]) -> List<Line> {
-  times.map(ms => Line { name: "", laps: [], typical: 0, ms })
+  times.map(ms => Line { name: LineName { kind: :classic }, laps: [], typical: 0, ms })
 }
 
 expect judge(timed([5000, 5100, 5300]), false, 100) == :choice

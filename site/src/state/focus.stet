@@ -1,4 +1,4 @@
-// What the person is looking at: the stretch in view, the chosen corner and the cursor.
+// What the person is looking at: the topic, the stretch in view, the chosen corner and the cursor.
 import ../rules/point { ease }
 import ../rules/span { Span, whole_lap }
 import ../rules/study { Turn }
@@ -6,8 +6,16 @@ import ./session
 
 const glide_ms = 380.0
 
-// A corner is shown from 100 m before it, so that its braking is in view.
+// The road that's shown beside a corner, in stations.
 const run_up = 50
+const close_margin = 16
+
+pub table Topic | title: Str {
+  time          | "Time"
+  corners       | "Corners"
+}
+
+pub var topic = Topic.time
 
 // This is none for the whole lap, whatever the circuit.
 var zoomed: Span? = none
@@ -43,11 +51,28 @@ pub fn show_whole_lap() {
   glide_to(whole_lap(session.track.finish()))
 }
 
-// Shows a corner with the straight that follows it.
+pub fn open(topic: Topic) {
+  @topic = topic
+  if @turn is some(turn) { show_turn(turn) }
+}
+
+// Goes on to the next corner, or with -1, back to the one before.
+pub fn step(by: Int) {
+  turns = session.study.turns
+  from = @turn_number else (if by > 0 { 0 } else { 1 })
+  show_turn(turns[(from - 1 + by).floor_mod(turns.size)])
+}
+
+// Driving lines need a close look. Time needs the braking and the straight that follows as well.
 pub fn show_turn(turn: Turn) {
   @turn_number = turn.number
-  from = max(turn.corner.start - run_up, 0)
-  glide_to(Span(F64(from), F64(turn.section.to), F64(session.track.finish())))
+  (from, to) = if @topic == :corners {
+    (turn.corner.start - close_margin, turn.corner.end + close_margin)
+  } else {
+    (turn.corner.start - run_up, turn.section.to)
+  }
+
+  glide_to(Span(F64(from), F64(to), F64(session.track.finish())))
 }
 
 action glide_to(target: Span) {

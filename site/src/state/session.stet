@@ -20,4 +20,6 @@ pub live study = Study(@track, @corners, test_laps(@track, @corners, @banking, @
 
 pub fn choose_circuit(circuit: Circuit) { @day.circuit = circuit }
 
+pub fn set_tolerance(ms: Int) { @tolerance = ms }
+
 pub fn drive_new_laps() { @day.number += 1 }

@@ -17,6 +17,7 @@
   width: min(100cqw, 100cqh * var(--shape));
   height: min(100cqh, 100cqw / var(--shape));
 }
+.map > :global(.zoomable-buttons) { inset: 0.6rem auto auto 0.6rem }
 .labels { pointer-events: none }
 .pin { pointer-events: auto }
 .pin[aria-pressed=true] { outline: 2px solid white; outline-offset: 2px }

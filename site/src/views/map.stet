@@ -7,6 +7,7 @@ import ../state/focus
 import ../state/pair
 import ../state/session
 import ./map_laps { Cars, GainTints, LapPath }
+import ./map_lines { DrivingLines, VerdictTints }
 import ./steering
 
 pub view TrackMap() {
@@ -46,13 +47,23 @@ view Ground() {
         aria-label="A map of {session.day.circuit.title}"
       >
         <Road/>
-        <GainTints/>
-        <LapPath lap={pair.b} side={:b}/>
-        <LapPath lap={pair.a} side={:a}/>
+        <Markings/>
         if focus.cursor is some(place) { <Cars place={place}/> }
       </svg>
     </div>
   </div>
+}
+
+view Markings() {
+  if focus.topic != :corners {
+    <GainTints/>
+    <LapPath lap={pair.b} side={:b}/>
+    <LapPath lap={pair.a} side={:a}/>
+  } else if focus.turn is some(turn) {
+    <g class="driving-lines"><DrivingLines turn={turn}/></g>
+  } else {
+    <VerdictTints/>
+  }
 }
 
 // Each section is drawn over those before it, which makes a bridge wherever the track crosses.

@@ -1,0 +1,115 @@
+import test_tabs { BrowserTab, css, open_tab, wait }
+import ./reading { first_study, ms_in, pick, points_of, text_of }
+import ./rules/point { Point }
+
+with test_tabs
+
+fn open_corner(number: Int) -> BrowserTab {
+  tab = open_tab("/")
+  tab.click("Corners")
+  tab.click(css("#corner-{number}"))
+  wait(1s)
+  tab
+}
+
+fn column(tab: BrowserTab, n: Int) -> List<Text> {
+  tab.texts(css(".lines tbody td:nth-child({n})"))
+}
+
+test "the list counts the corners whose two quickest lines are close" {
+  turns = first_study().turns
+  tab = open_tab("/")
+  tab.click("Corners")
+  for tolerance in [150, 20, 500] {
+    tab.type("Equally quick within", "{tolerance}")
+    expected: List<Text> = turns.map(turn => {
+      if turn.number == 2 { return "Asks nothing" }
+      if turn.lines[1].ms - turn.lines[0].ms <= tolerance {
+        "A real choice"
+      } else {
+        "One right line"
+      }
+    })
+
+    choices = expected.count(it => it == "A real choice")
+    expect tab.texts(css(".corner .verdict")) == expected
+    expect text_of(tab, ".headline").starts_with("{choices} of 11 corners reward")
+    expect tab.count(css(".pin.is-choice")) == choices
+  }
+}
+
+test "a corner's table has each line's time in the corner and on the straight" {
+  study = first_study()
+  turn = study.turns[4]
+  clocks = turn.lines.map(line => study.laps[line.typical].timing.ms)
+  corner = clocks.map(ms => ms[turn.section.end] - ms[turn.section.from])
+  straight = clocks.map(ms => ms[turn.section.to] - ms[turn.section.end])
+
+  tab = open_corner(5)
+  expect column(tab, 1) == turn.lines.map(line => line.name.text())
+  expect column(tab, 2) == turn.lines.map(line => "{line.laps.size}")
+  expect column(tab, 3).map(ms_in) == corner.map(ms => ms - corner[0])
+  expect column(tab, 4).map(ms_in) == straight.map(ms => ms - straight[0])
+  totals = column(tab, 5).map(ms_in)
+  expect totals == totals.sorted() and totals == turn.lines.map(line => line.ms - turn.lines[0].ms)
+  expect tab.count(css(".lines .quick")) == totals.count(ms => ms <= 150)
+  expect text_of(tab, ".reason")
+    .starts_with("{column(tab, 1)[0]} and {column(tab, 1)[1]} are within 0.150 s")
+}
+
+test "a corner's best time is the least of the clean laps' times there" {
+  study = first_study()
+  tab = open_corner(1)
+  for turn in study.turns {
+    times = study.laps.filter(lap => lap.incident is none).map(lap => {
+      (lap.timing.ms[turn.section.to] - lap.timing.ms[turn.section.from], lap.number)
+    })
+
+    (ms, number) = times.min() else panic("no clean laps")
+    best = text_of(tab, ".best")
+    expect ms_in(best.words().list()[2]) == ms and best.ends_with("lap {number}")
+    tab.click("Next corner")
+  }
+
+  expect text_of(tab, ".title .turn-number") == "1"
+  tab.click("Previous corner")
+  expect text_of(tab, ".title .turn-number") == "11"
+}
+
+test "the map draws each lap of each line where it was driven" {
+  study = first_study()
+  tab = open_corner(8)
+  for n, line in study.turns[7].lines {
+    group = ".driving-lines > :nth-child({n + 1})"
+    expect tab.count(css("{group}.kind-{line.name.kind.name} polyline")) == line.laps.size
+    for (x, y) in points_of(tab, "{group} .typical") {
+      expect study.laps[line.typical].samples.any(
+        it => it.position.distance_to(Point { x, y }) < 1.5
+      )
+    }
+  }
+}
+
+test "a ringed dot is in the green band just when its line is equally quick" {
+  tab = open_corner(8)
+  band = tab.bounding_box(css(".tolerance"))
+  for n, total in column(tab, 5).map(ms_in) {
+    dot = tab.bounding_box(css(".dot-row:nth-child({n + 2}) .typical"))
+    expect (dot.x + dot.width / 2.0).is_near(band.x + band.width * F64(total) / 150.0, 1.0)
+  }
+}
+
+test "comparing the top two lines shows the same difference under Time" {
+  tab = open_corner(5)
+  pick(tab, "A", 1)
+  behind = column(tab, 5)[1]
+  tab.click("Compare the top two")
+  expect text_of(tab, ".gains tbody tr:has([aria-current]) .total") == behind
+}
+
+test "a flat-out corner says so, and All corners goes back to the list" {
+  tab = open_corner(2)
+  expect text_of(tab, ".reason").starts_with("Most laps take it without lifting")
+  tab.click("All corners")
+  expect tab.count(css(".corner")) == 11 and tab.count(css(".driving-line")) == 0
+}

@@ -1,0 +1,58 @@
+// Every corner's verdict at a glance.
+import ../drawing/words { seconds }
+import ../rules/study { Turn }
+import ../rules/verdict { is_quick }
+import ../state/focus
+import ../state/session
+import ./parts { LineChip, TurnNumber }
+
+pub view CornerList() {
+  live turns = session.study.turns
+  live choices = @turns.count(turn => turn.verdict(session.tolerance) == :choice)
+
+  <h2 class="headline">
+    "{@choices} of {@turns.size} corners {if @choices == 1 { "rewards" } else { "reward" }} more than one line"
+  </h2>
+  <ToleranceSlider/>
+  <ul class="corners">
+    for turn in @turns key turn.number { <li><CornerRow turn={turn}/></li> }
+  </ul>
+}
+
+pub view ToleranceSlider() {
+  <label class="slider">
+    <span>"Equally quick means within " <strong>"{seconds(session.tolerance)} s"</strong></span>
+    <input
+      type="range"
+      aria-label="Equally quick within"
+      aria-valuetext="{seconds(session.tolerance)} seconds"
+      min="20"
+      max="500"
+      step="10"
+      value={session.tolerance}
+      on.input={session.set_tolerance(value)}
+    />
+  </label>
+}
+
+view CornerRow(turn: Turn) {
+  live verdict = turn.verdict(session.tolerance)
+  live quick = turn.lines.filter(line => is_quick(line, turn.lines, session.tolerance))
+
+  <button
+    class="plain corner is-{@verdict.name}"
+    id="corner-{turn.number}"
+    on.click={focus.show_turn(turn)}
+  >
+    <TurnNumber turn={turn}/>
+    <span class="shape">{turn.corner.shape()}</span>
+    <span class="verdict">{@verdict.title}</span>
+    <span class="quick">
+      if @verdict == :flat_out {
+        "Flat out"
+      } else {
+        for i, line in @quick key i { <LineChip name={line.name}/> }
+      }
+    </span>
+  </button>
+}
