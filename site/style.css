@@ -63,8 +63,8 @@
 .turn-number.is-choice { background: var(--verdict); color: var(--ground) }
 .turn-number.is-flat_out { border-style: dashed }
 
-.lap-a { --lap: var(--lap-a) }
-.lap-b { --lap: var(--lap-b) }
+.lap-a { --ink: var(--lap-a) }
+.lap-b { --ink: var(--lap-b) }
 
 .lap-letter {
   display: inline-grid;
@@ -73,7 +73,7 @@
   width: 1.5rem;
   height: 1.5rem;
   border-radius: 0.35rem;
-  background: var(--lap);
+  background: var(--ink);
   color: var(--ground);
   font-weight: 700;
 }
@@ -89,7 +89,7 @@
 .slider input { width: 100% }
 
 /* A driving line's color goes with its name. A second line of that name gets a neighboring hue. */
-.line { --line: oklch(from var(--kind) l c calc(h + 45 * var(--namesakes))) }
+[class*="kind-"] { --ink: oklch(from var(--kind) l c calc(h + 45 * var(--namesakes))) }
 .kind-classic { --kind: #f2f4f8 }
 .kind-late { --kind: #b18cff }
 .kind-early { --kind: #f5d547 }
@@ -97,4 +97,4 @@
 .kind-wide { --kind: #3fd9c4 }
 
 .line-chip { display: inline-flex; align-items: center; gap: 0.35rem; white-space: nowrap }
-.line-chip::before { content: ""; width: 0.8rem; height: 3px; border-radius: 2px; background: var(--line) }
+.line-chip::before { content: ""; width: 0.8rem; height: 3px; border-radius: 2px; background: var(--ink) }

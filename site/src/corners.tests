@@ -1,5 +1,5 @@
 import test_tabs { BrowserTab, css, open_tab, wait }
-import ./reading { first_study, ms_in, pick, points_of, text_of }
+import ./reading { first_study, ms_in, points_of, text_of, trace_of }
 import ./rules/point { Point }
 
 with test_tabs
@@ -90,6 +90,29 @@ test "the map draws each lap of each line where it was driven" {
   }
 }
 
+test "the traces show each line, with its gap counted from the braking point" {
+  study = first_study()
+  turn = study.turns[7]
+  tab = open_corner(8)
+  expect tab.texts(css(".key .line-chip")) == column(tab, 1)
+  totals = column(tab, 5).map(ms_in)
+  for n, line in turn.lines {
+    ink = "polyline.kind-{line.name.kind.name}"
+    speed = study.laps[line.typical].readings[1000].speed * 3.6
+    expect trace_of(tab, ".speed {ink}")[1000].is_near(speed, 0.06)
+    if n == 0 { continue }
+    gaps = trace_of(tab, ".gap {ink}")
+    expect gaps[turn.section.from] == 0.0 and gaps[turn.section.to] == F64(totals[n])
+  }
+
+  tab.hover(css(".plots"))
+  cars = turn.lines.map(line => points_of(tab, ".car.kind-{line.name.kind.name}")[0])
+  expect cars.all(((x, y)) => (x - cars[0].0).hypot(y - cars[0].1) < 15.0)
+  expect tab.count(css(".lap-a.trace")) == 0
+  tab.click("Time")
+  expect tab.count(css(".lap-a.trace")) == 3
+}
+
 test "a ringed dot is in the green band just when its line is equally quick" {
   tab = open_corner(8)
   band = tab.bounding_box(css(".tolerance"))
@@ -101,7 +124,6 @@ test "a ringed dot is in the green band just when its line is equally quick" {
 
 test "comparing the top two lines shows the same difference under Time" {
   tab = open_corner(5)
-  pick(tab, "A", 1)
   behind = column(tab, 5)[1]
   tab.click("Compare the top two")
   expect text_of(tab, ".gains tbody tr:has([aria-current]) .total") == behind

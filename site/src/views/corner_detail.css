@@ -19,10 +19,10 @@ figure { display: grid; gap: 0.3rem; margin: 0 }
   height: 6px;
   translate: -50% -50%;
   border-radius: 50%;
-  background: var(--line);
+  background: var(--ink);
   opacity: 0.7;
 }
 
-.dot-row .typical { opacity: 1; outline: 1.5px solid var(--line); outline-offset: 2px }
+.dot-row .typical { opacity: 1; outline: 1.5px solid var(--ink); outline-offset: 2px }
 .dot-axis span { position: absolute; translate: -50% 0.1rem; color: var(--muted-foreground); font-size: 0.72rem }
 .footer { display: flex; flex-wrap: wrap; align-items: center; justify-content: space-between; gap: 0.5rem }

@@ -111,10 +111,7 @@ view Dots(turn: Turn) {
         style.width="{@scale.percent_of(F64(session.tolerance)) - @zero}%"
       ></div>
       for n, line in turn.lines key n {
-        <div
-          class="dot-row line kind-{line.name.kind.name}"
-          style.--namesakes={line.name.namesakes}
-        >
+        <div class="dot-row kind-{line.name.kind.name}" style.--namesakes={line.name.namesakes}>
           for i, lap in line.laps key i {
             <span
               class.typical={lap == line.typical}

@@ -2,16 +2,16 @@ polyline { fill: none; stroke-linejoin: round; vector-effect: non-scaling-stroke
 .tints { transition: opacity 0.25s }
 
 .tints polyline {
-  stroke: color-mix(in oklab, var(--lap) calc(var(--strength) * 100%), var(--asphalt));
+  stroke: color-mix(in oklab, var(--ink) calc(var(--strength) * 100%), var(--asphalt));
   vector-effect: none;
 }
 
 .faint { opacity: 0.18 }
-.path { stroke: var(--lap); stroke-width: 2; transition: opacity 0.25s }
+.path { stroke: var(--ink); stroke-width: 2; transition: opacity 0.25s }
 .hidden { opacity: 0 }
 .cursor { stroke: white; stroke-width: 1.5 }
 
 /* A car is a line with no length, whose round caps stay the same size at any zoom. */
 .car, .car-rim { stroke-linecap: round }
-.car { stroke: var(--lap); stroke-width: 12 }
+.car { stroke: var(--ink); stroke-width: 12 }
 .car-rim { stroke: var(--ground); stroke-width: 16 }

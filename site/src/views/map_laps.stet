@@ -4,6 +4,7 @@ import ../drawing/paths { across, center_line, points_of }
 import ../rules/lap { Lap }
 import ../state/focus
 import ../state/pair { Side }
+import ../state/racers
 import ../state/session
 
 const tint_stations = 8
@@ -39,14 +40,17 @@ pub view LapPath(lap: Lap, side: Side) {
   />
 }
 
-// Car A is at the cursor, and car B is where it was at that same moment of its own lap.
+// The first car is at the cursor, and the others are where they were at that same moment.
 pub view Cars(place: F64) {
-  live ms = pair.a.timing.ms_at(place)
-
   <polyline class="cursor" points={across(session.track, place)}/>
-  for (side, at) in [(Side.b, pair.b.position_at(@ms)), (Side.a, pair.a.position_at(@ms))]
-      key side {
+  for n in reverse 0..racers.all.size {
+    racer = racers.all[n]
+    at = racers.position_of(racer, place)
     <polyline class="car-rim" points={points_of([at, at])}/>
-    <polyline class="car lap-{side.name}" points={points_of([at, at])}/>
+    <polyline
+      class="car {racer.ink}"
+      style.--namesakes={racer.namesakes}
+      points={points_of([at, at])}
+    />
   }
 }

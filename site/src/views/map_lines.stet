@@ -21,7 +21,7 @@ pub view DrivingLines(turn: Turn) {
   live to = min(turn.corner.end + margin, session.track.finish())
 
   for n, line in turn.lines key n {
-    <g class="driving-line line kind-{line.name.kind.name}" style.--namesakes={line.name.namesakes}>
+    <g class="driving-line kind-{line.name.kind.name}" style.--namesakes={line.name.namesakes}>
       for lap in line.laps {
         <polyline
           class.typical={lap == line.typical}

@@ -9,7 +9,7 @@ pub view TurnNumber(turn: Turn) {
 
 // A line's name, after a stroke of its color.
 pub view LineChip(name: LineName) {
-  <span class="line-chip line kind-{name.kind.name}" style.--namesakes={name.namesakes}>
+  <span class="line-chip kind-{name.kind.name}" style.--namesakes={name.namesakes}>
     {name.text()}
   </span>
 }

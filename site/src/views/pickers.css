@@ -3,11 +3,13 @@
   flex-wrap: wrap;
   align-items: center;
   gap: 0.4rem 0.5rem;
+  min-height: 3.3rem;
   padding: 0.5rem 1rem;
   border-bottom: 1px solid var(--border);
 }
 
+.key { column-gap: 1rem }
 .picker { display: flex; align-items: center; gap: 0.45rem; flex: 0 1 18.5rem; min-width: 0 }
 .picker select { min-width: 0; text-overflow: ellipsis }
-.outcome { margin-inline-start: auto; color: var(--muted-foreground) }
+.outcome { flex: 1; text-align: end; white-space: nowrap; color: var(--muted-foreground) }
 .outcome strong { color: var(--foreground); font-size: 1.25rem }

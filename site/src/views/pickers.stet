@@ -1,11 +1,31 @@
-// The bar where the two laps are chosen.
+// The bar above the map. It chooses the two laps, or names the driving lines that are shown
+// instead.
 import icons { Icon }
 import ../drawing/words { lap_time, seconds }
 import ../rules/lap { Lap }
+import ../rules/study { Turn }
+import ../state/focus
 import ../state/pair { Side }
+import ../state/racers
 import ../state/session
+import ./parts { LineChip }
 
 pub view Pickers() {
+  if racers.are_lines and focus.turn is some(turn) {
+    <LineKey turn={turn}/>
+  } else {
+    <PairPickers/>
+  }
+}
+
+view LineKey(turn: Turn) {
+  <div class="pickers key">
+    <span class="muted">"A good lap on each line through turn {turn.number}:"</span>
+    for n, line in turn.lines key n { <LineChip name={line.name}/> }
+  </div>
+}
+
+view PairPickers() {
   live difference = pair.b.ms() - pair.a.ms()
 
   <div class="pickers">

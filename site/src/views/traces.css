@@ -42,16 +42,16 @@
   white-space: nowrap;
 }
 
-.readout { display: flex; gap: 0.6rem; font-weight: 700 }
-.readout output { color: var(--lap, inherit); min-width: 1.7rem }
+.readout { display: flex; flex-wrap: wrap; gap: 0 0.4rem; font-size: 0.8rem; font-weight: 700 }
+.readout output { color: var(--ink, inherit); min-width: 1.4rem }
 
 svg { display: block; width: 100%; height: 100%; background: rgb(255 255 255 / 0.015) }
 line, polyline { vector-effect: non-scaling-stroke }
 .bend { fill: rgb(255 255 255 / 0.04) }
 .rule { stroke: rgb(255 255 255 / 0.08) }
 .spread { fill: rgb(190 200 220 / 0.17) }
-.lead { fill: var(--lap); opacity: 0.2 }
-.trace { fill: none; stroke: var(--lap); stroke-width: 1.5; stroke-linejoin: round }
+.lead { fill: var(--ink); opacity: 0.2 }
+.trace { fill: none; stroke: var(--ink); stroke-width: 1.5; stroke-linejoin: round }
 .running-gap { stroke: var(--foreground) }
 
 .caption { position: absolute; top: 0; left: -5.6rem; width: 5.3rem; display: grid; line-height: 1.25 }

@@ -1,19 +1,25 @@
-// The gap, speed and pedals of the two laps, against distance.
+// The gap, speed and pedals of the racers, against distance.
 import extra/gestures
 import ../drawing/channels { Channel, area_points, line_points }
 import ../drawing/scale { Scale, scale_around }
 import ../drawing/words { signed_seconds }
 import ../rules/track { spacing, station_meters }
 import ../state/focus
-import ../state/pair
+import ../state/racers { Racer }
 import ../state/session
 import ./steering
 
 // The stations that are in view.
 live along = Scale { low: focus.span.from, high: focus.span.to }
 
-fn in_view(values: [F64]) -> [F64] {
-  values[@along.low.floor().to_int_clamped()..@along.high.ceil().to_int_clamped() + 1]
+const pedal_scale = Scale { low: -12.0, high: 112.0 }
+
+// A scale that fits the part of each trace that's in view.
+fn scale_in_view(traces: [List<F64>], least_range: F64) -> Scale {
+  (from, to) = (@along.low.floor().to_int_clamped(), @along.high.ceil().to_int_clamped())
+  var shown = List<F64>()
+  for trace in traces { shown.extend(trace[from..to + 1]) }
+  scale_around(shown, least_range)
 }
 
 pub view Traces() {
@@ -72,30 +78,39 @@ view SectionStrip() {
 }
 
 view GapChart() {
-  live gaps = pair.gaps.map(ms => F64(ms))
-  live scale = scale_around(in_view(@gaps), 40.0)
-  live ticks = @scale.ticks(4).map(ms => (ms, signed_seconds(ms.round().to_int_clamped())))
+  live chasers: List<Racer> = racers.all[1..]
+  live gaps = @chasers.map(racer => racers.gaps_of(racer).map(ms => F64(ms)))
+  live level = List.filled(session.track.stations.size, 0.0)
+  live scale = scale_in_view(if racers.are_lines { @gaps + [@level] } else { @gaps }, 40.0)
+  live ticks = @scale.ticks(4).map(ms => (ms, signed_ms(ms)))
+  live unit = if racers.are_lines { "to best" } else { "B − A" }
 
-  <Chart name="gap" title="Gap" unit="B − A" scale={@scale} ticks={@ticks}>
-    <polygon class="lead lap-a" points={area_points(@gaps.map(ms => max(ms, 0.0)))}/>
-    <polygon class="lead lap-b" points={area_points(@gaps.map(ms => min(ms, 0.0)))}/>
-    <polyline class="trace running-gap" points={line_points(@gaps)}/>
+  <Chart name="gap" title="Gap" unit={@unit} scale={@scale} ticks={@ticks}>
+    if racers.are_lines {
+      <line
+        class="trace {racers.all[0].ink}"
+        x1={@along.low}
+        x2={@along.high}
+        style.--namesakes="0"
+      />
+      <Lines of={@chasers} values={@gaps}/>
+    } else {
+      <polygon class="lead lap-a" points={area_points(@gaps[0].map(ms => max(ms, 0.0)))}/>
+      <polygon class="lead lap-b" points={area_points(@gaps[0].map(ms => min(ms, 0.0)))}/>
+      <polyline class="trace running-gap" points={line_points(@gaps[0])}/>
+    }
     view readout(station) {
-      <output aria-live="off">{signed_seconds(pair.gaps[station])}</output>
+      <Readings of={@chasers} texts={@gaps.map(gaps => signed_ms(gaps[station]))}/>
     }
   </Chart>
 }
 
-view ChannelChart(channel: Channel) {
-  live a = channel.values(pair.a)
-  live b = channel.values(pair.b)
-  live spread = channel.spread(session.study.laps, session.study.ranking)
-  live scale = if channel == :speed {
-    scale_around(in_view(@a) + in_view(@b), 20.0)
-  } else {
-    Scale { low: -12.0, high: 112.0 }
-  }
+fn signed_ms(ms: F64) -> Text { signed_seconds(ms.round().to_int_clamped()) }
 
+view ChannelChart(channel: Channel) {
+  live values = racers.all.map(racer => channel.values(session.study.laps[racer.lap]))
+  live spread = channel.spread(session.study.laps, session.study.ranking)
+  live scale = if channel == :speed { scale_in_view(@values, 20.0) } else { pedal_scale }
   live ticks = @scale.ticks(if channel == :speed { 5 } else { 2 }).map(it => (it, it.to_fixed(0)))
 
   <Chart
@@ -106,13 +121,30 @@ view ChannelChart(channel: Channel) {
     ticks={@ticks}
   >
     <polygon class="spread" points={@spread.points()}/>
-    <polyline class="trace lap-b" points={line_points(@b)}/>
-    <polyline class="trace lap-a" points={line_points(@a)}/>
+    <Lines of={racers.all} values={@values}/>
     view readout(station) {
-      <output class="lap-a" aria-live="off">{@a[station].to_fixed(0)}</output>
-      <output class="lap-b" aria-live="off">{@b[station].to_fixed(0)}</output>
+      <Readings of={racers.all} texts={@values.map(values => values[station].to_fixed(0))}/>
     }
   </Chart>
+}
+
+// The first racer is drawn last, so that it's on top.
+view Lines(of: [Racer], values: [List<F64>]) {
+  for n in reverse 0..of.size {
+    <polyline
+      class="trace {of[n].ink}"
+      style.--namesakes={of[n].namesakes}
+      points={line_points(values[n])}
+    />
+  }
+}
+
+view Readings(of: [Racer], texts: [Text]) {
+  for n, racer in of key n {
+    <output class={racer.ink} style.--namesakes={racer.namesakes} aria-live="off">
+      {texts[n]}
+    </output>
+  }
 }
 
 // Its children are drawn in stations and values, so a zoom only has to change the viewBox.
