@@ -13,6 +13,7 @@ const close_margin = 16
 pub table Topic | title: Str {
   time          | "Time"
   corners       | "Corners"
+  laps          | "Laps"
 }
 
 pub var topic = Topic.time

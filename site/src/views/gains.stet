@@ -70,7 +70,7 @@ view Warnings() {
     incident = lap.incident else continue
     turn = session.study.turn_near(incident.station)
     <p class="alert warning">
-      "Lap {letter} has a {incident.offense.name} at turn {turn.number}, so it’s left out of the best times."
+      "Lap {letter} has a {incident.offense.name} at turn {turn.number}, so it’s left out of the best times. Its traces are filled in wherever it missed the track."
     </p>
   }
 }

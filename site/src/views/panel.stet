@@ -4,6 +4,7 @@ import ../state/focus { Topic }
 import ./corner_detail { CornerDetail }
 import ./corner_list { CornerList }
 import ./gains { Gains }
+import ./laps { Laps }
 
 pub view Panel() {
   <aside class="panel" aria-label="Analysis">
@@ -19,6 +20,7 @@ pub view Panel() {
     <tabs.Panel id="topics" class="panel-body">
       match focus.topic {
         :time => <Gains/>
+        :laps => <Laps/>
         :corners => if focus.turn is some(turn) {
           <CornerDetail turn={turn}/>
         } else {

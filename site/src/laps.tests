@@ -1,0 +1,71 @@
+import test_tabs { BrowserTab, css, open_tab, wait }
+import ./reading { first_recordings, first_study, ms_in, points_of, text_of }
+
+with test_tabs
+
+fn open_laps() -> BrowserTab {
+  tab = open_tab("/")
+  tab.click("Laps")
+  tab
+}
+
+fn column(tab: BrowserTab, n: Int) -> List<Text> { tab.texts(css(".laps tbody td:nth-child({n})")) }
+
+// The numbers in buttons such as "Lap 12: reset, T3".
+fn left_out(tab: BrowserTab) -> List<Int> {
+  tab.texts(css(".left-out button")).map(text => ms_in(text.cut(':').0.replace("Lap ", "")))
+}
+
+test "the best times leave out the laps with incidents, even the quickest of all" {
+  times = first_recordings().map(it => it.samples[it.samples.size - 1].ms)
+  tab = open_laps()
+  unfair = left_out(tab)
+  fair = List
+    .filled_by(60, i => i + 1)
+    .filter(lap => not unfair.has(lap))
+    .sorted_by(lap => times[lap - 1])
+  best = times[fair[0] - 1]
+  expect unfair.size == 6 and unfair.any(lap => times[lap - 1] < best)
+
+  records = tab.texts(css(".records dd"))
+  expect ms_in(records[0]) == best and records[2] == "54 of 60"
+  expect column(tab, 1)[..3] == ["1", "2", "3"]
+  expect column(tab, 2)[..54].map(ms_in) == fair
+  expect column(tab, 4)[..54].map(ms_in) == fair.map(lap => times[lap - 1])
+  expect column(tab, 5)[..54].map(ms_in) == fair.map(lap => times[lap - 1] - best)
+
+  // Sorted by time alone, the shortcut comes first, but it has no rank.
+  tab.click(css(".laps th button", text: "Time"))
+  expect column(tab, 1)[0] == "–" and column(tab, 5)[0] == "shortcut"
+}
+
+test "the best of every corner adds up the clean laps' least times" {
+  study = first_study()
+  tab = open_laps()
+  unfair = left_out(tab)
+  clocks = study.laps.filter(lap => not unfair.has(lap.number)).map(lap => lap.timing.ms)
+  ideal = study.sections.all.sum(it => clocks.map(ms => ms[it.to] - ms[it.from]).min() else 0)
+  expect ms_in(tab.texts(css(".records dd"))[1]) == ideal
+}
+
+test "a lap is chosen from its row" {
+  tab = open_laps()
+  third = ms_in(column(tab, 2)[2])
+  tab.click("Make lap {third} B")
+  expect tab.value("Lap B") == "{third - 1}" and tab.value("Lap A") == "59"
+  expect text_of(tab, ".outcome") == "B is {column(tab, 5)[2].replace("+", "")} s slower"
+}
+
+test "choosing a lap that was left out shows its own path at that corner" {
+  set_time_limit(120s)
+  recordings = first_recordings()
+  tab = open_laps()
+  for n, label in tab.texts(css(".left-out button")) {
+    tab.click(label)
+    wait(500ms)
+    samples = recordings[left_out(tab)[n] - 1].samples
+    path = points_of(tab, ".path.lap-b")
+    expect path.size == samples.size and path[500].0.is_near(samples[500].position.x, 0.01)
+    expect label.ends_with(text_of(tab, ".sections [aria-pressed=true]"))
+  }
+}
