@@ -1,5 +1,6 @@
 import icons { Icon }
 import extra/panes { Pane, Panes }
+import widgets/dialog
 import widgets/tooltips
 import ./rules/circuits { Circuit }
 import ./state/focus
@@ -26,6 +27,7 @@ view Page() {
       <Panel/>
     </main>
     <tooltips.Tooltips/>
+    <dialog.ConfirmDialog/>
   </div>
 }
 

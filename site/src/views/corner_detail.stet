@@ -10,6 +10,7 @@ import ../rules/track { station_meters }
 import ../state/focus
 import ../state/pair
 import ../state/session
+import ./banking { BankingSlider }
 import ./corner_list { ToleranceSlider }
 import ./parts { LineChip, TurnNumber }
 
@@ -31,8 +32,9 @@ pub view CornerDetail(turn: Turn) {
     <LineTable turn={turn}/>
     <Dots turn={turn}/>
   }
-  <ToleranceSlider/>
   <Footer turn={turn}/>
+  <BankingSlider key={turn.number} turn={turn}/>
+  <ToleranceSlider/>
 }
 
 view Stepper() {

@@ -14,5 +14,6 @@
 .corner:hover { background: var(--muted) }
 .corner > :global(.turn-number) { grid-row: span 2 }
 .shape { font-weight: 600 }
+.shape span { font-weight: 400 }
 .verdict { color: var(--verdict); font-size: 0.85rem }
 .quick { grid-column: 2 / -1; display: flex; flex-wrap: wrap; gap: 0 0.8rem; color: var(--muted-foreground); font-size: 0.82rem }

@@ -4,6 +4,7 @@ import ../rules/study { Turn }
 import ../rules/verdict { is_quick }
 import ../state/focus
 import ../state/session
+import ./banking { RestoreButton }
 import ./parts { LineChip, TurnNumber }
 
 pub view CornerList() {
@@ -17,6 +18,7 @@ pub view CornerList() {
   <ul class="corners">
     for turn in @turns key turn.number { <li><CornerRow turn={turn}/></li> }
   </ul>
+  <RestoreButton/>
 }
 
 pub view ToleranceSlider() {
@@ -37,6 +39,7 @@ pub view ToleranceSlider() {
 
 view CornerRow(turn: Turn) {
   live verdict = turn.verdict(session.tolerance)
+  live banking = session.banking[turn.number - 1]
   live quick = turn.lines.filter(line => is_quick(line, turn.lines, session.tolerance))
 
   <button
@@ -45,7 +48,10 @@ view CornerRow(turn: Turn) {
     on.click={focus.show_turn(turn)}
   >
     <TurnNumber turn={turn}/>
-    <span class="shape">{turn.corner.shape()}</span>
+    <span class="shape">
+      {turn.corner.shape()}
+      if @banking > 0 { <span class="muted">", banked {@banking}°"</span> }
+    </span>
     <span class="verdict">{@verdict.title}</span>
     <span class="quick">
       if @verdict == :flat_out {

@@ -1,0 +1,53 @@
+import test_tabs { BrowserTab, css, open_blank_tab, open_tab }
+import ./reading { ms_in, text_of }
+
+with test_tabs
+
+fn open_corner(tab: BrowserTab, number: Int) {
+  tab.click("Corners")
+  tab.click("Turn {number} on the map")
+}
+
+fn wide_line_ms(tab: BrowserTab) -> Int {
+  ms_in(text_of(tab, ".lines tbody tr:has(.kind-wide) td:last-child"))
+}
+
+test "banking a corner opens up its wide line, and is kept after a reload" {
+  set_time_limit(120s)
+  tab = open_tab("/")
+  open_corner(tab, 9)
+  expect text_of(tab, ".title .verdict") == "One right line" and wide_line_ms(tab) > 400
+  tab.type("Banking", "12")
+  expect text_of(tab, ".title .verdict") == "A real choice" and wide_line_ms(tab) < 100
+
+  tab.click("Next corner")
+  expect text_of(tab, ".banking strong") == "0°"
+  tab.reload()
+  open_corner(tab, 9)
+  expect text_of(tab, ".banking strong") == "12°" and wide_line_ms(tab) < 100
+}
+
+test "banking belongs to one circuit, and restoring it asks first" {
+  set_time_limit(120s)
+  tab = open_tab("/")
+  open_corner(tab, 1)
+  tab.type("Banking", "2")
+  tab.type("Circuit", "Long Meadow")
+  expect not tab.is_visible("Restore the original banking")
+  tab.type("Circuit", "Kestrel Crossing")
+  tab.click("Restore the original banking")
+  tab.press("escape")
+  expect tab.texts(css(".corner .shape"))[0] == "Left-hander, banked 2°"
+  tab.click("Restore the original banking")
+  tab.click("Undo it")
+  expect tab.texts(css(".corner .shape"))[..2] == ["Left-hander, banked 8°", "Right kink"]
+  expect not tab.is_visible("Restore the original banking")
+}
+
+test "a saved design that makes no sense is ignored" {
+  tab = open_blank_tab()
+  tab.store(:local, "design", `{"changes":[{"circuit":"kestrel","turn":1,"banking":900}]}`)
+  tab.visit("/")
+  open_corner(tab, 1)
+  expect text_of(tab, ".banking strong") == "8°"
+}

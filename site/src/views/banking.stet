@@ -1,0 +1,52 @@
+// The controls that change the circuit.
+import widgets/dialog
+import ../rules/study { Turn }
+import ../simulation/banking { Degrees, steepest_banking }
+import ../state/design
+import ../state/session
+
+// Driving the laps again takes a moment, so it waits until the slider is let go.
+pub view BankingSlider(turn: Turn) {
+  var dragged_to: Int? = none
+  live banking: Int = session.banking[turn.number - 1]
+  live shown = @dragged_to else @banking
+
+  fn finish_at(degrees: Int) {
+    @dragged_to = none
+    if Degrees.of(degrees) is some(banking) {
+      design.bank(session.day.circuit, turn.number, banking)
+    }
+  }
+
+  <label class="slider banking">
+    <span>"Bank the outside by " <strong>"{@shown}°"</strong></span>
+    <input
+      type="range"
+      aria-label="Banking"
+      min="0"
+      max={steepest_banking}
+      value={@shown}
+      on.input={@dragged_to = value}
+      on.change={finish_at(value)}
+      on.blur={@dragged_to = none}
+    />
+    <small>"The longer way round gets more grip, and the same laps are driven again."</small>
+  </label>
+}
+
+pub view RestoreButton() {
+  fn restore() {
+    circuit = copy session.day.circuit
+    if await dialog.confirm(
+      "Undo your banking on {circuit.title}?",
+      accept: "Undo it",
+      is_destructive: true,
+    ) {
+      design.restore(circuit)
+    }
+  }
+
+  if design.is_changed(session.day.circuit) {
+    <button on.click={await restore()}>"Restore the original banking"</button>
+  }
+}
