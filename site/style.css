@@ -99,3 +99,6 @@
 
 .line-chip { display: inline-flex; align-items: center; gap: 0.35rem; white-space: nowrap }
 .line-chip::before { content: ""; width: 0.8rem; height: 3px; border-radius: 2px; background: var(--ink) }
+
+.help { width: 52rem; max-width: calc(100vw - 2rem) }
+.help .columns { margin-block: 1rem }

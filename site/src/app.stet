@@ -5,6 +5,7 @@ import widgets/tooltips
 import ./rules/circuits { Circuit }
 import ./state/focus
 import ./state/session
+import ./views/commands
 import ./views/map { TrackMap }
 import ./views/panel { Panel }
 import ./views/pickers { Pickers }
@@ -13,7 +14,7 @@ import ./views/traces { Traces }
 const stage_panes = [Pane { label: "Map", least: 160 }, Pane { label: "Traces", least: 260 }]
 
 view Page() {
-  <div class="app dark">
+  <div class="app dark" on.keydown={commands.press(event)}>
     <TopBar/>
     <main>
       <section class="stage" aria-label="Track and traces">
@@ -26,6 +27,7 @@ view Page() {
       </section>
       <Panel/>
     </main>
+    <commands.Help/>
     <tooltips.Tooltips/>
     <dialog.ConfirmDialog/>
   </div>
@@ -48,5 +50,13 @@ view TopBar() {
       "{session.track.meters().with_commas()} m · {session.study.turns.size} corners · {session.study.laps.size} laps from test day {session.day.number}"
     </p>
     <button on.click={session.drive_new_laps()}><Icon name={icons.dices}/>"New laps"</button>
+    <button
+      class="ghost icon"
+      aria-label="How it works"
+      data-tip="How it works"
+      on.click={commands.show_help()}
+    >
+      <Icon name={icons.circle_help}/>
+    </button>
   </header>
 }

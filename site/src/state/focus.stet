@@ -20,6 +20,7 @@ pub var topic = Topic.time
 
 // This is none for the whole lap, whatever the circuit.
 var zoomed: Span? = none
+var destination: Span? = none
 var turn_number: Int? = none
 
 // The place on the lap that's pointed at, in stations.
@@ -37,14 +38,25 @@ pub fn reset() {
 
 pub fn point_at(place: F64?) { @cursor = place }
 
+// Moves the cursor by a share of the view. If it wasn't in view, it appears in the middle.
+pub fn nudge_cursor(share: F64) {
+  @cursor = if @cursor is some(place) and @span.holds(place) {
+    (place + share * @span.length()).clamp(@span.from, @span.to)
+  } else {
+    @span.place_at(0.5)
+  }
+}
+
 // Follows a gesture, which takes over from any glide.
 pub fn show(span: Span) {
   glide_to.stop()
   @zoomed = span
 }
 
+// A second press during a glide zooms on from where that was going.
 pub fn zoom_by(factor: F64) {
-  if factor == 0.0 { show_whole_lap() } else { glide_to(@span.zoomed(factor, @span.place_at(0.5))) }
+  from = if glide_to.running { @destination else @span } else { @span }
+  if factor == 0.0 { show_whole_lap() } else { glide_to(from.zoomed(factor, from.place_at(0.5))) }
 }
 
 pub fn show_whole_lap() {
@@ -79,7 +91,7 @@ pub fn show_turn(turn: Turn) {
 action glide_to(target: Span) {
   restart if running
 
-  @cursor = none
+  (@destination, @cursor) = (target, none)
   if not Window.matches_media("(prefers-reduced-motion: reduce)") {
     start = copy @span
     began = await Window.next_frame()

@@ -18,6 +18,7 @@
   height: min(100cqh, 100cqw / var(--shape));
 }
 .map > :global(.zoomable-buttons) { inset: 0.6rem auto auto 0.6rem }
+.replay { position: absolute; top: 0.6rem; left: 7.8rem }
 .labels { pointer-events: none }
 .pin { pointer-events: auto }
 .pin[aria-pressed=true] { outline: 2px solid white; outline-offset: 2px }

@@ -1,10 +1,12 @@
 // The drawing of the track. Its SVG is in meters, and its labels are laid over that.
+import icons { Icon }
 import extra/gestures
 import extra/zoomable/buttons
 import ../drawing/paths { across, center_line }
 import ../rules/study { Turn }
 import ../state/focus
 import ../state/pair
+import ../state/replay
 import ../state/session
 import ./map_laps { Cars, GainTints, LapPath }
 import ./map_lines { DrivingLines, VerdictTints }
@@ -17,12 +19,26 @@ pub view TrackMap() {
       <StartLabel/>
       for turn in session.study.turns key turn.number { <Pin turn={turn}/> }
     </div>
+    <ReplayButton/>
     <buttons.Buttons
       can_zoom_in={focus.span.can_zoom_in()}
       can_zoom_out={focus.span.can_zoom_out()}
       on.zoom={focus.zoom_by(value)}
     />
   </div>
+}
+
+view ReplayButton() {
+  <button class="replay primary" on.click={replay.toggle()}>
+    <Icon name={if replay.is_playing { icons.pause } else { icons.play }}/>
+    if not replay.is_playing {
+      "Replay"
+    } else if replay.rate > 1.0 {
+      "Pause ({replay.rate.to_fixed(0)}×)"
+    } else {
+      "Pause"
+    }
+  </button>
 }
 
 view Ground() {
@@ -37,7 +53,7 @@ view Ground() {
     }
     on.pointerup={if @pointers.lift(event) { steering.point_on_map(event) }}
     on.pointercancel={@pointers.cancel(event)}
-    on.pointerleave={if not event.touch { focus.point_at(none) }}
+    on.pointerleave={if not event.touch { replay.point_at(none) }}
     on.wheel.prevent={steering.move_map(gestures.wheel(event, always_zooms: true), event)}
   >
     <div class="frame">

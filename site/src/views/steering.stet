@@ -4,6 +4,7 @@ import ../drawing/frame { frame_around }
 import ../rules/point { Point }
 import ../rules/track { spacing }
 import ../state/focus
+import ../state/replay
 import ../state/session
 
 pub live frame = frame_around(session.track, focus.span.from, focus.span.to)
@@ -12,7 +13,7 @@ pub live frame = frame_around(session.track, focus.span.from, focus.span.to)
 const pointing_pixels = 40.0
 
 pub fn point_on_traces(event: PointerEvent) {
-  focus.point_at(focus.span.place_at((event.x / event.width).clamp(0.0, 1.0)))
+  replay.point_at(focus.span.place_at((event.x / event.width).clamp(0.0, 1.0)))
 }
 
 pub fn move_traces(motion: Motion, width: F64) {
@@ -25,7 +26,7 @@ pub fn point_on_map(event: PointerEvent) {
   point = @frame.point_under(Point { x: event.x, y: event.y }, box)
   station = nearest_in_view(point)
   meters = session.track.stations[station].position.distance_to(point) - session.track.half_width
-  focus.point_at(
+  replay.point_at(
     if meters * @frame.pixels_a_meter(box) < pointing_pixels { F64(station) } else { none }
   )
 }

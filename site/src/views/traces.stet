@@ -6,6 +6,7 @@ import ../drawing/words { signed_seconds }
 import ../rules/track { spacing, station_meters }
 import ../state/focus
 import ../state/racers { Racer }
+import ../state/replay
 import ../state/session
 import ./steering
 
@@ -36,7 +37,7 @@ pub view Traces() {
       }
       on.pointerup={if @pointers.lift(event) { steering.point_on_traces(event) }}
       on.pointercancel={@pointers.cancel(event)}
-      on.pointerleave={if not event.touch { focus.point_at(none) }}
+      on.pointerleave={if not event.touch { replay.point_at(none) }}
       on.wheel.prevent={steering.move_traces(
         gestures.wheel(event, always_zooms: true),
         event.width,
