@@ -102,3 +102,18 @@
 
 .help { width: 52rem; max-width: calc(100vw - 2rem) }
 .help .columns { margin-block: 1rem }
+
+/* On a narrow screen the panel goes below the traces, and the whole page scrolls. */
+@media (max-width: 999px) {
+  .app { height: auto }
+  .app > main { grid-template: max(42rem, 82dvh) auto / minmax(0, 1fr) }
+  .panel { border: 0; border-top: 1px solid var(--border) }
+  .top-bar { flex-wrap: wrap }
+}
+
+@media (max-width: 600px) {
+  .top-bar { column-gap: 0.5rem }
+  .top-bar h1 { flex: 1 0 40% }
+  .top-bar .facts { font-size: 0.78rem; flex-basis: 40% }
+  .panel :is(td, th) { padding-inline: 0.25rem }
+}

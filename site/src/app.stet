@@ -49,7 +49,9 @@ view TopBar() {
     <p class="facts muted">
       "{session.track.meters().with_commas()} m · {session.study.turns.size} corners · {session.study.laps.size} laps from test day {session.day.number}"
     </p>
-    <button on.click={session.drive_new_laps()}><Icon name={icons.dices}/>"New laps"</button>
+    <button on.click={session.drive_new_laps()}>
+      <Icon name={icons.dices}/><span>"New laps"</span>
+    </button>
     <button
       class="ghost icon"
       aria-label="How it works"

@@ -15,3 +15,15 @@ test "another circuit and another day's laps can be chosen" {
   expect tab.texts(css(".facts")) == ["3,390 m · 10 corners · 60 laps from test day 2"]
   expect tab.count(css(".pin")) == 10
 }
+
+test "every topic fits a phone" {
+  set_time_limit(120s)
+  tab = open_tab("/")
+  tab.resize(390, 800)
+  tab.click("T8")
+  for topic in ["Time", "Corners", "Laps"] {
+    tab.click(topic)
+    expect not tab.overflows_horizontally(css("html"))
+    expect tab.bounding_box(css(".panel table")).width < 390.0
+  }
+}

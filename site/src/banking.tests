@@ -18,7 +18,7 @@ test "banking a corner opens up its wide line, and is kept after a reload" {
   open_corner(tab, 9)
   expect text_of(tab, ".title .verdict") == "One right line" and wide_line_ms(tab) > 400
   tab.type("Banking", "12")
-  expect text_of(tab, ".title .verdict") == "A real choice" and wide_line_ms(tab) < 100
+  expect text_of(tab, ".title .verdict") == "Real choice" and wide_line_ms(tab) < 100
 
   tab.click("Next corner")
   expect text_of(tab, ".banking strong") == "0°"

@@ -25,13 +25,13 @@ test "the list counts the corners whose two quickest lines are close" {
     expected: List<Text> = turns.map(turn => {
       if turn.number == 2 { return "Asks nothing" }
       if turn.lines[1].ms - turn.lines[0].ms <= tolerance {
-        "A real choice"
+        "Real choice"
       } else {
         "One right line"
       }
     })
 
-    choices = expected.count(it => it == "A real choice")
+    choices = expected.count(it => it == "Real choice")
     expect tab.texts(css(".corner .verdict")) == expected
     expect text_of(tab, ".headline").starts_with("{choices} of 11 corners reward")
     expect tab.count(css(".pin.is-choice")) == choices

@@ -3,7 +3,7 @@ import ./line_names { LineName }
 import ./lines { Line }
 
 pub table Verdict | title: Str {
-  choice          | "A real choice"
+  choice          | "Real choice"
   one_line        | "One right line"
   flat_out        | "Asks nothing"
 }

@@ -24,7 +24,7 @@ pub view CornerDetail(turn: Turn) {
       <TurnNumber turn={turn}/>{turn.corner.shape()}<span class="verdict">{@verdict.title}</span>
     </h2>
     <p class="note">
-      "{turn.corner.degrees().to_fixed(0)}°, down to a radius of {turn.corner.tightest_radius.to_fixed(0)} m, with {@straight_meters} m of straight after it"
+      "{turn.corner.degrees().to_fixed(0)}°, down to a radius of {turn.corner.tightest_radius.to_fixed(0)} m, and charged for the next {@straight_meters} m"
     </p>
   </div>
   <p class="reason">{reason_for(@verdict, turn.lines, session.tolerance)}</p>

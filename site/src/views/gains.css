@@ -1,4 +1,4 @@
-.story { display: grid; gap: 0.4rem; align-content: start; min-height: 6.4rem }
+.story { display: grid; gap: 0.4rem; align-content: start; min-height: 5.4rem }
 .story small { margin-inline-start: auto; color: var(--muted-foreground); font-size: 0.8rem; font-weight: 400 }
 
 .change, .total, .note span { color: var(--ink, var(--muted-foreground)) }
@@ -9,3 +9,7 @@
 
 .sum { display: flex; justify-content: space-between; align-items: baseline; padding-inline: 0.5rem }
 .sum strong { font-size: 1.1rem }
+
+@media (max-width: 600px) {
+  .meter { display: none }
+}

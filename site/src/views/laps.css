@@ -2,9 +2,9 @@
 .records dt { color: var(--muted-foreground); font-size: 0.85rem; font-weight: 400 }
 .records dd { margin: 0; font-size: 1.35rem; font-weight: 650 }
 
-.left-out { display: flex; flex-wrap: wrap; gap: 0.35rem }
-.left-out p { width: 100%; max-width: none }
-.left-out button { flex: 1 0 30%; padding-inline: 0.3rem }
+.left-out { display: grid; grid-template-columns: repeat(auto-fill, minmax(9rem, 1fr)); gap: 0.35rem }
+.left-out p { grid-column: 1 / -1; max-width: none }
+.left-out button { padding-inline: 0.3rem }
 
 .laps { max-height: max(24rem, 100dvh - 19.5rem) }
 .struck { color: var(--muted-foreground); text-decoration: line-through }

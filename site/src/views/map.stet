@@ -4,6 +4,7 @@ import extra/gestures
 import extra/zoomable/buttons
 import ../drawing/paths { across, center_line }
 import ../rules/study { Turn }
+import ../rules/verdict { Verdict }
 import ../state/focus
 import ../state/pair
 import ../state/replay
@@ -13,18 +14,37 @@ import ./map_lines { DrivingLines, VerdictTints }
 import ./steering
 
 pub view TrackMap() {
-  <div class="map" style.--shape={steering.frame.width / steering.frame.height}>
-    <Ground/>
-    <div class="frame labels">
-      <StartLabel/>
-      for turn in session.study.turns key turn.number { <Pin turn={turn}/> }
+  <div class="map">
+    <div class="toolbar">
+      <ReplayButton/>
+      <buttons.Buttons
+        can_zoom_in={focus.span.can_zoom_in()}
+        can_zoom_out={focus.span.can_zoom_out()}
+        on.zoom={focus.zoom_by(value)}
+      />
+      <Legend/>
     </div>
-    <ReplayButton/>
-    <buttons.Buttons
-      can_zoom_in={focus.span.can_zoom_in()}
-      can_zoom_out={focus.span.can_zoom_out()}
-      on.zoom={focus.zoom_by(value)}
-    />
+    <div class="viewport" style.--shape={steering.frame.width / steering.frame.height}>
+      <Ground/>
+      <div class="frame labels">
+        <StartLabel/>
+        for turn in session.study.turns key turn.number { <Pin turn={turn}/> }
+      </div>
+    </div>
+  </div>
+}
+
+view Legend() {
+  <div class="legend">
+    if focus.topic != :corners {
+      <span class="line-chip lap-a">"A gains"</span>
+      <span class="line-chip lap-b">"B gains"</span>
+    }
+    for verdict in Verdict.all {
+      <span class="wide-only">
+        <span class="turn-number is-{verdict.name}"></span>{verdict.title}
+      </span>
+    }
   </div>
 }
 

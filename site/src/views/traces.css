@@ -59,3 +59,11 @@ line, polyline { vector-effect: non-scaling-stroke }
 .caption small, .tick, .axis { color: var(--muted-foreground); font-size: 0.72rem }
 .tick { position: absolute; left: calc(100% + 0.35rem); translate: 0 50% }
 .axis span { position: absolute; translate: -50% 0; white-space: nowrap }
+
+@media (max-width: 600px) {
+  .traces { padding-inline: 0.6rem 3rem }
+  .sections > .whole { display: none }
+  .chart { margin-top: 1rem }
+  .caption { top: -1.1rem; left: 0; width: auto; display: flex; gap: 0.6rem; align-items: baseline }
+  .axis span:nth-child(odd) { display: none }
+}

@@ -66,12 +66,13 @@ view SectionStrip() {
       if right > left {
         <button
           class="plain"
+          aria-label="T{turn.number}"
           aria-pressed={focus.turn?.number == turn.number}
           style.left="{left}%"
           style.width="{right - left}%"
           on.click={focus.show_turn(turn)}
         >
-          "T{turn.number}"
+          <span class="wide-only">"T"</span>"{turn.number}"
         </button>
       }
     }
