@@ -10,6 +10,8 @@ const leap_meters = 5.0
 const saving_meters = 0.5
 
 pub type Offense = shortcut | reset
+
+// A reset is placed where the car was picked up, and a shortcut in the middle of what it missed.
 pub data Incident { offense: Offense, station: Int }
 
 // A reset takes precedence, since the leap back to the road can look like a shortcut too.
@@ -25,7 +27,8 @@ pub fn find_incident(track: Track, samples: [Sample], fixes: [Fix]) -> Incident?
 
   for i in 0..samples.size {
     if fixes[i].has_changed_road or begins_shortcut(samples, fixes, i) {
-      return Incident { offense: :shortcut, station: fixes[i].segment }
+      middle = (fixes[i].segment + fixes[back_on_road(fixes, i)].segment) / 2
+      return Incident { offense: :shortcut, station: middle }
     }
   }
 
@@ -54,13 +57,20 @@ fn is_leap(before: Sample, after: Sample) -> Bool {
 // drives before it's back.
 fn begins_shortcut(samples: [Sample], fixes: [Fix], last_on_road: Int) -> Bool {
   if not fixes[last_on_road].is_on_road { return false }
-  var i = last_on_road + 1, driven = 0.0
-  while i < fixes.size {
-    driven += samples[i - 1].position.distance_to(samples[i].position)
-    if fixes[i].is_on_road or i == fixes.size - 1 { break }
-    i += 1
+  back = back_on_road(fixes, last_on_road)
+  if back <= last_on_road + 1 { return false }
+
+  var driven = 0.0
+  for i in last_on_road..back {
+    driven += samples[i].position.distance_to(samples[i + 1].position)
   }
 
-  if i == last_on_road + 1 { return false }
-  (fixes[i].place - fixes[last_on_road].place) * spacing > driven + saving_meters
+  (fixes[back].place - fixes[last_on_road].place) * spacing > driven + saving_meters
+}
+
+// The next sample that's on the road, or else the last one of all.
+fn back_on_road(fixes: [Fix], after: Int) -> Int {
+  var i = min(after + 1, fixes.size - 1)
+  while i < fixes.size - 1 and not fixes[i].is_on_road { i += 1 }
+  i
 }

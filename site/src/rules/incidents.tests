@@ -17,7 +17,7 @@ test "running wide is fair, and leaving the road on the inside isn't" {
   track = Circuit.kestrel.track()
   expect incident_in(track, steady_lap(track, i => swerve(i, 154, 12.0))) is none
   expect incident_in(track, steady_lap(track, i => swerve(i, 154, -12.0)))
-    == Incident { offense: :shortcut, station: 140 }
+    == Incident { offense: :shortcut, station: 153 }
 }
 
 test "sliding onto the neighboring straight and back is fair" {

@@ -58,7 +58,8 @@ pub fn Study.ideal_ms(self) -> Int? { ideal_ms(@laps, @sections.all) }
 
 // The turn whose bend is nearest to a station, along the track.
 pub fn Study.turn_near(self, station: Int) -> Turn {
-  @turns.min_by(turn => max(turn.corner.start - station, station - turn.corner.end)) else @turns[0]
+  @turns.min_by(turn => max(turn.corner.start - station, station - turn.corner.end))
+    else panic("a study has at least one turn")
 }
 
 pub fn Turn.verdict(self, tolerance: Int) -> Verdict { judge(@lines, @is_flat_out, tolerance) }

@@ -42,7 +42,7 @@ test "each mishap is told apart at every corner where it can happen" {
     if corner.degrees() <= 70.0 { continue }
     lap = align(track, 1, record_level(Plan { ..plan, mishap: (mishap, corner) }, track, corners))
     expect lap.incident?.offense == offense_for(mishap)
-    if lap.incident is some(incident) { expect corner.start - 42 < incident.station <= corner.end }
+    if lap.incident is some(incident) { expect corner.start <= incident.station <= corner.end }
   }
 }
 
