@@ -23,6 +23,7 @@ pub fn ranking(laps: [Lap]) -> List<Int> {
 // The quickest lap through a section. A lap with an incident is left out of every section, even
 // those that it drove fairly.
 pub fn best_through(laps: [Lap], section: Section) -> Int? {
+  require every lap in laps { section.to < lap.timing.ms.size }
   claim (result is none) == (every lap in laps { lap.incident is not none })
   claim if result is some(best) {
     0 <= best < laps.size

@@ -22,6 +22,7 @@ pub fn align(track: Track, number: Int, recording: Recording) -> Lap {
   require recording.samples.size >= 2 and recording.samples[recording.samples.size - 1].ms >= 0
   spec found = project(track, recording.samples)
   claim result.ms() == recording.samples[recording.samples.size - 1].ms
+  claim result.timing.ms.size == track.stations.size
   claim result.is_clean() == is_fair(track, recording.samples, found)
 
   // A lap that counts was followed in small steps all the way from the start to the finish.

@@ -4,7 +4,7 @@ import ./corners { Corner }
 import ./lap { Lap, align }
 import ./lines { Line, find_lines }
 import ./pedals { braking_points, is_flat_out }
-import ./sections { Section, Sections }
+import ./sections { Loss, Section, Sections }
 import ./telemetry { Recording }
 import ./track { Track }
 import ./verdict { Verdict, judge }
@@ -26,6 +26,8 @@ pub type Study {
   pub readonly sections: Sections,
   pub readonly turns: List<Turn>,
 }
+  // Every lap is timed at every station that the sections cover, so any two can be compared.
+  claim every lap in @laps { lap.timing.ms.size == @sections.finish + 1 }
   // No lap with a shortcut or a reset is ranked, or holds the best time through a corner.
   claim every i in @ranking { counts(@laps, i) }
   claim every turn in @turns {
@@ -52,6 +54,14 @@ pub fn Study.new(track: Track, corners: [Corner], recordings: [Recording]) -> St
   }
 
   Study { track, laps, ranking: clean, sections, turns }
+}
+
+// What lap `b` loses to lap `a` at each turn.
+pub fn Study.compare(self, a: Int, b: Int) -> List<Loss> {
+  require 0 <= a < @laps.size and 0 <= b < @laps.size
+  claim result.sum(loss => loss.total()) == @laps[b].ms() - @laps[a].ms()
+
+  @sections.compare(@laps[a].timing, @laps[b].timing)
 }
 
 pub fn Study.ideal_ms(self) -> Int? { ideal_ms(@laps, @sections.all) }

@@ -26,7 +26,7 @@ pub live b = session.study.laps[@chosen.b]
 // How many milliseconds B is behind A at each station.
 pub live gaps = List.filled_by(@a.timing.ms.size, station => gap(@a.timing, @b.timing, station))
 
-pub live losses = session.study.sections.compare(@a.timing, @b.timing)
+pub live losses = session.study.compare(@chosen.a, @chosen.b)
 
 pub fn position(side: Side) -> Int {
   if side == :a { @chosen.a } else { @chosen.b }

@@ -64,9 +64,7 @@ const columns = [
 ]
 
 fn row_for(turn: Turn, line: Int) -> LineRow {
-  laps = session.study.laps
-  (quickest, this) = (laps[turn.lines[0].typical], laps[turn.lines[line].typical])
-  loss = session.study.sections.compare(quickest.timing, this.timing)[turn.number - 1]
+  loss = session.study.compare(turn.lines[0].typical, turn.lines[line].typical)[turn.number - 1]
   LineRow {
     line,
     name: turn.lines[line].name.text(),
