@@ -1,10 +1,10 @@
 // A lap that's aligned by distance: it has one reading and one time for each station.
 import ./incidents { Incident, find_incident, is_fair }
 import ./point { Point, mix }
-import ./projection { Fix, project, reach, segment_before }
+import ./projection { Fix, project, segment_before }
 import ./telemetry { Recording, Sample }
 import ./timing { Timing }
-import ./track { Track }
+import ./track { Track, station_meters }
 
 pub data Reading { speed: F64, throttle: F64, brake: F64, offset: F64 }
 
@@ -25,10 +25,12 @@ pub fn align(track: Track, number: Int, recording: Recording) -> Lap {
   claim result.timing.ms.size == track.stations.size
   claim result.is_clean() == is_fair(track, recording.samples, found)
 
-  // A lap that counts was followed in small steps all the way from the start to the finish.
+  // A lap that counts was followed in steps of 16 m or less, all the way from the start to the
+  // finish.
   claim if result.is_clean() {
-    (every i, fix in found { (fix.segment - segment_before(found, i)).abs() <= reach })
-      and found[found.size - 1].segment >= track.finish() - 1
+    (every i, fix in found {
+      (fix.segment - segment_before(found, i)).abs() * station_meters <= 16
+    }) and found[found.size - 1].segment >= track.finish() - 1
   }
 
   samples = recording.samples

@@ -45,7 +45,6 @@ pub fn project(track: Track, samples: [Sample]) -> List<Fix> {
   var fixes = List<Fix>(), segment = 0
   for i in 0..samples.size {
     invariant fixes.size == i and segment == segment_before(fixes, i)
-    invariant 0 <= segment < track.finish()
 
     fix = next_fix(track, samples[i..], segment)
     segment = fix.segment

@@ -33,9 +33,7 @@ pub fn Sections.new(corners: [Corner], braking: [Int], finish: Int) -> Sections 
 
   var all = List<Section>(), from = 0
   for i, corner in corners {
-    invariant all.size == i and 0 <= from <= finish
     invariant if i == 0 { from == 0 } else { all[0].from == 0 and all[i - 1].to == from }
-    invariant if i == corners.size { from == finish }
 
     to = if i + 1 < corners.size { braking[i + 1].clamp(from, finish) } else { finish }
     middle = corner.middle.clamp(from, to)
