@@ -1,5 +1,5 @@
 import test_tabs { css, open_tab }
-import ./reading { first_recordings, pick, text_of, trace_of }
+import ./reading { first_recordings, first_study, pick, text_of, trace_of }
 import ./rules/circuits { Circuit }
 import ./rules/telemetry { Sample }
 
@@ -68,4 +68,14 @@ test "new laps start again from the best one" {
   tab.click("New laps")
   expect tab.value("Lap A")
     == tab.attribute(css(".lap-a optgroup:first-child option:first-child"), "value")
+}
+
+test "the gray band is the range of the clean laps" {
+  clean = first_study().laps.filter(lap => lap.incident is none)
+  outline = trace_of(open_tab("/"), ".speed .spread")
+  for station in [150, 700, 890] {
+    speeds = clean.map(lap => lap.readings[station].speed * 3.6).sorted_by(it => it.ordered_bits())
+    expect outline[station].is_near(speeds[speeds.size - 1], 0.06)
+    expect outline[outline.size - 1 - station].is_near(speeds[0], 0.06)
+  }
 }

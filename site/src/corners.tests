@@ -135,3 +135,21 @@ test "a flat-out corner says so, and All corners goes back to the list" {
   tab.click("All corners")
   expect tab.count(css(".corner")) == 11 and tab.count(css(".driving-line")) == 0
 }
+
+test "the list names the equally quick lines, and a corner says how far ahead its one line is" {
+  turns = first_study().turns
+  tab = open_tab("/")
+  tab.click("Corners")
+  for turn in turns.filter(turn => not turn.is_flat_out) {
+    quick = turn.lines.filter(line => line.ms <= turn.lines[0].ms + 150)
+    expect tab.texts(css("#corner-{turn.number} .line-chip")) == quick.map(line => line.name.text())
+  }
+
+  tab.click(css("#corner-6"))
+  margin = column(tab, 5)[1].replace("+", "")
+  expect text_of(tab, ".reason")
+    .starts_with("Classic beats every other line by at least {margin} s")
+  meters = (turns[6].section.from - turns[5].corner.end) * 2
+  expect text_of(tab, ".title .note")
+    == "48°, down to a radius of 55 m, and charged for the next {meters} m"
+}

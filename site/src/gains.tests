@@ -33,6 +33,11 @@ test "each figure is the rise of the running gap over its part of the corner" {
   expect column(tab, 2) == sections.map(it => gaps[it.middle] - gaps[it.from])
   expect column(tab, 3) == sections.map(it => gaps[it.end] - gaps[it.middle])
   expect column(tab, 4) == sections.map(it => gaps[it.to] - gaps[it.end])
+
+  // A figure has the color of the lap that was quicker.
+  expect tab.texts(css(".gains .lap-a")).all(text => ms_in(text) > 0)
+  expect tab.texts(css(".gains .lap-b")).all(text => ms_in(text) < 0)
+  expect tab.count(css(".gains .lap-a")) > 11 and tab.count(css(".gains .lap-b")) > 0
 }
 
 test "the story is about the biggest difference, until a row is chosen" {
@@ -47,7 +52,8 @@ test "the story is about the biggest difference, until a row is chosen" {
   expect speed < -5.0 and straight > 100
   tab.click("Show turn 5")
   expect text_of(tab, ".story h2") == "5 Left sweeper"
-  expect tab.has_text(css(".story p"), " km/h slower. It loses 0.{straight} s on the ")
+  meters = (first_study().turns[5].section.from - 533) * 2
+  expect tab.has_text(css(".story p"), " km/h slower. It loses 0.{straight} s on the {meters} m ")
   (_, some(rest)) = text_of(tab, ".story p").cut_text("leaves ") else panic("no exit speed")
   expect number_in(rest.cut(' ').0).is_near(-speed, 0.11)
 }

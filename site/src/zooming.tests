@@ -105,3 +105,40 @@ test "changing circuit in the middle of a zoom shows all of the new one" {
   wait(1s)
   expect span_of(tab) == (0.0, 1527.0)
 }
+
+test "the axes' labels are beside the values that they name" {
+  tab = open_tab("/")
+  tab.click("T7")
+  wait(1s)
+  [from, top, length, height] = numbers_of(tab, ".speed svg", "viewBox") else panic("no viewBox")
+  plot = tab.bounding_box(css(".speed svg"))
+
+  speed = tab.bounding_box(css(".speed .tick", text: "200"))
+  expect (speed.y + speed.height / 2.0).is_near(plot.y + (-200.0 - top) / height * plot.height, 1.5)
+  distance = tab.bounding_box(css(".axis span", text: "1800 m"))
+  expect (distance.x + distance.width / 2.0).is_near(
+    plot.x + (900.0 - from) / length * plot.width,
+    1.5,
+  )
+}
+
+test "dragging the map pulls the road along with the pointer" {
+  tab = open_tab("/")
+  tab.click("T1")
+  wait(1s)
+  (from, to) = span_of(tab)
+
+  // The way into turn 1 is along the bottom, toward the right.
+  (frame, ground) = (tab.bounding_box(css(".ground .frame")), tab.bounding_box(css(".ground")))
+  (x, y) = (frame.x - ground.x + frame.width * 0.3, frame.y - ground.y + frame.height * 0.85)
+  tab.point_at(css(".ground"), x, y)
+  tab.pointer_down()
+  tab.point_at(css(".ground"), x + 20.0, y)
+  tab.pointer_up()
+  (moved_from, moved_to) = span_of(tab)
+  expect moved_from < from - 3.0 and (moved_to - moved_from).is_near(to - from, 0.001)
+
+  // Once it's let go, moving the pointer moves nothing.
+  tab.point_at(css(".ground"), x + 80.0, y)
+  expect span_of(tab) == (moved_from, moved_to)
+}
