@@ -67,5 +67,7 @@ test "choosing a lap that was left out shows its own path at that corner" {
     path = points_of(tab, ".path.lap-b")
     expect path.size == samples.size and path[500].0.is_near(samples[500].position.x, 0.01)
     expect label.ends_with(text_of(tab, ".sections [aria-pressed=true]"))
+    expect label.contains(text_of(tab, ".incident.lap-b"))
+    expect tab.count(css(".leap")) == (if label.contains("reset") { 1 } else { 0 })
   }
 }

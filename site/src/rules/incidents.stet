@@ -48,7 +48,7 @@ pub spec fn is_fair(track: Track, samples: [Sample], fixes: [Fix]) -> Bool {
     and fixes[fixes.size - 1].segment >= track.finish() - 1
 }
 
-fn is_leap(before: Sample, after: Sample) -> Bool {
+pub fn is_leap(before: Sample, after: Sample) -> Bool {
   driven = max(before.speed, after.speed) * F64(after.ms - before.ms) / 1000.0
   before.position.distance_to(after.position) > driven + leap_meters
 }

@@ -9,7 +9,7 @@ import ../state/focus
 import ../state/pair
 import ../state/replay
 import ../state/session
-import ./map_laps { Cars, GainTints, LapPath }
+import ./map_laps { Cars, GainTints, IncidentLabel, LapPath }
 import ./map_lines { DrivingLines, VerdictTints }
 import ./steering
 
@@ -28,6 +28,10 @@ pub view TrackMap() {
       <Ground/>
       <div class="frame labels">
         <StartLabel/>
+        if focus.topic != :corners {
+          <IncidentLabel lap={pair.a} side={:a}/>
+          <IncidentLabel lap={pair.b} side={:b}/>
+        }
         for turn in session.study.turns key turn.number { <Pin turn={turn}/> }
       </div>
     </div>
@@ -156,6 +160,7 @@ view Pin(turn: Turn) {
     class="pin turn-number is-{@verdict.name}"
     aria-label="Turn {turn.number} on the map"
     aria-pressed={focus.turn?.number == turn.number}
+    tabindex={if focus.span.holds(F64(turn.corner.middle)) { 0 } else { -1 }}
     data-tip="{turn.corner.shape()}: {@verdict.title}"
     on.click={focus.show_turn(turn)}
     style.left="{@at.x}%"

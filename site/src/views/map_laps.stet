@@ -1,11 +1,13 @@
 // What the map shows of the two laps: which is quicker where, their paths, and where they are at
 // the cursor.
 import ../drawing/paths { across, center_line, points_of }
+import ../rules/incidents { is_leap }
 import ../rules/lap { Lap }
 import ../state/focus
 import ../state/pair { Side }
 import ../state/racers
 import ../state/session
+import ./steering
 
 const tint_stations = 8
 
@@ -38,6 +40,22 @@ pub view LapPath(lap: Lap, side: Side) {
     class.hidden={lap.is_clean() and not @is_close}
     points={@points}
   />
+  for i in 1..lap.samples.size if is_leap(lap.samples[i - 1], lap.samples[i]) {
+    <polyline
+      class="leap"
+      points={points_of([lap.samples[i - 1].position, lap.samples[i].position])}
+    />
+  }
+}
+
+// Names a lap's shortcut or reset, at the place where it happened.
+pub view IncidentLabel(lap: Lap, side: Side) {
+  incident = lap.incident else return
+  at = steering.frame.percent_of(lap.position_at(F64(lap.timing.ms[incident.station])))
+
+  <span class="incident lap-{side.name}" style.left="{at.x}%" style.top="{at.y}%">
+    {incident.offense.name}
+  </span>
 }
 
 // The first car is at the cursor, and the others are where they were at that same moment.
