@@ -4,6 +4,7 @@ import ./rules/circuits { Circuit }
 import ./rules/corners { find_corners }
 import ./rules/study { Study }
 import ./rules/telemetry { Recording }
+import ./simulation/banking { built_banking }
 import ./simulation/drivers { test_laps }
 
 // The raw recordings behind the first screen, from which a test works out its own answers.
@@ -15,6 +16,14 @@ pub fn first_recordings() -> List<Recording> {
 pub fn first_study() -> Study {
   track = Circuit.kestrel.track()
   Study(track, find_corners(track), first_recordings())
+}
+
+// A test day on a circuit with the banking that it comes with.
+pub fn study_on(circuit: Circuit, day: Int) -> Study {
+  track = circuit.track()
+  corners = find_corners(track)
+  banking = List.filled_by(corners.size, i => built_banking(circuit, i + 1))
+  Study(track, corners, test_laps(track, corners, banking, day))
 }
 
 pub fn number_in(text: Str) -> F64 {
