@@ -13,6 +13,7 @@ fn lap_of(first: Int, second: Int, offense: Offense? = none) -> Lap {
     timing: Timing([0, first, first + second], first + second),
     readings: [],
     incident: offense.map(it => Incident { offense: it, station: 1 }),
+    off_road: [],
     samples: [],
   }
 }

@@ -1,7 +1,7 @@
 // A lap that's aligned by distance: it has one reading and one time for each station.
 import ./incidents { Incident, find_incident, is_fair }
 import ./point { Point, mix }
-import ./projection { Fix, project, segment_before }
+import ./projection { Fix, curb_meters, project, segment_before }
 import ./telemetry { Recording, Sample }
 import ./timing { Timing }
 import ./track { Track, station_meters }
@@ -14,6 +14,8 @@ pub data Lap {
   timing: Timing,
   readings: List<Reading>,
   incident: Incident?,
+  // The places, in stations, where the car was more than 1 m off the road.
+  off_road: List<F64>,
   // Kept for drawing, since the readings can't show a way across the grass.
   samples: List<Sample>,
 }
@@ -36,12 +38,14 @@ pub fn align(track: Track, number: Int, recording: Recording) -> Lap {
   samples = recording.samples
   fixes = project(track, samples)
   passings = find_passings(fixes, track.stations.size)
+  readings = passings.map(it => it.reading(samples, fixes))
   Lap {
     number,
     driver: recording.driver,
     timing: Timing(passings.map(it => it.ms(samples)), samples[samples.size - 1].ms),
-    readings: passings.map(it => it.reading(samples, fixes)),
+    readings,
     incident: find_incident(track, samples, fixes),
+    off_road: places_off_road(track, fixes, readings),
     samples,
   }
 }
@@ -49,6 +53,21 @@ pub fn align(track: Track, number: Int, recording: Recording) -> Lap {
 pub fn Lap.ms(self) -> Int { @timing.lap_ms() }
 
 pub fn Lap.is_clean(self) -> Bool { @incident is none }
+
+// Whether the car stayed within 1 m of the road, from one station up to and including another.
+pub fn Lap.keeps_to_road(self, from: Int, to: Int) -> Bool {
+  not @off_road.any(place => F64(from) <= place <= F64(to))
+}
+
+// A car can be off the road just between two stations, or at a station that's between two samples.
+fn places_off_road(track: Track, fixes: [Fix], readings: [Reading]) -> List<F64> {
+  var places = fixes.filter(fix => not fix.is_on_road).map(fix => fix.place)
+  for station, reading in readings {
+    if reading.offset.abs() > track.half_width + curb_meters { places.push(F64(station)) }
+  }
+
+  places
+}
 
 // Where the car was at a time. Once it has finished, it waits on the line.
 pub fn Lap.position_at(self, ms: F64) -> Point {

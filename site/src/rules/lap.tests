@@ -31,6 +31,20 @@ test "times and readings are read off between the samples" {
   }
 }
 
+test "a car is seen off the road between two stations, and between two samples" {
+  // The road is 15 m wide, and these samples are halfway between the stations.
+  track = Circuit.meadow.track()
+  peak = each(8.6, 9.9)
+  lap = aligned(track, timed(List.filled_by(track.finish() + 2, i => {
+    offset = max(peak - 2.0 * F64((i - 51).abs()), 0.0)
+    track.beside_place((F64(i) - 0.5).clamp(0.0, F64(track.finish())), offset)
+  })))
+
+  expect lap.is_clean() and not lap.keeps_to_road(50, 51)
+  expect lap.keeps_to_road(0, 49) and lap.keeps_to_road(52, track.finish())
+  expect lap.keeps_to_road(0, 50) == (peak == 8.6) and lap.keeps_to_road(51, 99) == (peak == 8.6)
+}
+
 test "a reset's time is lost where it happened, and nowhere else" {
   track = Circuit.meadow.track()
   lap = aligned(

@@ -5,16 +5,64 @@ import ./lap { Lap }
 const braking_pressure = 0.1
 const full_throttle = 0.9
 
-// For each corner, the first station where any clean lap brakes for it. If none brakes on the way
-// there, it's where the corner starts.
+// Where the braking for each corner begins. The first corner's section begins at the start line.
 pub fn braking_points(corners: [Corner], laps: [Lap], clean: [Int]) -> List<Int> {
   List.filled_by(corners.size, n => {
-    from = if n == 0 { 0 } else { corners[n - 1].end }
-    clean.map(i => braking_point(laps[i], from, corners[n].start)).min() else corners[n].start
+    if n == 0 { 0 } else { first_braking(corners[n - 1], corners[n], laps, clean) }
   })
 }
 
+fn first_braking(previous: Corner, corner: Corner, laps: [Lap], clean: [Int]) -> Int {
+  claim if previous.end <= corner.start { is_first_braking(result, previous, corner, laps, clean) }
+
+  var first = corner.start
+  for i in clean {
+    first = min(first, braking_point(laps[i], previous.end, corner.start))
+  }
+
+  first
+}
+
+// Whether `station` is where the first of the clean laps that kept to the road brakes for `corner`,
+// or is the corner's start if none of them does.
+pub spec fn is_first_braking(
+  station: Int,
+  previous: Corner,
+  corner: Corner,
+  laps: [Lap],
+  clean: [Int],
+) -> Bool {
+  previous.end <= station <= corner.start
+    and (station == corner.start
+      or (any i in clean {
+        laps[i].keeps_to_road(previous.start, corner.start)
+          and begins_braking(laps[i], station, previous.end, corner.start)
+      }))
+    and (every i in clean {
+      if laps[i].keeps_to_road(previous.start, corner.start) {
+        every earlier in previous.end..station {
+          not begins_braking(laps[i], earlier, previous.end, corner.start)
+        }
+      }
+    })
+}
+
+// The lap steps on the brakes here, or else is on them for the whole of the straight.
+spec fn begins_braking(lap: Lap, station: Int, from: Int, corner_start: Int) -> Bool {
+  if station == from {
+    every later in from..corner_start { is_braking(lap, later) }
+  } else {
+    is_braking(lap, station) and not is_braking(lap, station - 1)
+  }
+}
+
 fn braking_point(lap: Lap, from: Int, corner_start: Int) -> Int {
+  claim if from <= corner_start {
+    from <= result <= corner_start
+      and (result == corner_start or begins_braking(lap, result, from, corner_start))
+      and (every earlier in from..result { not begins_braking(lap, earlier, from, corner_start) })
+  }
+
   // Braking that's left over from the last corner doesn't count, unless it runs into this one.
   var station = from
   while station < corner_start and is_braking(lap, station) { station += 1 }

@@ -10,7 +10,7 @@ import ./track { Track, spacing }
 pub const reach = 8
 
 // A car is still on the road while its middle is this far over the edge, with two wheels inside.
-const curb_meters = 1.0
+pub const curb_meters = 1.0
 
 // A car that has left the road has to drive 50 m along another part before it's believed.
 const segments_to_rejoin = 25

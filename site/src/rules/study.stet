@@ -3,7 +3,7 @@ import ./best { best_through, ideal_ms, ranking }
 import ./corners { Corner }
 import ./lap { Lap, align }
 import ./lines { Line, find_lines }
-import ./pedals { braking_points, is_flat_out }
+import ./pedals { braking_points, is_first_braking, is_flat_out }
 import ./sections { Loss, Section, Sections }
 import ./telemetry { Recording }
 import ./track { Track }
@@ -36,13 +36,34 @@ pub type Study {
 
 spec fn counts(laps: [Lap], i: Int) -> Bool { 0 <= i < laps.size and laps[i].incident is none }
 
+spec fn are_in_order(corners: [Corner], finish: Int) -> Bool {
+  (every corner in corners { 0 <= corner.start <= corner.middle <= corner.end <= finish })
+    and (every n in 1..corners.size { corners[n - 1].end <= corners[n].start })
+}
+
 pub fn Study.new(track: Track, corners: [Corner], recordings: [Recording]) -> Study {
+  // A corner pays for its straight up to the braking for the next, whatever a lap did off the road.
+  claim if are_in_order(corners, track.finish()) {
+    every n in 1..corners.size {
+      result.turns[n - 1].section.end == corners[n - 1].end
+        and is_first_braking(
+          result.turns[n - 1].section.to,
+          corners[n - 1],
+          corners[n],
+          result.laps,
+          result.ranking,
+        )
+    }
+  }
+
   laps = List.filled_by(recordings.size, i => align(track, i + 1, recordings[i]))
   clean = ranking(laps)
   sections = Sections(corners, braking_points(corners, laps, clean), track.finish())
 
   var turns = List<Turn>()
   for i, section in sections.all {
+    invariant turns.size == i and (every n, turn in turns { turn.section == sections.all[n] })
+
     turns.push(Turn {
       number: i + 1,
       corner: corners[i],

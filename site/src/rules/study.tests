@@ -87,6 +87,53 @@ test "a section begins where the first clean lap brakes, and a corner with no br
   expect [0, 195, 197, 1527].map(station => study.turn_near(station).number) == [1, 1, 2, 11]
 }
 
+// This lap is `meters` from the center line at `place`, and 2 m less for each station either side.
+// It dabs the brakes at one station.
+fn straying_lap(track: Track, place: Int, meters: F64, dab: Int) -> List<Sample> {
+  var samples = steady_lap(track, i => {
+    max(meters.abs() - 2.0 * F64((i - place).abs()), 0.0).copysign(meters)
+  })
+
+  samples[dab].brake = 1.0
+  samples
+}
+
+// The road is 14 m wide, so a car that's over 8 m from its middle is more than 1 m off it.
+test "a lap has no say in a section just when it left the road since the last corner's start" {
+  track = Circuit.kestrel.track()
+  corners = find_corners(track)
+  n = each(1, 4, 7, 10)
+  (last, next) = (corners[n - 1], corners[n])
+  place = each(last.start - 1, last.start, last.middle, last.end + 9, next.start, next.start + 1)
+  meters = each(-8.1, 7.9, 8.1)
+
+  straying = straying_lap(track, place, meters, last.end + 5)
+  steady = straying_lap(track, place, 0.0, next.start - 5)
+  recordings = [straying, steady].map(samples => Recording { driver: "Test", samples })
+  has_say = meters.abs() < 8.0 or place < last.start or place > next.start
+
+  study = Study(track, corners, recordings)
+  expect study.ranking == [0, 1]
+  expect study.turns[n].section.from == (if has_say { last.end + 5 } else { next.start - 5 })
+  alone = Study(track, corners, recordings[..1])
+  expect alone.turns[n].section.from == (if has_say { last.end + 5 } else { next.start })
+}
+
+test "a lap that runs wide can still be in a line and hold the best time" {
+  track = Circuit.kestrel.track()
+  wide = straying_lap(track, 185, 9.0, 190).map(it => Sample { ..it, ms: it.ms * 9 / 10 })
+  study = study_of([(:wide, 0), (:wide, 0)], extra: wide)
+  expect not study.laps[2].keeps_to_road(137, 221) and study.ranking == [2, 0, 1]
+  expect study.turns.all(turn => turn.best_lap == 2)
+
+  lines = Study(
+    track,
+    find_corners(track),
+    List.filled(4, Recording { driver: "Test", samples: wide }),
+  ).turns[..2].map(turn => turn.lines.map(line => line.laps.size))
+  expect lines == [[4], [4]]
+}
+
 test "a study with no laps has corners but no times" {
   study = study_of([])
   expect study.turns.size == 11 and study.ideal_ms() is none
