@@ -25,9 +25,11 @@ It's written in Stet, whose pages are experimental. This one has only been tried
 overlap, and that for any two laps their gains and losses add up to the difference in lap times, in
 whole milliseconds. That the figures on the screen are those numbers is tested.
 
-**A slow exit is charged for the straight that follows.** Given braking points that lie between the
-corners, it's proved that a corner's section runs to the next braking point, and that the time lost
-on that straight is counted in it. Finding the corners and the braking points is only tested.
+**A slow exit is charged for the straight that follows.** Given corners that are in order along the
+lap, it's proved that a corner's section runs to where the first clean lap that kept to the road
+brakes for the next, whatever another lap did off the road there. It's also proved that the time
+lost on that straight is counted in it. Finding the corners, reading the brakes from the samples and
+telling where a lap was off the road are only tested.
 
 **A lap never jumps to the wrong part of the track.** It's proved that a car that's still on the road
 near where it just was is never moved to another road, however close that is. It's also proved that
@@ -49,8 +51,12 @@ The generator, the grouping and naming of lines, the verdicts and all that's dra
 - A *shortcut* is leaving the road, by more than 1 m, in a way that saves more than 0.5 m. Running
   wide isn't one. A *reset* is a move that's over 5 m longer than the car's speed explains. Either
   takes the whole lap out, even the corners that it drove fairly.
-- A section begins where the first clean lap brakes. Every lap has the same rolling start, so the
-  first section begins at the start line, and the last corner is charged up to the finish line.
+- A section begins where the first clean lap brakes for its corner, or where the corner starts if
+  none does. A lap has no say in that if it's more than 1 m off the road anywhere from the start of
+  the corner before to the start of this one. It's still ranked, can be in a line or hold a best
+  time, and has its say at the other corners.
+- Every lap has the same rolling start, so the first section begins at the start line, and the last
+  corner is charged up to the finish line.
 - Laps whose paths are within about 1.1 m of each other on average are one line, if there are at
   least four. A line is timed by the lap that's a quarter of the way down its order. *Equally quick*
   is within 0.150 s of the quickest line, which a slider changes.

@@ -17,6 +17,8 @@ fn first_braking(previous: Corner, corner: Corner, laps: [Lap], clean: [Int]) ->
 
   var first = corner.start
   for i in clean {
+    // A lap that left the road may be braking just to get back on it.
+    if not laps[i].keeps_to_road(previous.start, corner.start) { continue }
     first = min(first, braking_point(laps[i], previous.end, corner.start))
   }
 
