@@ -1,0 +1,43 @@
+// Whether the labels on the map and the traces can be read. These need Chromium's layout.
+import test_tabs { BoundingBox, BrowserTab, css, open_tab }
+import ./reading { numbers_of }
+import ./rules/circuits { Circuit }
+import ./rules/point { Point }
+
+with test_tabs
+
+// With less motion, a zoom is over at once.
+fn open_circuit(circuit: Circuit, width: Int, height: Int) -> BrowserTab {
+  tab = open_tab("/")
+  tab.set_reduced_motion(true)
+  tab.resize(width, height)
+  tab.type("Circuit", circuit.title)
+  tab
+}
+
+fn middle_of(box: BoundingBox) -> Point {
+  Point { x: box.x + box.width / 2.0, y: box.y + box.height / 2.0 }
+}
+
+// The corners whose numbers cover some part of the road.
+fn numbers_on_road(tab: BrowserTab, circuit: Circuit) -> List<Int> {
+  [left, top, width, _] = numbers_of(tab, ".frame svg", "viewBox") else panic("no viewBox")
+  frame = tab.bounding_box(css(".frame svg"))
+  pixels_a_meter = frame.width / width
+  road = circuit.track().stations.map(station => {
+    Point { x: frame.x, y: frame.y }
+      + (station.position - Point { x: left, y: top }) * pixels_a_meter
+  })
+
+  var numbers = List<Int>()
+  for i, pin in tab.bounding_boxes(css(".pin")) {
+    touching = (pin.width + circuit.width * pixels_a_meter) / 2.0
+    if road.any(point => point.distance_to(middle_of(pin)) < touching) { numbers.push(i + 1) }
+  }
+
+  numbers
+}
+
+test "Paperclip Quay's turn 8 doesn't hide the main straight" {
+  expect numbers_on_road(open_circuit(:paperclip, 1280, 720), :paperclip) == []
+}
