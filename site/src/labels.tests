@@ -6,6 +6,8 @@ import ./rules/point { Point }
 
 with test_tabs
 
+const windows = [(1280, 720), (1920, 1080), (1024, 600), (768, 1024), (390, 800), (360, 640)]
+
 // With less motion, a zoom is over at once.
 fn open_circuit(circuit: Circuit, width: Int, height: Int) -> BrowserTab {
   tab = open_tab("/")
@@ -40,4 +42,25 @@ fn numbers_on_road(tab: BrowserTab, circuit: Circuit) -> List<Int> {
 
 test "Paperclip Quay's turn 8 doesn't hide the main straight" {
   expect numbers_on_road(open_circuit(:paperclip, 1280, 720), :paperclip) == []
+}
+
+test "every corner's number is clear of the road and of the other numbers" {
+  set_time_limit(120s)
+  circuit = each(Circuit.all)
+  tab = open_circuit(circuit, 1280, 720)
+  for (width, height) in windows {
+    tab.resize(width, height)
+    expect (width, numbers_on_road(tab, circuit)) == (width, [])
+    pins = tab.bounding_boxes(css(".pin"))
+    for i, pin in pins {
+      expect pins[..i].all(other => middle_of(other).distance_to(middle_of(pin)) > pin.width)
+    }
+
+    for _ in pins {
+      tab.press("n")
+      expect (width, numbers_on_road(tab, circuit)) == (width, [])
+    }
+
+    tab.press("w")
+  }
 }
