@@ -62,6 +62,8 @@ The generator, the grouping and naming of lines, the verdicts and all that's dra
   is within 0.150 s of the quickest line, which a slider changes.
 - The car is a point with grip, power and drag, and the drivers try five approaches. So a verdict is
   about these laps, and a close one can change with the next day's.
+- A corner's number is outside the middle of its bend. If it would cover a road there, even on a
+  small map, it moves along the bend, or else to the inside.
 
 ## The code
 

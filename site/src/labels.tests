@@ -64,3 +64,10 @@ test "every corner's number is clear of the road and of the other numbers" {
     tab.press("w")
   }
 }
+
+test "the numbers are clear of the road when the map's pane is at its smallest" {
+  circuit = each(Circuit.all)
+  tab = open_circuit(circuit, 1280, 720)
+  tab.press_in(css("[role=separator]"), "home")
+  expect tab.bounding_box(css(".map")).height < 165.0 and numbers_on_road(tab, circuit) == []
+}

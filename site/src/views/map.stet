@@ -3,6 +3,7 @@ import icons { Icon }
 import extra/gestures
 import extra/zoomable/buttons
 import ../drawing/paths { across, center_line }
+import ../drawing/spots { number_spot }
 import ../rules/study { Turn }
 import ../rules/verdict { Verdict }
 import ../state/focus
@@ -146,14 +147,10 @@ view StartLabel() {
   </span>
 }
 
-// A corner's number, just outside the bend.
+// A corner's number, just beside the bend.
 view Pin(turn: Turn) {
-  live station = session.track.stations[turn.corner.middle]
-  live side = -@station.curvature.sign()
-  live at = steering.frame.percent_of(
-    session.track.beside(turn.corner.middle, @side * session.track.half_width)
-  )
-  live outward = @station.heading.right() * @side
+  live spot = number_spot(session.track, turn.corner)
+  live at = steering.frame.percent_of(@spot.edge)
   live verdict = turn.verdict(session.tolerance)
 
   <button
@@ -165,8 +162,8 @@ view Pin(turn: Turn) {
     on.click={focus.show_turn(turn)}
     style.left="{@at.x}%"
     style.top="{@at.y}%"
-    style.--out-x={@outward.x}
-    style.--out-y={@outward.y}
+    style.--out-x={@spot.outward.x}
+    style.--out-y={@spot.outward.y}
   >
     "{turn.number}"
   </button>
