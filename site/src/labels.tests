@@ -71,3 +71,26 @@ test "the numbers are clear of the road when the map's pane is at its smallest" 
   tab.press_in(css("[role=separator]"), "home")
   expect tab.bounding_box(css(".map")).height < 165.0 and numbers_on_road(tab, circuit) == []
 }
+
+// The labels beside the traces that are closer to the next one than their type is tall.
+fn touching_ticks(tab: BrowserTab) -> List<Text> {
+  (texts, boxes) = (tab.texts(css(".tick")), tab.bounding_boxes(css(".tick")))
+  var pairs = List<Text>()
+  for i, box in boxes {
+    for j in 0..i {
+      if (middle_of(box).y - middle_of(boxes[j]).y).abs() < 11.5 {
+        pairs.push("{texts[j]} and {texts[i]}")
+      }
+    }
+  }
+
+  pairs
+}
+
+test "the speed axis's 120 is clear of the throttle axis's 100" {
+  tab = open_circuit(:meadow, 1280, 720)
+  tab.click("Corners")
+  tab.click("T3")
+  expect tab.texts(css(".speed .tick")) == ["120", "140", "160", "180"]
+  expect touching_ticks(tab) == []
+}
