@@ -94,3 +94,29 @@ test "the speed axis's 120 is clear of the throttle axis's 100" {
   expect tab.texts(css(".speed .tick")) == ["120", "140", "160", "180"]
   expect touching_ticks(tab) == []
 }
+
+// Each zoom has scales of its own, so a label can come at any height on its chart.
+test "no two labels beside the traces touch, at any corner" {
+  set_time_limit(120s)
+  tab = open_circuit(each(Circuit.all), 1280, 720)
+  tab.click(each("Time", "Corners"))
+  for _ in 0..=tab.count(css(".pin")) {
+    for (width, height) in windows {
+      tab.resize(width, height)
+      expect (width, touching_ticks(tab)) == (width, [])
+    }
+
+    tab.press("n")
+  }
+}
+
+test "no two labels touch when the traces' pane is at its smallest" {
+  set_time_limit(120s)
+  (width, height) = each((1280, 720), (390, 800))
+  tab = open_circuit(each(Circuit.all), width, height)
+  tab.press_in(css("[role=separator]"), "end")
+  for _ in 0..=tab.count(css(".pin")) {
+    expect touching_ticks(tab) == []
+    tab.press("n")
+  }
+}
