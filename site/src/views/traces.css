@@ -1,16 +1,20 @@
 /* The captions and the ticks hang in the padding, so that the plots fill their own box exactly. */
 .traces { height: 100%; display: grid; grid-template: 1.5rem minmax(0, 1fr) / minmax(0, 1fr); gap: 0.3rem; padding: 0.4rem 3.6rem 0.2rem 6.6rem; user-select: none }
 
+/* A tick is 0.72rem tall, and can be at a chart's very edge. So the charts are farther apart than
+   that, and the first two have room for their four and five steps. */
 .plots {
   position: relative;
   touch-action: pan-y;
   cursor: crosshair;
   display: grid;
-  grid-template: minmax(0, 3fr) minmax(0, 3.4fr) minmax(0, 1.6fr) minmax(0, 1.6fr) 1.2rem / minmax(0, 1fr);
-  gap: 0.3rem;
+  grid-template: minmax(2.9rem, 3fr) minmax(3.65rem, 3.4fr) minmax(0, 1.6fr) minmax(0, 1.6fr) / minmax(0, 1fr);
+  gap: 0.75rem;
+  padding-bottom: 1.5rem;
 }
 
-.sections, .chart, .axis { position: relative }
+.sections, .chart { position: relative }
+.axis { position: absolute; inset: auto 0 0; height: 1.2rem }
 
 .sections > * {
   position: absolute;
@@ -63,7 +67,7 @@ line, polyline { vector-effect: non-scaling-stroke }
 @media (max-width: 600px) {
   .traces { padding-inline: 0.6rem 3rem }
   .sections > .whole { display: none }
-  .chart { margin-top: 1rem }
+  .plots { gap: 1rem; padding-top: 1rem }
   .caption { top: -1.1rem; left: 0; width: auto; display: flex; gap: 0.6rem; align-items: baseline }
   .axis span:nth-child(odd) { display: none }
 }
