@@ -45,6 +45,8 @@ never sees. It's also only tested that these laps stay out of the driving lines 
 every corner" total.
 
 The generator, the grouping and naming of lines, the verdicts and all that's drawn are only tested.
+That includes keeping the corners' numbers off the road and the labels beside the traces apart,
+which is tried at every corner, in six windows from a phone's to a desktop's.
 
 ## What was decided
 
