@@ -2,17 +2,42 @@
 import ./lap { Lap }
 import ./sections { Section }
 
+// Whether there's such a lap, and it has no shortcut or reset.
+pub spec fn counts(laps: [Lap], i: Int) -> Bool { 0 <= i < laps.size and laps[i].incident is none }
+
+// Whether `order` has each lap that counts just once, and no other, with the quickest first. Of two
+// that tie, the one that was driven first is ahead.
+pub spec fn is_ranking(order: [Int], laps: [Lap]) -> Bool {
+  (every i in order { counts(laps, i) })
+    and (every i in 0..laps.size {
+      if counts(laps, i) { order.has(i) }
+    })
+    and order.size == laps.count(lap => lap.incident is none)
+    and (every later in 0..order.size {
+      every earlier in 0..later { is_ahead(laps, order[earlier], order[later]) }
+    })
+}
+
+spec fn is_ahead(laps: [Lap], a: Int, b: Int) -> Bool {
+  laps[a].ms() < laps[b].ms() or (laps[a].ms() == laps[b].ms() and a < b)
+}
+
 // The laps that count, quickest first.
 pub fn ranking(laps: [Lap]) -> List<Int> {
-  claim every i in result { 0 <= i < laps.size and laps[i].incident is none }
-  claim every i in 0..laps.size {
-    if laps[i].incident is none { result.has(i) }
-  }
-
-  claim every place in 1..result.size { laps[result[place - 1]].ms() <= laps[result[place]].ms() }
+  claim is_ranking(result, laps)
 
   var order = List<Int>()
   for i, lap in laps {
+    invariant every done in 0..i {
+      if counts(laps, done) { order.has(done) }
+    }
+
+    invariant every done in order { done < i and counts(laps, done) }
+    invariant order.size == laps[..i].count(it => it.incident is none)
+    invariant every later in 0..order.size {
+      every earlier in 0..later { order[earlier] < order[later] }
+    }
+
     if lap.is_clean() { order.push(i) }
   }
 

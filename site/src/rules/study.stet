@@ -1,5 +1,5 @@
 // Everything that's worked out from a track and its recordings.
-import ./best { best_through, ideal_ms, ranking }
+import ./best { best_through, counts, ideal_ms, is_ranking, ranking }
 import ./corners { Corner }
 import ./lap { Lap, align }
 import ./lines { Line, find_lines }
@@ -28,13 +28,13 @@ pub type Study {
 }
   // Every lap is timed at every station that the sections cover, so any two can be compared.
   claim every lap in @laps { lap.timing.ms.size == @sections.finish + 1 }
+  // Every clean lap is ranked once, quickest first.
+  claim is_ranking(@ranking, @laps)
   // No lap with a shortcut or a reset is ranked, or holds the best time through a corner.
   claim every i in @ranking { counts(@laps, i) }
   claim every turn in @turns {
     if turn.best_lap is some(i) { counts(@laps, i) }
   }
-
-spec fn counts(laps: [Lap], i: Int) -> Bool { 0 <= i < laps.size and laps[i].incident is none }
 
 spec fn are_in_order(corners: [Corner], finish: Int) -> Bool {
   (every corner in corners { 0 <= corner.start <= corner.middle <= corner.end <= finish })
