@@ -45,18 +45,23 @@ pub fn ranking(laps: [Lap]) -> List<Int> {
   order
 }
 
+// Whether no lap that counts is quicker through a section than `best`, which is none only if no lap
+// counts.
+pub spec fn is_best_through(best: Int?, laps: [Lap], section: Section) -> Bool {
+  match best {
+    none => every lap in laps { lap.incident is not none }
+    some(i) => counts(laps, i)
+      and (every lap in laps {
+        if lap.incident is none { section.ms(laps[i].timing) <= section.ms(lap.timing) }
+      })
+  }
+}
+
 // The quickest lap through a section. A lap with an incident is left out of every section, even
 // those that it drove fairly.
 pub fn best_through(laps: [Lap], section: Section) -> Int? {
   require every lap in laps { section.to < lap.timing.ms.size }
-  claim (result is none) == (every lap in laps { lap.incident is not none })
-  claim if result is some(best) {
-    0 <= best < laps.size
-      and laps[best].incident is none
-      and (every lap in laps {
-        if lap.incident is none { section.ms(laps[best].timing) <= section.ms(lap.timing) }
-      })
-  }
+  claim is_best_through(result, laps, section)
 
   var best: Int? = none
   for i, lap in laps {

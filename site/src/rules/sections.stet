@@ -49,12 +49,28 @@ spec fn are_in_order(corners: [Corner], braking: [Int], finish: Int) -> Bool {
     and (every i in 1..corners.size { corners[i - 1].end <= braking[i] })
 }
 
-pub fn Section.ms(self, timing: Timing) -> Int { timing.between(@from, @to) }
+pub fn Section.ms(self, timing: Timing) -> Int {
+  require @to < timing.ms.size
+  claim result == timing.ms[@to] - timing.ms[@from]
+
+  timing.between(@from, @to)
+}
 
 // The milliseconds that lap B loses to lap A in each part of a section. A gain is negative.
 pub data Loss { entry: Int, exit: Int, straight: Int }
 
 pub fn Loss.total(self) -> Int { @entry + @exit + @straight }
+
+// Whether each part of a loss is just how much longer lap B took over that part of the section.
+pub spec fn is_loss_in(loss: Loss, section: Section, a: Timing, b: Timing) -> Bool {
+  loss.entry == longer_by(a, b, section.from, section.middle)
+    and loss.exit == longer_by(a, b, section.middle, section.end)
+    and loss.straight == longer_by(a, b, section.end, section.to)
+}
+
+spec fn longer_by(a: Timing, b: Timing, from: Int, to: Int) -> Int {
+  (b.ms[to] - b.ms[from]) - (a.ms[to] - a.ms[from])
+}
 
 pub fn Sections.compare(self, a: Timing, b: Timing) -> List<Loss> {
   require a.ms.size == @finish + 1 and b.ms.size == @finish + 1
@@ -65,9 +81,7 @@ pub fn Sections.compare(self, a: Timing, b: Timing) -> List<Loss> {
   // No time is moved from one corner to another, or between a corner and its straight.
   claim result.size == @all.size
   claim every i, section in @all {
-    result[i].total() == section.ms(b) - section.ms(a)
-      and result[i].straight
-        == b.between(section.end, section.to) - a.between(section.end, section.to)
+    result[i].total() == section.ms(b) - section.ms(a) and is_loss_in(result[i], section, a, b)
   }
 
   var losses = List<Loss>()

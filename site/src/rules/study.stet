@@ -1,10 +1,10 @@
 // Everything that's worked out from a track and its recordings.
-import ./best { best_through, counts, ideal_ms, is_ranking, ranking }
+import ./best { best_through, counts, ideal_ms, is_best_through, is_ranking, ranking }
 import ./corners { Corner }
 import ./lap { Lap, align }
 import ./lines { Line, find_lines }
 import ./pedals { braking_points, is_first_braking, is_flat_out }
-import ./sections { Loss, Section, Sections }
+import ./sections { Loss, Section, Sections, is_loss_in }
 import ./telemetry { Recording }
 import ./track { Track }
 import ./verdict { Verdict, judge }
@@ -28,8 +28,13 @@ pub type Study {
 }
   // Every lap is timed at every station that the sections cover, so any two can be compared.
   claim every lap in @laps { lap.timing.ms.size == @sections.finish + 1 }
-  // Every clean lap is ranked once, quickest first.
+  // The turns are numbered in order, and each has the section by which two laps are compared there.
+  claim @turns.size == @sections.all.size
+  claim every n, turn in @turns { turn.number == n + 1 and turn.section == @sections.all[n] }
+  // Every clean lap is ranked once, quickest first, and a turn's best lap is the quickest through
+  // it.
   claim is_ranking(@ranking, @laps)
+  claim every turn in @turns { is_best_through(turn.best_lap, @laps, turn.section) }
   // No lap with a shortcut or a reset is ranked, or holds the best time through a corner.
   claim every i in @ranking { counts(@laps, i) }
   claim every turn in @turns {
@@ -81,6 +86,10 @@ pub fn Study.new(track: Track, corners: [Corner], recordings: [Recording]) -> St
 pub fn Study.compare(self, a: Int, b: Int) -> List<Loss> {
   require 0 <= a < @laps.size and 0 <= b < @laps.size
   claim result.sum(loss => loss.total()) == @laps[b].ms() - @laps[a].ms()
+  claim result.size == @turns.size
+  claim every n, turn in @turns {
+    is_loss_in(result[n], turn.section, @laps[a].timing, @laps[b].timing)
+  }
 
   @sections.compare(@laps[a].timing, @laps[b].timing)
 }
