@@ -73,8 +73,24 @@ pub fn best_through(laps: [Lap], section: Section) -> Int? {
   best
 }
 
+// The least time that a lap which counts took through a section.
+pub spec fn least_ms(laps: [Lap], section: Section) -> Int {
+  laps
+      .filter(lap => lap.incident is none)
+      .map(lap => lap.timing.ms[section.to] - lap.timing.ms[section.from])
+      .min()
+    else 0
+}
+
 // The time of a lap that's made of the best of each section.
 pub fn ideal_ms(laps: [Lap], sections: [Section]) -> Int? {
+  require every section in sections {
+    every lap in laps { section.to < lap.timing.ms.size }
+  }
+
+  claim (result is none) == (sections.size > 0 and (every lap in laps { lap.incident is not none }))
+  claim if result is some(ms) { ms == sections.sum(section => least_ms(laps, section)) }
+
   var total = 0
   for section in sections {
     total += section.ms(laps[try best_through(laps, section)].timing)

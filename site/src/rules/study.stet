@@ -1,5 +1,5 @@
 // Everything that's worked out from a track and its recordings.
-import ./best { best_through, counts, ideal_ms, is_best_through, is_ranking, ranking }
+import ./best { best_through, counts, ideal_ms, is_best_through, is_ranking, least_ms, ranking }
 import ./corners { Corner }
 import ./lap { Lap, align }
 import ./lines { Line, find_lines }
@@ -94,7 +94,34 @@ pub fn Study.compare(self, a: Int, b: Int) -> List<Loss> {
   @sections.compare(@laps[a].timing, @laps[b].timing)
 }
 
-pub fn Study.ideal_ms(self) -> Int? { ideal_ms(@laps, @sections.all) }
+// The "best of every corner".
+pub fn Study.ideal_ms(self) -> Int? {
+  claim (result is none) == @ranking.is_empty()
+  claim if result is some(ms) { ms == @sections.all.sum(section => least_ms(@laps, section)) }
+
+  // It's never slower than a lap that was really driven.
+  claim if result is some(ms) {
+    every i in @ranking { ms <= @laps[i].ms() }
+  }
+
+  prove every i in @ranking {
+    @sections.all.sum(section => least_ms(@laps, section)) <= @laps[i].ms()
+  } by {
+    least_times_fit(@laps, i, @sections, @sections.all.size)
+  }
+
+  ideal_ms(@laps, @sections.all)
+}
+
+// The least times through the first few sections add up to no more than a clean lap took for them.
+proof fn least_times_fit(laps: [Lap], i: Int, sections: Sections, count: Int) {
+  require counts(laps, i), 1 <= count <= sections.all.size
+  require every lap in laps { lap.timing.ms.size == sections.finish + 1 }
+  claim sections.all[..count].sum(section => least_ms(laps, section))
+    <= laps[i].timing.ms[sections.all[count - 1].to]
+
+  if count > 1 { least_times_fit(laps, i, sections, count - 1) }
+}
 
 // The turn whose bend is nearest to a station, along the track.
 pub fn Study.turn_near(self, station: Int) -> Turn {
