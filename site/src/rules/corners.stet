@@ -18,7 +18,17 @@ pub data Corner {
   tightest_radius: F64,
 }
 
+// Whether the corners are all on the lap, and each ends before the next starts.
+pub spec fn are_in_order(corners: [Corner], finish: Int) -> Bool {
+  (every corner in corners { 0 <= corner.start <= corner.middle <= corner.end <= finish })
+    and (every later in 0..corners.size {
+      every earlier in 0..later { corners[earlier].end < corners[later].start }
+    })
+}
+
 pub fn find_corners(track: Track) -> List<Corner> {
+  claim are_in_order(result, track.finish())
+
   bends(track)
     .map(((start, end)) => measure(track, start, end))
     .filter(corner => corner.degrees() >= least_degrees)
@@ -26,6 +36,11 @@ pub fn find_corners(track: Track) -> List<Corner> {
 
 // The first and last station of each stretch that isn't straight.
 fn bends(track: Track) -> List<(Int, Int)> {
+  claim every bend in result { 0 <= bend.0 <= bend.1 <= track.finish() }
+  claim every later in 0..result.size {
+    every earlier in 0..later { result[earlier].1 < result[later].0 }
+  }
+
   var found = List<(Int, Int)>()
   for i, station in track.stations {
     if station.curvature.abs() < least_curvature { continue }
@@ -40,6 +55,9 @@ fn bends(track: Track) -> List<(Int, Int)> {
 }
 
 fn measure(track: Track, start: Int, end: Int) -> Corner {
+  require 0 <= start <= end <= track.finish()
+  claim result.start == start and start <= result.middle <= end and result.end == end
+
   stations = track.stations[start..end + 1]
   turns = stations.map(station => (station.curvature * spacing).to_degrees())
   left_degrees = turns.sum(turn => max(-turn, 0.0))
