@@ -13,17 +13,14 @@ pub fn first_recordings() -> List<Recording> {
   test_laps(track, find_corners(track), [8, 0, 0, 0, 8, 0, 0, 0, 0, 0, 0], 1)
 }
 
-pub fn first_study() -> Study {
-  track = Circuit.kestrel.track()
-  Study(track, find_corners(track), first_recordings())
-}
+pub fn first_study() -> Study { Study(Circuit.kestrel.track(), first_recordings()) }
 
 // A test day on a circuit with the banking that it comes with.
 pub fn study_on(circuit: Circuit, day: Int) -> Study {
   track = circuit.track()
   corners = find_corners(track)
   banking = List.filled_by(corners.size, i => built_banking(circuit, i + 1))
-  Study(track, corners, test_laps(track, corners, banking, day))
+  Study(track, test_laps(track, corners, banking, day))
 }
 
 pub fn number_in(text: Str) -> F64 {

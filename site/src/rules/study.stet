@@ -1,6 +1,6 @@
 // Everything that's worked out from a track and its recordings.
 import ./best { best_through, counts, ideal_ms, is_best_through, is_ranking, least_ms, ranking }
-import ./corners { Corner }
+import ./corners { Corner, find_corners }
 import ./lap { Lap, align }
 import ./lines { Line, find_lines }
 import ./pedals { braking_points, is_first_braking, is_flat_out }
@@ -40,34 +40,41 @@ pub type Study {
   claim every turn in @turns {
     if turn.best_lap is some(i) { counts(@laps, i) }
   }
-
-spec fn are_in_order(corners: [Corner], finish: Int) -> Bool {
-  (every corner in corners { 0 <= corner.start <= corner.middle <= corner.end <= finish })
-    and (every n in 1..corners.size { corners[n - 1].end <= corners[n].start })
-}
-
-pub fn Study.new(track: Track, corners: [Corner], recordings: [Recording]) -> Study {
-  // A corner pays for its straight up to the braking for the next, whatever a lap did off the road.
-  claim if are_in_order(corners, track.finish()) {
-    every n in 1..corners.size {
-      result.turns[n - 1].section.end == corners[n - 1].end
-        and is_first_braking(
-          result.turns[n - 1].section.to,
-          corners[n - 1],
-          corners[n],
-          result.laps,
-          result.ranking,
-        )
-    }
+  // A turn's exit and straight begin at its own corner's middle and end.
+  claim every turn in @turns {
+    turn.section.from <= turn.corner.start
+      and turn.section.middle == turn.corner.middle
+      and turn.section.end == turn.corner.end
   }
+  // A corner pays for its straight up to the braking for the next, whatever a lap did off the road.
+  claim every n in 1..@turns.size {
+    is_first_braking(
+      @turns[n - 1].section.to,
+      @turns[n - 1].corner,
+      @turns[n].corner,
+      @laps,
+      @ranking,
+    )
+  }
+  // The last corner pays for its straight up to the finish line.
+  claim @turns[@turns.size - 1].section.to == @track.finish()
 
+// A study finds the corners for itself, since its claims only hold if they're in order.
+pub fn Study.new(track: Track, recordings: [Recording]) -> Study {
+  claim identical(result.track, track)
+  claim identical(result.turns.map(turn => turn.corner), find_corners(track))
+
+  corners = find_corners(track)
   laps = List.filled_by(recordings.size, i => align(track, i + 1, recordings[i]))
   clean = ranking(laps)
   sections = Sections(corners, braking_points(corners, laps, clean), track.finish())
 
   var turns = List<Turn>()
   for i, section in sections.all {
-    invariant turns.size == i and (every n, turn in turns { turn.section == sections.all[n] })
+    invariant turns.size == i
+    invariant every n, turn in turns {
+      turn.section == sections.all[n] and identical(turn.corner, corners[n])
+    }
 
     turns.push(Turn {
       number: i + 1,

@@ -1,5 +1,4 @@
 import ./circuits { Circuit }
-import ./corners { find_corners }
 import ./made_up { cutting_lap, steady_lap }
 import ./telemetry { Sample }
 
@@ -38,7 +37,7 @@ fn study_of(laps: [(Way, Int)], extra: [Sample] = []) -> Study {
     recordings.push(Recording { driver: "Extra", samples: extra })
   }
 
-  Study(track, find_corners(track), recordings)
+  Study(track, recordings)
 }
 
 fn four_laps(way: Way, lost_ms: Int) -> List<(Way, Int)> {
@@ -112,10 +111,10 @@ test "a lap has no say in a section just when it left the road since the last co
   recordings = [straying, steady].map(samples => Recording { driver: "Test", samples })
   has_say = meters.abs() < 8.0 or place < last.start or place > next.start
 
-  study = Study(track, corners, recordings)
+  study = Study(track, recordings)
   expect study.ranking == [0, 1]
   expect study.turns[n].section.from == (if has_say { last.end + 5 } else { next.start - 5 })
-  alone = Study(track, corners, recordings[..1])
+  alone = Study(track, recordings[..1])
   expect alone.turns[n].section.from == (if has_say { last.end + 5 } else { next.start })
 }
 
@@ -126,11 +125,8 @@ test "a lap that runs wide can still be in a line and hold the best time" {
   expect not study.laps[2].keeps_to_road(137, 221) and study.ranking == [2, 0, 1]
   expect study.turns.all(turn => turn.best_lap == 2)
 
-  lines = Study(
-    track,
-    find_corners(track),
-    List.filled(4, Recording { driver: "Test", samples: wide }),
-  ).turns[..2].map(turn => turn.lines.map(line => line.laps.size))
+  lines = Study(track, List.filled(4, Recording { driver: "Test", samples: wide })).turns[..2]
+    .map(turn => turn.lines.map(line => line.laps.size))
   expect lines == [[4], [4]]
 }
 

@@ -16,7 +16,7 @@ pub var tolerance = 150
 pub live track = @day.circuit.track()
 live corners = find_corners(@track)
 pub live banking = List.filled_by(@corners.size, i => design.banking_of(@day.circuit, i + 1))
-pub live study = Study(@track, @corners, test_laps(@track, @corners, @banking, @day.number))
+pub live study = Study(@track, test_laps(@track, @corners, @banking, @day.number))
 
 pub fn choose_circuit(circuit: Circuit) { @day.circuit = circuit }
 
