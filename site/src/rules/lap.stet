@@ -24,7 +24,7 @@ pub fn align(track: Track, number: Int, recording: Recording) -> Lap {
   require recording.samples.size >= 2 and recording.samples[recording.samples.size - 1].ms >= 0
   spec found = project(track, recording.samples)
   claim result.ms() == recording.samples[recording.samples.size - 1].ms
-  claim result.timing.ms.size == track.stations.size
+  claim result.timing.ms.size == track.stations.size and result.readings.size == track.stations.size
   claim result.is_clean() == is_fair(track, recording.samples, found)
 
   // A lap that counts was followed in steps of 16 m or less, all the way from the start to the

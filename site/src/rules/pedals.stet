@@ -75,8 +75,23 @@ fn braking_point(lap: Lap, from: Int, corner_start: Int) -> Int {
 
 fn is_braking(lap: Lap, station: Int) -> Bool { lap.readings[station].brake > braking_pressure }
 
+// Whether more of the clean laps stay above 90% throttle from a corner's start to its end than
+// don't.
+pub spec fn most_are_flat_out(corner: Corner, laps: [Lap], clean: [Int]) -> Bool {
+  clean.count(i => never_lifts(laps[i], corner))
+    > clean.count(i => not never_lifts(laps[i], corner))
+}
+
+spec fn never_lifts(lap: Lap, corner: Corner) -> Bool {
+  every station, reading in lap.readings {
+    if corner.start <= station < corner.end { reading.throttle > 0.9 }
+  }
+}
+
 // Whether most laps get through without so much as lifting off the throttle.
 pub fn is_flat_out(corner: Corner, laps: [Lap], clean: [Int]) -> Bool {
+  claim result == most_are_flat_out(corner, laps, clean)
+
   flat_count = clean.count(i => {
     laps[i].readings[corner.start..corner.end].all(reading => reading.throttle > full_throttle)
   })

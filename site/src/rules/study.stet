@@ -3,11 +3,11 @@ import ./best { best_through, counts, ideal_ms, is_best_through, is_ranking, lea
 import ./corners { Corner, find_corners }
 import ./lap { Lap, align }
 import ./lines { Line, find_lines }
-import ./pedals { braking_points, is_first_braking, is_flat_out }
+import ./pedals { braking_points, is_first_braking, is_flat_out, most_are_flat_out }
 import ./sections { Loss, Section, Sections, is_loss_in }
 import ./telemetry { Recording }
 import ./track { Track }
-import ./verdict { Verdict, judge }
+import ./verdict { Verdict, has_two_quick, judge }
 
 // One corner, with the straight that follows it.
 pub data Turn {
@@ -28,6 +28,7 @@ pub type Study {
 }
   // Every lap is timed at every station that the sections cover, so any two can be compared.
   claim every lap in @laps { lap.timing.ms.size == @sections.finish + 1 }
+  claim every lap in @laps { lap.readings.size == @sections.finish + 1 }
   // The turns are numbered in order, and each has the section by which two laps are compared there.
   claim @turns.size == @sections.all.size
   claim every n, turn in @turns { turn.number == n + 1 and turn.section == @sections.all[n] }
@@ -58,6 +59,10 @@ pub type Study {
   }
   // The last corner pays for its straight up to the finish line.
   claim @turns[@turns.size - 1].section.to == @track.finish()
+  // A corner is flat out just when most of the clean laps take it so.
+  claim every turn in @turns {
+    turn.is_flat_out == most_are_flat_out(turn.corner, @laps, @ranking)
+  }
 
 // A study finds the corners for itself, since its claims only hold if they're in order.
 pub fn Study.new(track: Track, recordings: [Recording]) -> Study {
@@ -136,4 +141,9 @@ pub fn Study.turn_near(self, station: Int) -> Turn {
     else panic("a study has at least one turn")
 }
 
-pub fn Turn.verdict(self, tolerance: Int) -> Verdict { judge(@lines, @is_flat_out, tolerance) }
+pub fn Turn.verdict(self, tolerance: Int) -> Verdict {
+  claim (result == :flat_out) == @is_flat_out
+  claim (result == :choice) == (not @is_flat_out and has_two_quick(@lines, tolerance))
+
+  judge(@lines, @is_flat_out, tolerance)
+}

@@ -1,5 +1,5 @@
 import ./circuits { Circuit }
-import ./made_up { cutting_lap, steady_lap }
+import ./made_up { center_line, cutting_lap, steady_lap, timed }
 import ./telemetry { Sample }
 
 // These laps differ only around the figure eight's first corner. It turns left from station 137 to
@@ -84,6 +84,39 @@ test "a section begins where the first clean lap brakes, and a corner with no br
   expect study.turns[..3].map(turn => turn.section.from) == [0, 221, 270]
   expect study.turns[..3].map(turn => turn.is_flat_out) == [false, true, true]
   expect [0, 195, 197, 1527].map(station => study.turn_near(station).number) == [1, 1, 2, 11]
+}
+
+// This lap is at full throttle, except in the middle of the first corner. Any reset is long after.
+fn lap_with_throttle(track: Track, throttle: F64, is_reset: Bool = false) -> Recording {
+  rejoins = if is_reset { 980 } else { 1000 }
+  var samples = timed(center_line(track, 0, 1000) + center_line(track, rejoins, track.finish() + 1))
+  for edit sample in samples { sample.throttle = 1.0 }
+  samples[154].throttle = throttle
+  Recording { driver: "Test", samples }
+}
+
+test "a corner asks nothing when over half of the laps take it flat out, and not when half do" {
+  track = Circuit.kestrel.track()
+  (flat, lifting, verdict) = each(
+    (1, 0, Verdict.flat_out),
+    (3, 2, Verdict.flat_out),
+    (0, 0, Verdict.one_line),
+    (2, 2, Verdict.one_line),
+    (2, 3, Verdict.one_line),
+  )
+
+  recordings = List.filled(flat, lap_with_throttle(track, 0.91))
+    + List.filled(lifting, lap_with_throttle(track, 0.89))
+  expect Study(track, recordings).turns[0].verdict(150) == verdict
+}
+
+test "laps with an incident can't outvote a clean lap on whether a corner is flat out" {
+  track = Circuit.kestrel.track()
+  (clean, others) = each((1.0, 0.0), (0.0, 1.0))
+  recordings = List.filled(3, lap_with_throttle(track, others, is_reset: true))
+    + [lap_with_throttle(track, clean)]
+  study = Study(track, recordings)
+  expect study.ranking == [3] and study.turns[0].is_flat_out == (clean == 1.0)
 }
 
 // This lap is `meters` from the center line at `place`, and 2 m less for each station either side.

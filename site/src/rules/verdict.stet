@@ -17,10 +17,36 @@ pub fn is_quick(line: Line, lines: [Line], tolerance: Int) -> Bool {
   lines.all(other => line.ms - other.ms <= tolerance)
 }
 
+// Whether two different lines are both within `tolerance` milliseconds of the quickest.
+pub spec fn has_two_quick(lines: [Line], tolerance: Int) -> Bool {
+  any second in 0..lines.size {
+    any first in 0..second {
+      every line in lines {
+        max(lines[first].ms, lines[second].ms) <= line.ms + tolerance
+      }
+    }
+  }
+}
+
 // A corner that's flat out may have many equal lines, but choosing among them takes no skill.
 pub fn judge(lines: [Line], is_flat_out: Bool, tolerance: Int) -> Verdict {
+  claim (result == :flat_out) == is_flat_out
+  claim (result == :choice) == (not is_flat_out and has_two_quick(lines, tolerance))
+
+  proof two_are_counted(lines, line => is_quick(line, lines, tolerance))
   if is_flat_out { return :flat_out }
   if quick_count(lines, tolerance) >= 2 { :choice } else { :one_line }
+}
+
+proof fn two_are_counted(lines: [Line], passes: fn(Line) -> Bool) {
+  claim (lines.count(passes) >= 2) == (any second in 0..lines.size {
+    any first in 0..second { passes(lines[first]) and passes(lines[second]) }
+  })
+
+  if lines.size > 0 {
+    two_are_counted(lines[..lines.size - 1], passes)
+    count_range(lines[..lines.size - 1], passes)
+  }
 }
 
 fn timed(times: [Int]) -> List<Line> {
