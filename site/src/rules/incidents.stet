@@ -18,6 +18,7 @@ pub data Incident { offense: Offense, station: Int }
 pub fn find_incident(track: Track, samples: [Sample], fixes: [Fix]) -> Incident? {
   require samples.size == fixes.size and samples.size > 0
   claim (result is none) == is_fair(track, samples, fixes)
+  claim (result?.offense == Offense.reset) == has_reset(samples)
 
   for i in 1..samples.size {
     if is_leap(samples[i - 1], samples[i]) {
@@ -41,14 +42,50 @@ pub fn find_incident(track: Track, samples: [Sample], fixes: [Fix]) -> Incident?
   none
 }
 
+// These say what README.md does, with its own figures and none of the code's helpers.
 pub spec fn is_fair(track: Track, samples: [Sample], fixes: [Fix]) -> Bool {
-  (every i in 1..samples.size { not is_leap(samples[i - 1], samples[i]) })
-    and (every i in 0..samples.size { not begins_shortcut(samples, fixes, i) })
+  not has_reset(samples)
+    and (every left in 0..samples.size { not takes_shortcut(samples, fixes, left) })
     and (every fix in fixes { not fix.has_changed_road })
     and fixes[fixes.size - 1].segment >= track.finish() - 1
 }
 
+spec fn has_reset(samples: [Sample]) -> Bool {
+  any i in 1..samples.size { is_reset(samples[i - 1], samples[i]) }
+}
+
+// The move is over 5 m longer than the car's speed explains.
+spec fn is_reset(before: Sample, after: Sample) -> Bool {
+  before.position.distance_to(after.position)
+    > max(before.speed, after.speed) * F64(after.ms - before.ms) / 1000.0 + 5.0
+}
+
+// The car leaves the road after sample `left`, and has saved over 0.5 m by the time it's back.
+spec fn takes_shortcut(samples: [Sample], fixes: [Fix], left: Int) -> Bool {
+  any back in left + 2..samples.size {
+    fixes[left].is_on_road
+      and is_next_on_road(fixes, left, back)
+      and (fixes[back].place - fixes[left].place) * 2.0 > meters_driven(samples, left, back) + 0.5
+  }
+}
+
+// A car that never gets back to the road is judged by where it ends up.
+spec fn is_next_on_road(fixes: [Fix], left: Int, back: Int) -> Bool {
+  (every between in left + 1..back { not fixes[between].is_on_road })
+    and (fixes[back].is_on_road or back == fixes.size - 1)
+}
+
+spec fn meters_driven(samples: [Sample], from: Int, to: Int) -> F64 {
+  require 0 <= from <= to < samples.size
+  decreases to - from
+
+  if to == from { return 0.0 }
+  meters_driven(samples, from, to - 1) + samples[to - 1].position.distance_to(samples[to].position)
+}
+
 pub fn is_leap(before: Sample, after: Sample) -> Bool {
+  claim result == is_reset(before, after)
+
   driven = max(before.speed, after.speed) * F64(after.ms - before.ms) / 1000.0
   before.position.distance_to(after.position) > driven + leap_meters
 }
@@ -56,12 +93,17 @@ pub fn is_leap(before: Sample, after: Sample) -> Bool {
 // Whether the car leaves the road after this sample, and gets farther along the track than it
 // drives before it's back.
 fn begins_shortcut(samples: [Sample], fixes: [Fix], last_on_road: Int) -> Bool {
+  require 0 <= last_on_road < samples.size and samples.size == fixes.size
+  claim result == takes_shortcut(samples, fixes, last_on_road)
+
   if not fixes[last_on_road].is_on_road { return false }
   back = back_on_road(fixes, last_on_road)
   if back <= last_on_road + 1 { return false }
 
   var driven = 0.0
   for i in last_on_road..back {
+    invariant identical(driven, meters_driven(samples, last_on_road, i))
+
     driven += samples[i].position.distance_to(samples[i + 1].position)
   }
 
@@ -70,6 +112,10 @@ fn begins_shortcut(samples: [Sample], fixes: [Fix], last_on_road: Int) -> Bool {
 
 // The next sample that's on the road, or else the last one of all.
 fn back_on_road(fixes: [Fix], after: Int) -> Int {
+  require 0 <= after < fixes.size
+  claim min(after + 1, fixes.size - 1) <= result < fixes.size
+    and is_next_on_road(fixes, after, result)
+
   var i = min(after + 1, fixes.size - 1)
   while i < fixes.size - 1 and not fixes[i].is_on_road { i += 1 }
   i

@@ -1,5 +1,5 @@
 import ./circuits { Circuit }
-import ./made_up { center_line, cutting_lap, steady_lap, swerve, timed }
+import ./made_up { center_line, circle, cutting_lap, steady_lap, swerve, timed }
 import ./projection { project }
 
 fn incident_in(track: Track, samples: [Sample]) -> Incident? {
@@ -41,4 +41,35 @@ test "being put back on the track is a reset, whether that's behind or ahead" {
   put_at = each(300, 480, 495, 506, 700)
   samples = timed(center_line(track, 0, 501) + center_line(track, put_at, track.finish() + 1))
   expect incident_in(track, samples) is some(Incident { offense: :reset, station: 499 | 500 })
+}
+
+// This lap keeps 0.99 m over the inside edge, where each 2 m of the lap is 4 cm shorter. It's
+// `meters` over for `steps` of those, which includes the steps out and back.
+fn inside_lap(track: Track, meters: F64, steps: Int) -> List<Sample> {
+  steady_lap(track, i => 7.0 + (if 100 < i < 100 + steps { meters } else { 0.99 }))
+}
+
+test "leaving the road is a shortcut if it saves 0.52 m, and not if it saves 0.48 m" {
+  track = circle()
+  expect incident_in(track, inside_lap(track, 1.01, 12)) is none
+  expect incident_in(track, inside_lap(track, 1.01, 13))
+    == Incident { offense: :shortcut, station: 106 }
+}
+
+test "a car that's within 1 m of the road takes no shortcut, however much it saves" {
+  track = circle()
+  expect incident_in(track, inside_lap(track, 0.99, 500)) is none
+  expect incident_in(track, inside_lap(track, 1.01, 500))?.offense == Offense.shortcut
+}
+
+test "a move is a reset if it's 5.1 m longer than the speed explains, and not if it's 4.9 m" {
+  // The car moves 2 m in each sample, and skips `meters` of the track after station 100.
+  track = circle()
+  meters = each(4.9, 5.1)
+  skipped = List.filled_by(track.finish() - 102, i => {
+    track.beside_place(min(101.0 + F64(i) + meters / 2.0, F64(track.finish())), 0.0)
+  })
+
+  offense = incident_in(track, timed(center_line(track, 0, 101) + skipped))?.offense
+  expect offense == (if meters == 5.1 { some(Offense.reset) } else { none })
 }

@@ -1,4 +1,5 @@
 // Laps that are made by hand, so that a test knows just where the car was.
+import math { tau }
 import ./point { Point }
 import ./telemetry { Sample, sample_ms }
 import ./track { Track }
@@ -31,4 +32,14 @@ pub fn cutting_lap(track: Track, from: Int, to: Int) -> List<Sample> {
 // Rises from 0 to `height` at `peak` and falls again, over 40 stations each way.
 pub fn swerve(station: Int, peak: Int, height: F64) -> F64 {
   height * max(1.0 - F64((station - peak).abs()) / 40.0, 0.0)
+}
+
+// A road that's 14 m wide, and turns right on a radius of 400 m all the way round.
+pub fn circle() -> Track {
+  ring = List.filled_by(1257, i => {
+    angle = tau * F64(i) / 1257.0
+    Point { x: angle.cos(), y: angle.sin() } * 400.1
+  })
+
+  Track(ring, 14.0)
 }
