@@ -21,11 +21,15 @@ pub fn center_line(track: Track, from: Int, to: Int) -> List<Point> {
   track.stations[from..to].map(station => station.position)
 }
 
+// Steps of 2 m or less, which stop one short of `to`.
+pub fn straight_between(from: Point, to: Point) -> List<Point> {
+  steps = (from.distance_to(to) / 2.0).ceil().to_int_clamped(1, 10_000)
+  List.filled_by(steps, i => from.toward(to, F64(i) / F64(steps)))
+}
+
 // A lap along the center line that drives straight from one station to a later one.
 pub fn cutting_lap(track: Track, from: Int, to: Int) -> List<Sample> {
-  (leaves, lands) = (track.beside(from, 0.0), track.beside(to, 0.0))
-  steps = (leaves.distance_to(lands) / 2.0).ceil().to_int_clamped(1, 10_000)
-  across = List.filled_by(steps, i => leaves.toward(lands, F64(i) / F64(steps)))
+  across = straight_between(track.beside(from, 0.0), track.beside(to, 0.0))
   timed(center_line(track, 0, from) + across + center_line(track, to, track.finish() + 1))
 }
 

@@ -4,7 +4,7 @@
 // straight. So a car is only looked for close to where it just was.
 import ./point { Point }
 import ./telemetry { Sample }
-import ./track { Track, spacing }
+import ./track { Track, spacing, station_meters }
 
 // How many segments a car can move between two samples. That's 16 m in a twentieth of a second.
 pub const reach = 8
@@ -42,6 +42,16 @@ pub fn project(track: Track, samples: [Sample]) -> List<Fix> {
     }
   }
 
+  // A car is never taken to be on a road that it's more than 1 m off.
+  claim every i, fix in result {
+    not (fix.is_on_road and is_off_road(track, samples[i].position, fix.segment))
+  }
+
+  // A car is only found on another part if it goes on to drive 50 m along it.
+  claim every i, fix in result {
+    if fix.has_changed_road { drives_50_meters(track, samples[i..], fix.segment) }
+  }
+
   var fixes = List<Fix>(), segment = 0
   for i in 0..samples.size {
     invariant fixes.size == i and segment == segment_before(fixes, i)
@@ -58,11 +68,32 @@ pub spec fn segment_before(fixes: [Fix], i: Int) -> Int {
   if i == 0 { 0 } else { fixes[i - 1].segment }
 }
 
+// These have README.md's own figures, so that they don't change with the code's limits.
 spec fn is_on_road_near(track: Track, position: Point, segment: Int) -> Bool {
   any near in 0..track.finish() {
-    (near - segment).abs() <= reach
-      and miss(track, position, near) <= track.half_width + curb_meters
+    (near - segment).abs() * station_meters <= 16
+      and miss(track, position, near) <= track.half_width + 1.0
   }
+}
+
+spec fn is_off_road(track: Track, position: Point, segment: Int) -> Bool {
+  miss(track, position, segment) > track.half_width + 1.0
+}
+
+spec fn drives_50_meters(track: Track, coming: [Sample], from: Int) -> Bool {
+  keeps_to_road_until(track, coming, from, from * station_meters + 50)
+}
+
+// From `segment`, the car stays on that road in steps of 16 m or less, until it's `meters` into the
+// lap.
+spec fn keeps_to_road_until(track: Track, coming: [Sample], segment: Int, meters: Int) -> Bool {
+  coming.size > 0
+    and (any next in 0..track.finish() {
+      (next - segment).abs() * station_meters <= 16
+        and not is_off_road(track, coming[0].position, next)
+        and (next * station_meters >= meters
+          or keeps_to_road_until(track, coming[1..], next, meters))
+    })
 }
 
 // The fix for the first of the samples that are still to come.
@@ -73,6 +104,9 @@ fn next_fix(track: Track, coming: [Sample], segment: Int) -> Fix {
   claim if is_on_road_near(track, coming[0].position, segment) {
     result.is_on_road and not result.has_changed_road
   }
+
+  claim not (result.is_on_road and is_off_road(track, coming[0].position, result.segment))
+  claim if result.has_changed_road { drives_50_meters(track, coming, result.segment) }
 
   nearby = follow(track, coming[0].position, segment)
   if nearby.is_on_road { return nearby }
@@ -87,8 +121,15 @@ fn follow(track: Track, position: Point, segment: Int) -> Fix {
 
 // A car that only slides onto a neighboring road, or across it, doesn't get far along it.
 fn drives_along(track: Track, coming: [Sample], from: Int) -> Bool {
+  require 0 <= from < track.finish()
+  claim if result { drives_50_meters(track, coming, from) }
+
   var segment = from
-  for sample in coming {
+  for i, sample in coming {
+    invariant if keeps_to_road_until(track, coming[i..], segment, from * station_meters + 50) {
+      drives_50_meters(track, coming, from)
+    }
+
     fix = follow(track, sample.position, segment)
     if not fix.is_on_road { return false }
     segment = fix.segment
@@ -105,10 +146,13 @@ fn nearest(track: Track, position: Point, first: Int, last: Int) -> Fix {
     if miss(track, position, near) <= track.half_width + curb_meters { result.is_on_road }
   }
 
+  claim not (result.is_on_road and is_off_road(track, position, result.segment))
+
   var segment = first, least = F64.infinity()
   for candidate in first..=last {
     invariant first <= segment <= last and not least.is_nan()
     invariant every near in first..candidate { not (miss(track, position, near) < least) }
+    invariant not (miss(track, position, segment) > least)
 
     meters = miss(track, position, candidate)
     if meters < least {

@@ -1,5 +1,5 @@
 import ./circuits { Circuit }
-import ./made_up { cutting_lap, steady_lap, swerve }
+import ./made_up { center_line, cutting_lap, steady_lap, straight_between, swerve, timed }
 
 // How many samples the nearest point of the whole track would put on the wrong part.
 fn misled_count(track: Track, samples: [Sample]) -> Int {
@@ -49,6 +49,40 @@ test "a car that crosses the grass to another part is found there, and that's ma
   expect fixes.count(fix => fix.has_changed_road) == 1
   for back in 0..=track.finish() - 960 {
     expect fixes[fixes.size - 1 - back].place.is_near(F64(track.finish() - back), 0.01)
+  }
+}
+
+// Paperclip Quay's main straight is beside station 1160, and runs the other way. This lap crosses
+// to it, drives along it, crosses back to its own road and finishes the lap.
+fn visiting_lap(track: Track, meters: Int) -> List<Sample> {
+  stations = meters / 2
+  along = List.filled_by(stations + 1, i => track.beside_place(6.5 + F64(i), 0.0))
+  timed(
+    center_line(track, 0, 1160)
+      + straight_between(track.beside(1160, 0.0), along[0])
+      + along[..stations]
+      + straight_between(along[stations], track.beside(1160 - stations, 0.0))
+      + center_line(track, 1160 - stations, track.finish() + 1)
+  )
+}
+
+test "a car that drives 48 m along another part isn't found there" {
+  track = Circuit.paperclip.track()
+  fixes = project(track, visiting_lap(track, each(16, 48)))
+  expect fixes[1160..].all(fix => fix.segment > 1100 and not fix.has_changed_road)
+}
+
+test "a car that drives 50 m along another part is found there, and found again when it's back" {
+  track = Circuit.paperclip.track()
+  fixes = project(track, visiting_lap(track, 50))
+  expect fixes.filter(fix => fix.has_changed_road).map(fix => fix.segment) == [6, 1134]
+}
+
+test "a car is followed through a step of 16 m" {
+  track = Circuit.meadow.track()
+  places = List.filled_by(20, i => 0.5 + 8.0 * F64(i))
+  for i, fix in project(track, timed(places.map(place => track.beside_place(place, 0.0)))) {
+    expect fix.place.is_near(places[i], 0.001) and fix.is_on_road and not fix.has_changed_road
   }
 }
 
