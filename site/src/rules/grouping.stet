@@ -10,6 +10,10 @@ pub fn separation(a: [F64], b: [F64]) -> F64 {
 // Each group lists positions in `shapes`. The two closest groups are joined again and again, for as
 // long as their members are within `meters` of each other on average.
 pub fn group_alike(shapes: [List<F64>], meters: F64) -> List<List<Int>> {
+  claim every group in result {
+    every member in group { 0 <= member < shapes.size }
+  }
+
   apart = shapes.map(a => shapes.map(b => separation(a, b)))
   var groups = List.filled_by(shapes.size, i => List.filled(1, i))
   while closest_pair(groups, apart, meters) is some((kept, joining)) {
@@ -21,6 +25,8 @@ pub fn group_alike(shapes: [List<F64>], meters: F64) -> List<List<Int>> {
 }
 
 fn closest_pair(groups: [List<Int>], apart: [List<F64>], meters: F64) -> (Int, Int)? {
+  claim if result is some((earlier, later)) { 0 <= earlier < later < groups.size }
+
   var closest: (Int, Int)? = none, least = meters
   for later in 1..groups.size {
     for earlier in 0..later {

@@ -26,6 +26,18 @@ pub data Line {
   ms: Int,
 }
 
+// Whether a line has at least four laps, with the quickest through the section first, and is timed
+// by the one that's a quarter of the way down.
+pub spec fn is_timed_fairly(line: Line, section: Section, laps: [Lap]) -> Bool {
+  line.laps.size >= 4
+    and (every i in line.laps { 0 <= i < laps.size })
+    and (every n in 1..line.laps.size {
+      section.ms(laps[line.laps[n - 1]].timing) <= section.ms(laps[line.laps[n]].timing)
+    })
+    and line.typical == line.laps[line.laps.size / 4]
+    and line.ms == section.ms(laps[line.typical].timing)
+}
+
 // The lines, quickest first. `clean` has the positions of the laps to consider.
 pub fn find_lines(
   track: Track,
@@ -34,6 +46,14 @@ pub fn find_lines(
   laps: [Lap],
   clean: [Int],
 ) -> List<Line> {
+  require every i in clean { 0 <= i < laps.size and section.to < laps[i].timing.ms.size }
+  claim every line in result {
+    every i in line.laps { clean.has(i) }
+  }
+
+  claim every line in result { is_timed_fairly(line, section, laps) }
+  claim every n in 1..result.size { result[n - 1].ms <= result[n].ms }
+
   (from, to) = (max(corner.start - margin, 0), min(corner.end + margin, track.finish()))
   shapes = clean.map(i => laps[i].readings[from..to].map(reading => reading.offset))
 

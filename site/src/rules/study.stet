@@ -2,7 +2,7 @@
 import ./best { best_through, counts, ideal_ms, is_best_through, is_ranking, least_ms, ranking }
 import ./corners { Corner, find_corners }
 import ./lap { Lap, align }
-import ./lines { Line, find_lines }
+import ./lines { Line, find_lines, is_timed_fairly }
 import ./pedals { braking_points, is_first_braking, is_flat_out, most_are_flat_out }
 import ./sections { Loss, Section, Sections, is_loss_in }
 import ./telemetry { Recording }
@@ -59,6 +59,16 @@ pub type Study {
   }
   // The last corner pays for its straight up to the finish line.
   claim @turns[@turns.size - 1].section.to == @track.finish()
+  // A driving line has only clean laps, and is timed with the straight that follows. The quickest
+  // is first.
+  claim every turn in @turns {
+    every line in turn.lines {
+      (every i in line.laps { counts(@laps, i) }) and is_timed_fairly(line, turn.section, @laps)
+    }
+  }
+  claim every turn in @turns {
+    every n in 1..turn.lines.size { turn.lines[n - 1].ms <= turn.lines[n].ms }
+  }
   // A corner is flat out just when most of the clean laps take it so.
   claim every turn in @turns {
     turn.is_flat_out == most_are_flat_out(turn.corner, @laps, @ranking)
