@@ -62,3 +62,26 @@ test "every shape is in exactly one group" (points: [(i8, i8)], meters: u8) {
   members = group_alike(shapes, F64(meters)).flat_map(group => group)
   expect members.sorted() == List.filled_by(shapes.size, i => i)
 }
+
+test "groups are joined by their average, and not by their nearest or farthest members" {
+  // The third is 0.8 m from one of the pair and 1.2 m from the other, or else 1.0 m and 1.4 m.
+  expect group_alike([[0.0], [0.4], [1.2]], 1.1) == [[0, 1, 2]]
+  expect group_alike([[0.0], [0.4], [1.4]], 1.1) == [[0, 1], [2]]
+}
+
+test "a shape that's close to two others joins the closer one" {
+  expect group_alike([[0.0], [0.9], [1.9]], 1.1) == [[0, 1], [2]]
+  expect group_alike([[0.0], [1.0], [1.9]], 1.1) == [[0], [1, 2]]
+}
+
+test "no two groups are left that are alike on average" (offsets: [i8], meters: u8) {
+  shapes: List<List<F64>> = offsets.map(offset => [F64(offset)])
+  groups = group_alike(shapes, F64(meters))
+  for later in 0..groups.size {
+    for earlier in 0..later {
+      (these, those) = (groups[earlier], groups[later])
+      total = these.sum(a => those.sum(b => (Int(offsets[a]) - Int(offsets[b])).abs()))
+      expect total > Int(meters) * these.size * those.size
+    }
+  }
+}

@@ -67,6 +67,28 @@ test "a few stray laps aren't a line, however quick they are" {
   expect turn.lines.map(line => line.laps.size) == [4] and turn.verdict(500) == :one_line
 }
 
+// The sizes of the first corner's lines, from four laps on the center line and four beside it.
+fn line_sizes_beside(offset_at: fn(Int) -> F64) -> List<Int> {
+  track = Circuit.kestrel.track()
+  central = Recording { driver: "Test", samples: steady_lap(track, _ => 0.0) }
+  beside = Recording { driver: "Test", samples: steady_lap(track, offset_at) }
+  Study(track, List.filled(4, central) + List.filled(4, beside)).turns[0].lines
+    .map(line => line.laps.size)
+}
+
+test "laps that are 1.08 m apart are one line, and laps that are 1.12 m apart are two" {
+  side = each(-1.0, 1.0)
+  expect line_sizes_beside(_ => 1.08 * side) == [8]
+  expect line_sizes_beside(_ => 1.12 * side) == [4, 4]
+}
+
+test "lines are compared from 8 m before a corner to 8 m after it" {
+  // Being 5.5 m apart at two of those stations makes two lines, and at just one it doesn't.
+  expect line_sizes_beside(i => if 120 <= i <= 133 or 175 <= i <= 190 { 5.5 } else { 0.0 }) == [8]
+  expect line_sizes_beside(i => if 120 <= i <= 134 { 5.5 } else { 0.0 }) == [4, 4]
+  expect line_sizes_beside(i => if 173 <= i <= 190 { 5.5 } else { 0.0 }) == [4, 4]
+}
+
 test "a lap with a shortcut elsewhere is in no line and holds no best time" {
   cheat = cutting_lap(Circuit.kestrel.track(), 820, 960)
   study = study_of(four_laps(:classic, 100), extra: cheat)
