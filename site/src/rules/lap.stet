@@ -20,12 +20,18 @@ pub data Lap {
   samples: List<Sample>,
 }
 
+// Whether a lap has the time that its samples end with, and has an incident unless they're fair.
+pub spec fn is_lap_of(lap: Lap, track: Track, samples: [Sample]) -> Bool {
+  samples.size >= 2
+    and lap.ms() == samples[samples.size - 1].ms
+    and (lap.incident is none) == is_fair(track, samples, project(track, samples))
+}
+
 pub fn align(track: Track, number: Int, recording: Recording) -> Lap {
   require recording.samples.size >= 2 and recording.samples[recording.samples.size - 1].ms >= 0
   spec found = project(track, recording.samples)
-  claim result.ms() == recording.samples[recording.samples.size - 1].ms
+  claim result.number == number and is_lap_of(result, track, recording.samples)
   claim result.timing.ms.size == track.stations.size and result.readings.size == track.stations.size
-  claim result.is_clean() == is_fair(track, recording.samples, found)
 
   // A lap that counts was followed in steps of 16 m or less, all the way from the start to the
   // finish.

@@ -1,7 +1,7 @@
 // Everything that's worked out from a track and its recordings.
 import ./best { best_through, counts, ideal_ms, is_best_through, is_ranking, least_ms, ranking }
 import ./corners { Corner, find_corners }
-import ./lap { Lap, align }
+import ./lap { Lap, align, is_lap_of }
 import ./lines { Line, find_lines, is_timed_fairly }
 import ./pedals { braking_points, is_first_braking, is_flat_out, most_are_flat_out }
 import ./sections { Loss, Section, Sections, is_loss_in }
@@ -78,6 +78,12 @@ pub type Study {
 pub fn Study.new(track: Track, recordings: [Recording]) -> Study {
   claim identical(result.track, track)
   claim identical(result.turns.map(turn => turn.corner), find_corners(track))
+
+  // Each recording is one lap, which has that recording's time and is clean just if it was fair.
+  claim result.laps.size == recordings.size
+  claim every i, lap in result.laps {
+    lap.number == i + 1 and is_lap_of(lap, track, recordings[i].samples)
+  }
 
   corners = find_corners(track)
   laps = List.filled_by(recordings.size, i => align(track, i + 1, recordings[i]))

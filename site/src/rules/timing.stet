@@ -11,6 +11,11 @@ pub fn Timing.new(arrivals: [Int], lap_ms: Int) -> Timing {
   require arrivals.size >= 2 and lap_ms >= 0
   claim result.ms.size == arrivals.size and result.lap_ms() == lap_ms
 
+  // An arrival is kept as it is, unless it's before the last one or after the finish.
+  claim every i in 1..arrivals.size - 1 {
+    if result.ms[i - 1] <= arrivals[i] <= lap_ms { result.ms[i] == arrivals[i] }
+  }
+
   var ms: List<Int> = [0]
   for i in 1..arrivals.size - 1 { ms.push(arrivals[i].clamp(ms[i - 1], lap_ms)) }
   ms.push(lap_ms)
