@@ -32,6 +32,12 @@ test "shortcuts and resets stay out of every best time" {
   expect ideal_ms(laps, halves) == 980
 }
 
+test "of two laps that tie, the one that was driven first is ahead" {
+  laps = [lap_of(500, 520), lap_of(500, 500), lap_of(500, 500)]
+  expect ranking(laps) == [1, 2, 0]
+  expect best_through(laps, halves[0]) == 0 and best_through(laps, halves[1]) == 1
+}
+
 test "with no clean lap there's no best time" {
   laps = [lap_of(400, 300, offense: :shortcut)]
   expect ranking(laps).is_empty() and ideal_ms(laps, halves) is none

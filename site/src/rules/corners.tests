@@ -1,5 +1,6 @@
 import ./circuits { Circuit }
 import ./layout { Vertex, lay_out }
+import ./point { Point }
 
 fn sketch(vertices: [(F64, F64, F64)]) -> Track {
   lay_out(vertices.map(((x, y, radius)) => Vertex { x, y, radius }), 12.0)
@@ -59,4 +60,35 @@ test "corners never overlap, and none is at the start line" {
   }
 
   expect passed < track.finish() - 25
+}
+
+// The corners of a road that turns by so many degrees at each station. Its ends are so far apart
+// that the way back from one to the other is no bend.
+fn corners_of(degrees_at: fn(Int) -> F64) -> List<(Int, Int)> {
+  var points = List<Point>(), position = Point {}, heading = 0.0
+  for station in 0..600 {
+    points.push(position)
+    heading += degrees_at(station).to_radians()
+    position = position + Point { x: heading.cos(), y: heading.sin() } * spacing
+  }
+
+  find_corners(Track(points, 12.0)).map(corner => (corner.start, corner.end))
+}
+
+test "a bend is a corner if it turns by 12.1°, and not if it turns by 11.9°" {
+  side = each(-1.0, 1.0)
+  expect corners_of(i => if 200 <= i <= 209 { 1.21 * side } else { 0.0 }) == [(200, 209)]
+  expect corners_of(i => if 200 <= i <= 209 { 1.19 * side } else { 0.0 }).is_empty()
+}
+
+test "a long bend is a corner on a radius of 395 m, and not on one of 405 m" {
+  radius = each(395.0, 405.0)
+  corners = corners_of(i => if 200 <= i <= 299 { (spacing / radius).to_degrees() } else { 0.0 })
+  expect corners == (if radius < 400.0 { [(200, 299)] } else { [] })
+}
+
+test "bends that are 38 m apart are one corner, and bends that are 40 m apart are two" {
+  expect corners_of(i => if i is 200..=209 | 228..=237 { 2.0 } else { 0.0 }) == [(200, 237)]
+  expect corners_of(i => if i is 200..=209 | 229..=238 { 2.0 } else { 0.0 })
+    == [(200, 209), (229, 238)]
 }

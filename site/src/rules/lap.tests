@@ -34,9 +34,9 @@ test "times and readings are read off between the samples" {
 test "a car is seen off the road between two stations, and between two samples" {
   // The road is 15 m wide, and these samples are halfway between the stations.
   track = Circuit.meadow.track()
-  peak = each(8.6, 9.9)
+  (peak, side) = (each(8.6, 9.9), each(-1.0, 1.0))
   lap = aligned(track, timed(List.filled_by(track.finish() + 2, i => {
-    offset = max(peak - 2.0 * F64((i - 51).abs()), 0.0)
+    offset = side * max(peak - 2.0 * F64((i - 51).abs()), 0.0)
     track.beside_place((F64(i) - 0.5).clamp(0.0, F64(track.finish())), offset)
   })))
 
@@ -64,4 +64,18 @@ test "a lap with a shortcut lines up with the others again afterward" {
 
   // The car is level with station 960 from the road's edge on, so 961 is the first to compare.
   expect lap.timing.between(961, track.finish()) == (track.finish() - 961) * 50
+}
+
+test "a time between two samples is rounded to the nearest millisecond" {
+  // This car covers three stations in each 50 ms.
+  track = Circuit.meadow.track()
+  lap = aligned(track, timed(List.filled_by(20, i => track.beside(3 * i, 0.0))))
+  expect lap.timing.ms[..7] == [0, 17, 33, 50, 67, 83, 100]
+}
+
+test "a car moves evenly between its samples, and waits on the line at either end" {
+  track = Circuit.meadow.track()
+  lap = aligned(track, timed(center_line(track, 0, track.finish() + 1)))
+  (ms, place) = each((-80.0, 0.0), (0.0, 0.0), (512.5, 10.25), (1e6, F64(track.finish())))
+  expect lap.position_at(ms).distance_to(track.beside_place(place, 0.0)) < 0.001
 }

@@ -108,6 +108,14 @@ test "a section begins where the first clean lap brakes, and a corner with no br
   expect [0, 195, 197, 1527].map(station => study.turn_near(station).number) == [1, 1, 2, 11]
 }
 
+test "a lap is braking once the pedal is over a tenth of the way down" {
+  track = Circuit.kestrel.track()
+  var samples = steady_lap(track, _ => 0.0)
+  for i in 260..270 { samples[i].brake = 0.09 }
+  for i in 270..280 { samples[i].brake = 0.11 }
+  expect study_of([], extra: samples).turns[2].section.from == 270
+}
+
 // This lap is at full throttle, except in the middle of the first corner. Any reset is long after.
 fn lap_with_throttle(track: Track, throttle: F64, is_reset: Bool = false) -> Recording {
   rejoins = if is_reset { 980 } else { 1000 }
