@@ -16,11 +16,15 @@ pub fn first_recordings() -> List<Recording> {
 pub fn first_study() -> Study { Study(Circuit.kestrel.track(), first_recordings()) }
 
 // A test day on a circuit with the banking that it comes with.
-pub fn study_on(circuit: Circuit, day: Int) -> Study {
+pub fn recordings_on(circuit: Circuit, day: Int) -> List<Recording> {
   track = circuit.track()
   corners = find_corners(track)
   banking = List.filled_by(corners.size, i => built_banking(circuit, i + 1))
-  Study(track, test_laps(track, corners, banking, day))
+  test_laps(track, corners, banking, day)
+}
+
+pub fn study_on(circuit: Circuit, day: Int) -> Study {
+  Study(circuit.track(), recordings_on(circuit, day))
 }
 
 pub fn number_in(text: Str) -> F64 {

@@ -3,6 +3,7 @@ import ../rules/corners { find_corners }
 import ../rules/incidents { Offense }
 import ../rules/lap { align }
 import ../rules/projection { project }
+import ./banking { steepest_banking }
 
 fn offense_for(mishap: Mishap) -> Offense? {
   match mishap {
@@ -28,6 +29,17 @@ test "the analysis finds just the shortcuts and resets that were planned" {
   corners = find_corners(track)
   for plan in plan_day(corners, each(1, 2)) {
     lap = align(track, 1, record_level(plan, track, corners))
+    expected = if plan.mishap is some((mishap, _)) { offense_for(mishap) } else { none }
+    expect lap.incident?.offense == expected
+  }
+}
+
+test "the steepest banking hides no shortcut or reset, and makes none" {
+  track = each(Circuit.all).track()
+  corners = find_corners(track)
+  banking: List<Degrees> = List.filled(corners.size, steepest_banking)
+  for plan in plan_day(corners, 5) {
+    lap = align(track, 1, record(plan, track, corners, banking))
     expected = if plan.mishap is some((mishap, _)) { offense_for(mishap) } else { none }
     expect lap.incident?.offense == expected
   }
