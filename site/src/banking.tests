@@ -44,6 +44,30 @@ test "banking belongs to one circuit, and restoring it asks first" {
   expect not tab.is_visible("Restore the original banking")
 }
 
+// The first two corners of the circuit, as the list has them.
+fn first_shapes(tab: BrowserTab) -> List<Text> { tab.texts(css(".corner .shape"))[..2] }
+
+test "banking or restoring one circuit leaves every other change as it was" {
+  set_time_limit(120s)
+  tab = open_tab("/")
+  for (number, degrees) in [(1, "2"), (2, "3")] {
+    open_corner(tab, number)
+    tab.type("Banking", degrees)
+  }
+
+  tab.type("Circuit", "Long Meadow")
+  expect first_shapes(tab).all(shape => not shape.contains("banked"))
+  open_corner(tab, 1)
+  tab.type("Banking", "5")
+  tab.click("All corners")
+  tab.click("Restore the original banking")
+  tab.click("Undo it")
+  expect first_shapes(tab).all(shape => not shape.contains("banked"))
+
+  tab.type("Circuit", "Kestrel Crossing")
+  expect first_shapes(tab) == ["Left-hander, banked 2°", "Right kink, banked 3°"]
+}
+
 test "a saved design that makes no sense is ignored" {
   tab = open_blank_tab()
   tab.store(:local, "design", `{"changes":[{"circuit":"kestrel","turn":1,"banking":900}]}`)

@@ -62,6 +62,18 @@ test "the outcome says which lap is quicker, and by how much" {
   expect text_of(tab, ".outcome") == "That's the same lap twice."
 }
 
+test "a picker lists the clean laps by their times, and the others apart from them" {
+  laps = first_study().laps
+  clean = laps.filter(lap => lap.incident is none).sorted_by(lap => lap_ms(lap.samples))
+  others = laps.filter(lap => lap.incident is not none)
+  tab = open_tab("/")
+  for (group, expected) in [("Clean laps", clean), ("Left out of the best times", others)] {
+    options = tab.texts(css(".lap-b optgroup[label='{group}'] option"))
+    expect options.size == expected.size
+    for i, lap in expected { expect options[i].contains(" · Lap {lap.number} · ") }
+  }
+}
+
 test "new laps start again from the best one" {
   tab = open_tab("/")
   pick(tab, "A", 5)

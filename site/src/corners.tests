@@ -153,3 +153,23 @@ test "the list names the equally quick lines, and a corner says how far ahead it
   expect text_of(tab, ".title .note")
     == "48°, down to a radius of 55 m, and charged for the next {meters} m"
 }
+
+test "a line becomes equally quick everywhere on the page, just when the slider gets to it" {
+  lines = first_study().turns[0].lines
+  expect lines.map(line => line.ms - lines[0].ms) == [0, 41, 60, 126, 186]
+  names = lines.map(line => line.name.text())
+
+  tab = open_corner(1)
+  for (tolerance, quick, verdict, reason) in [
+    (40, 1, "One right line", "{names[0]} beats every other line by at least 0.041 s"),
+    (50, 2, "Real choice", "{names[0]} and {names[1]} are within 0.050 s"),
+    (60, 3, "Real choice", "{names[0]}, {names[1]} and {names[2]} are within 0.060 s"),
+  ] {
+    tab.type("Equally quick within", "{tolerance}")
+    expect text_of(tab, ".title .verdict") == verdict and tab.count(css(".lines .quick")) == quick
+    expect text_of(tab, ".reason").starts_with(reason)
+    tab.click("All corners")
+    expect tab.texts(css("#corner-1 .line-chip")) == names[..quick]
+    tab.click(css("#corner-1"))
+  }
+}

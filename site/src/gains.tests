@@ -87,4 +87,6 @@ test "a lap with a shortcut can be compared, with a warning" {
   expect tab.count(css(".alert")) == 0
   pick(tab, "B", cheat.number)
   expect text_of(tab, ".alert").starts_with("Lap B has a shortcut at turn ")
+  tab.click("Swap the laps")
+  expect text_of(tab, ".alert").starts_with("Lap A has a shortcut at turn ")
 }
