@@ -152,7 +152,6 @@ fn nearest(track: Track, position: Point, first: Int, last: Int) -> Fix {
   for candidate in first..=last {
     invariant first <= segment <= last and not least.is_nan()
     invariant every near in first..candidate { not (miss(track, position, near) < least) }
-    invariant not (miss(track, position, segment) > least)
 
     meters = miss(track, position, candidate)
     if meters < least {

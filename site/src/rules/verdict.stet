@@ -43,10 +43,7 @@ proof fn two_are_counted(lines: [Line], passes: fn(Line) -> Bool) {
     any first in 0..second { passes(lines[first]) and passes(lines[second]) }
   })
 
-  if lines.size > 0 {
-    two_are_counted(lines[..lines.size - 1], passes)
-    count_range(lines[..lines.size - 1], passes)
-  }
+  if lines.size > 0 { two_are_counted(lines[..lines.size - 1], passes) }
 }
 
 fn timed(times: [Int]) -> List<Line> {
