@@ -52,10 +52,14 @@ pub spec fn is_first_braking(
 // The lap steps on the brakes here, or else is on them for the whole of the straight.
 spec fn begins_braking(lap: Lap, station: Int, from: Int, corner_start: Int) -> Bool {
   if station == from {
-    every later in from..corner_start { is_braking(lap, later) }
+    every later in from..corner_start { is_on_brakes(lap, later) }
   } else {
-    is_braking(lap, station) and not is_braking(lap, station - 1)
+    is_on_brakes(lap, station) and not is_on_brakes(lap, station - 1)
   }
+}
+
+spec fn is_on_brakes(lap: Lap, station: Int) -> Bool {
+  0 <= station < lap.readings.size and lap.readings[station].brake > 0.1
 }
 
 fn braking_point(lap: Lap, from: Int, corner_start: Int) -> Int {

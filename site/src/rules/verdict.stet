@@ -38,6 +38,7 @@ pub fn judge(lines: [Line], is_flat_out: Bool, tolerance: Int) -> Verdict {
   if quick_count(lines, tolerance) >= 2 { :choice } else { :one_line }
 }
 
+// A count is at least two just when two different lines pass.
 proof fn two_are_counted(lines: [Line], passes: fn(Line) -> Bool) {
   claim (lines.count(passes) >= 2) == (any second in 0..lines.size {
     any first in 0..second { passes(lines[first]) and passes(lines[second]) }
