@@ -27,53 +27,54 @@ times, in whole milliseconds. Each turn's entry, exit and straight is proved to 
 between the two laps' times over just that stretch. That the figures on the screen are those numbers
 is tested.
 
-**A slow exit is charged for the straight that follows.** It's proved that the corners that are found
-are in order along the lap. It's proved that a corner's section runs to where the first clean lap
-that kept to the road brakes for the next, whatever another lap did off the road there, and that the
-last corner's runs to the finish line. It's also proved that the time lost on that straight is
+**A slow exit is charged for the straight that follows.** It's proved that the corners that are
+found are in order along the lap. It's proved that a corner's section runs to where the first clean
+lap that kept to the road brakes for the next, whatever another lap did off the road there, and that
+the last corner's runs to the finish line. It's also proved that the time lost on that straight is
 counted in it. Which bends are corners, reading the brakes from the samples and telling whether a
 lap kept to the road there are only tested.
 
-**A lap never jumps to the wrong part of the track.** It's proved that a car that's still on the road
-within 16 m of where it just was is never moved to another road, however close that is. It's proved
-that a car is only found on another part if it goes on to drive 50 m along it, and that such a lap is
-never clean. It's also proved that a clean lap is followed from the start to the finish in steps of
-at most 16 m. That a car which does drive those 50 m is found there is only tested. So is measuring
-how far a car is from the center line, and that the place found is the true one, which is tried on
-the bridge, beside a neighboring straight and on generated laps. So is turning those places into
-times.
+**A lap never jumps to the wrong part of the track.** It's proved that a car that's still on the
+road within 16 m of where it just was is never moved to another road, however close that is. It's
+proved that a car is only found on another part if it goes on to drive 50 m along it, and that such
+a lap is never clean. It's also proved that a clean lap is followed from the start to the finish in
+steps of at most 16 m. That a car which does drive those 50 m is found there is only tested. So is
+measuring how far a car is from the center line, and that the place found is the true one, which is
+tried on the bridge, beside a neighboring straight and on generated laps. So is turning those places
+into times.
 
 **Shortcuts and resets stay out of the best times.** Given the places found for its samples, it's
 proved that a lap is clean just when it has no shortcut or reset, as they're defined below. It's
 proved that the ranking has every clean lap once and no other, quickest first, and that a corner's
 best lap is the quickest of those through its section. The "best of every corner" is proved to be
 the sum of those best times, and never slower than a clean lap. Where an incident is said to be is
-only tested. The tests also compare the incidents with what the generator planned, which the analysis
-never sees.
+only tested. The tests also compare the incidents with what the generator planned, which the
+analysis never sees.
 
 **A verdict is about the clean laps.** It's proved that a corner asks nothing just when most of them
-take it flat out, and that otherwise it's a real choice just when two of its lines are equally quick.
-It's proved that a line has at least four laps, all clean, and is timed as described below, with the
-straight that follows. Which laps are grouped into a line, that none is counted twice, and the
-lines' names are only tested. So is reading the throttle from the samples.
+take it flat out, and that otherwise it's a real choice just when two of its lines are equally
+quick. It's proved that a line has at least four laps, all clean, and is timed as described below,
+with the straight that follows. Which laps are grouped into a line, that none is counted twice, and
+the lines' names are only tested. So is reading the throttle from the samples.
 
 The proofs are about calls that return, so they don't rule out a panic. A track with no corner would
 cause one, and so would a recording with under two samples, but the page makes neither.
 
 The generator, the saved banking and all that's drawn are only tested. That includes keeping the
-corners' numbers off the road and the labels beside the traces apart, which is tried at every corner,
-in six windows from a phone's to a desktop's.
+corners' numbers off the road and the labels beside the traces apart, which is tried at every
+corner, in six windows from a phone's to a desktop's.
 
 ## What was decided
 
-- A *shortcut* is leaving the road, by more than 1 m, in a way that saves more than 0.5 m. So is being
-  found on another part of the track, or ending short of the finish line. Running wide isn't one. A
-  *reset* is a move that's over 5 m longer than the car's speed explains. Either takes the whole lap
-  out, even the corners that it drove fairly. Of two clean laps that tie, the earlier is ahead.
-- A *corner* is a bend with a radius of 400 m or less that turns by at least 12°. Bends with less than
-  40 m between them are one corner.
-- A lap is *braking* when that pedal is over 10%, and takes a corner *flat out* if it stays above 90%
-  throttle from the corner's start until its end. *Most* is more than half.
+- A *shortcut* is leaving the road, by more than 1 m, in a way that saves more than 0.5 m. So is
+  being found on another part of the track, or ending short of the finish line. Running wide isn't
+  one. A *reset* is a move that's over 5 m longer than the car's speed explains. Either takes the
+  whole lap out, even the corners that it drove fairly. Of two clean laps that tie, the earlier is
+  ahead.
+- A *corner* is a bend with a radius of 400 m or less that turns by at least 12°. Bends with less
+  than 40 m between them are one corner.
+- A lap is *braking* when that pedal is over 10%, and takes a corner *flat out* if it stays above
+  90% throttle from the corner's start until its end. *Most* is more than half.
 - A section begins where the first clean lap brakes for its corner, or where the corner starts if
   none does. A lap has no say in that if it's more than 1 m off the road anywhere from the start of
   the corner before to the start of this one. It's still ranked, can be in a line or hold a best
