@@ -1,17 +1,10 @@
 import test_tabs { css, open_tab }
-import ./reading { first_recordings, first_study, pick, text_of, trace_of }
-import ./rules/circuits { Circuit }
+import ./reading { first_recordings, first_study, pick, sample_at, text_of, trace_of }
 import ./rules/telemetry { Sample }
 
 with test_tabs
 
 fn lap_ms(samples: [Sample]) -> Int { samples[samples.size - 1].ms }
-
-// The sample that's nearest to a station, which will do away from the bridge and the hairpin.
-fn sample_at(samples: [Sample], station: Int) -> Sample {
-  position = Circuit.kestrel.track().stations[station].position
-  samples.min_by(it => it.position.distance_to(position).ordered_bits()) else panic("no samples")
-}
 
 test "the traces show the chosen laps' own recordings" {
   recordings = first_recordings()

@@ -1,6 +1,6 @@
 import test_tabs { BrowserTab, css, open_tab, wait }
 import ./reading {
-  first_recordings, first_study, ms_in, number_in, pick, points_of, text_of, trace_of,
+  first_recordings, first_study, ms_in, number_in, pick, points_of, sample_at, text_of, trace_of,
 }
 import ./rules/circuits { Circuit }
 
@@ -89,4 +89,16 @@ test "a lap with a shortcut can be compared, with a warning" {
   expect text_of(tab, ".alert").starts_with("Lap B has a shortcut at turn ")
   tab.click("Swap the laps")
   expect text_of(tab, ".alert").starts_with("Lap A has a shortcut at turn ")
+}
+
+test "what a reset costs isn't shown as lost on the straight, which the car drove once" {
+  // Lap 26 is picked up at station 360, where turn 3 ends, and that turn's straight ends at 371.
+  recordings = first_recordings()
+  (a, b) = (recordings[59].samples, recordings[25].samples)
+  behind = [360, 371].map(station => sample_at(b, station).ms - sample_at(a, station).ms)
+  tab = open_tab("/")
+  pick(tab, "B", 26)
+  expect text_of(tab, ".alert").starts_with("Lap B has a reset at turn 3")
+  expect (column(tab, 4)[2] - (behind[1] - behind[0])).abs() <= 100
+  expect column(tab, 3)[2] > 5000
 }

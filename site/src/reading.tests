@@ -3,7 +3,7 @@ import test_tabs { BrowserTab, css }
 import ./rules/circuits { Circuit }
 import ./rules/corners { find_corners }
 import ./rules/study { Study }
-import ./rules/telemetry { Recording }
+import ./rules/telemetry { Recording, Sample }
 import ./simulation/banking { built_banking }
 import ./simulation/drivers { test_laps }
 
@@ -25,6 +25,12 @@ pub fn recordings_on(circuit: Circuit, day: Int) -> List<Recording> {
 
 pub fn study_on(circuit: Circuit, day: Int) -> Study {
   Study(circuit.track(), recordings_on(circuit, day))
+}
+
+// The sample that's nearest to a station, which will do away from the bridge and the hairpin.
+pub fn sample_at(samples: [Sample], station: Int) -> Sample {
+  position = Circuit.kestrel.track().stations[station].position
+  samples.min_by(it => it.position.distance_to(position).ordered_bits()) else panic("no samples")
 }
 
 pub fn number_in(text: Str) -> F64 {
