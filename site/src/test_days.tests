@@ -31,3 +31,18 @@ test "no lap is counted twice among a corner's lines" {
     expect laps.size > 40 and Set.of(laps).size == laps.size
   }
 }
+
+test "a lap with a reset takes no longer over any straight than its own speed explains" {
+  set_time_limit(120s)
+  study = study_on(each(Circuit.all), each(1, 2))
+  resets = study.laps.filter(lap => lap.incident?.offense == :reset)
+  expect resets.size == 3
+  for lap in resets {
+    for section in study.sections.all {
+      // The car's path can be a little longer than the center line, which has 2 m for each station.
+      slowest = lap.readings[section.end..section.to + 1].map(it => it.speed.to_int_clamped()).min()
+      allowed = (section.to - section.end) * 2200 / (slowest else panic("no readings"))
+      expect lap.timing.between(section.end, section.to) <= allowed
+    }
+  }
+}

@@ -1,5 +1,5 @@
 import ./circuits { Circuit }
-import ./made_up { center_line, cutting_lap, timed }
+import ./made_up { center_line, circle, cutting_lap, timed }
 
 fn aligned(track: Track, samples: [Sample]) -> Lap {
   align(track, 1, Recording { driver: "Test", samples })
@@ -54,6 +54,39 @@ test "a reset's time is lost where it happened, and nowhere else" {
   expect not lap.is_clean()
   expect lap.timing.ms[99] == 99 * 50 and lap.timing.ms[101] == 121 * 50
   expect lap.timing.between(101, track.finish()) == (track.finish() - 101) * 50
+}
+
+// A car that takes 50 ms for each station, from one place to another. Both are in tenths of a
+// station.
+fn steady_run(track: Track, from: Int, to: Int, start_ms: Int, speed: F64) -> List<Sample> {
+  var tenths: List<Int> = [from]
+  for station in from / 10 + 1..to.ceil_div(10) { tenths.push(station * 10) }
+  tenths.push(to)
+  tenths.map(tenth => Sample {
+    ms: start_ms + (tenth - from) * 5,
+    position: track.beside_place(F64(tenth) / 10.0, 0.0),
+    speed,
+  })
+}
+
+test "time is only lost to a reset on road that was driven twice" (far: u16, back: u8) {
+  // The car is picked up on a station or between two, and goes on at 41 m/s where it had done 40.
+  track = circle()
+  picked_up = 400 + Int(far) % 12_000
+  put_back = picked_up - 50 - Int(back)
+  first = steady_run(track, 0, picked_up, 0, 40.0)
+  second = steady_run(track, put_back, track.finish() * 10, picked_up * 5 + 50, 41.0)
+  lap = aligned(track, first + second)
+  expect lap.incident?.offense == :reset
+
+  for station in 1..=track.finish() {
+    if put_back <= (station - 1) * 10 and station * 10 <= picked_up { continue }
+    expect (station, lap.timing.between(station - 1, station)) == (station, 50)
+
+    // It enters that road at the speed with which it really drove onto it.
+    speed = if station * 10 > picked_up { 41.0 } else { 40.0 }
+    expect lap.readings[station - 1].speed.is_near(speed, 0.001)
+  }
 }
 
 test "a lap with a shortcut lines up with the others again afterward" {
