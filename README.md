@@ -71,6 +71,8 @@ corner, in six windows from a phone's to a desktop's.
   one. A *reset* is a move that's over 5 m longer than the car's speed explains. Either takes the
   whole lap out, even the corners that it drove fairly. Of two clean laps that tie, the earlier is
   ahead.
+- After a reset, the time spent driving some road again is shown as lost at the far end of that
+  road, and not beyond it.
 - A *corner* is a bend with a radius of 400 m or less that turns by at least 12°. Bends with less
   than 40 m between them are one corner.
 - A lap is *braking* when that pedal is over 10%, and takes a corner *flat out* if it stays above

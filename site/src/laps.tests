@@ -1,5 +1,5 @@
 import test_tabs { BrowserTab, css, open_tab, wait }
-import ./reading { first_recordings, first_study, ms_in, points_of, text_of }
+import ./reading { first_recordings, first_study, ms_in, numbers_of, points_of, text_of }
 
 with test_tabs
 
@@ -70,4 +70,18 @@ test "choosing a lap that was left out shows its own path at that corner" {
     expect label.contains(text_of(tab, ".incident.lap-b"))
     expect tab.count(css(".leap")) == (if label.contains("reset") { 1 } else { 0 })
   }
+}
+
+test "a reset's label is where the car was picked up, and not where it drove by again" {
+  tab = open_laps()
+  tab.click(each("Lap 9: reset, T7", "Lap 26: reset, T3", "Lap 50: reset, T8"))
+  wait(1s)
+  [left, top, width, _] = numbers_of(tab, ".frame svg", "viewBox") else panic("no viewBox")
+  (frame, label) = (tab.bounding_box(css(".frame svg")), tab.bounding_box(css(".incident")))
+  (x, y) = points_of(tab, ".leap")[0]
+
+  // The label is half its own height above the place.
+  pixels_a_meter = frame.width / width
+  expect (label.x + label.width / 2.0).is_near(frame.x + (x - left) * pixels_a_meter, 1.5)
+  expect (label.y + label.height * 1.5).is_near(frame.y + (y - top) * pixels_a_meter, 1.5)
 }

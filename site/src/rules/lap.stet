@@ -1,5 +1,5 @@
 // A lap that's aligned by distance: it has one reading and one time for each station.
-import ./incidents { Incident, find_incident, is_fair }
+import ./incidents { Incident, find_incident, is_fair, is_leap }
 import ./point { Point, mix }
 import ./projection { Fix, curb_meters, project, segment_before }
 import ./telemetry { Recording, Sample }
@@ -43,7 +43,7 @@ pub fn align(track: Track, number: Int, recording: Recording) -> Lap {
 
   samples = recording.samples
   fixes = project(track, samples)
-  passings = find_passings(fixes, track.stations.size)
+  passings = find_passings(samples, fixes, track.stations.size)
   readings = passings.map(it => it.reading(samples, fixes))
   Lap {
     number,
@@ -83,18 +83,34 @@ pub fn Lap.position_at(self, ms: F64) -> Point {
   before.position.toward(after.position, share.clamp(0.0, 1.0))
 }
 
+// Where the car was picked up, if it was reset.
+pub fn Lap.picked_up_at(self) -> Point? {
+  for i in 1..@samples.size {
+    if is_leap(@samples[i - 1], @samples[i]) { return @samples[i - 1].position }
+  }
+
+  none
+}
+
 // A station was passed this share of the way from one sample to the next.
 data Passing { sample: Int, share: F64 }
 
-// The first time that the car got to each station. After a reset it drives some stations again, and
-// all of that time is lost at the farthest one that it had reached.
-fn find_passings(fixes: [Fix], station_count: Size) -> List<Passing> {
+// The first time that the car got to each station, unless it was put back before it got to the
+// next. After a reset it drives some stations again, and all of that time is lost on the way to the
+// farthest of those. So none of it falls on the road beyond, which was only driven once.
+fn find_passings(samples: [Sample], fixes: [Fix], station_count: Size) -> List<Passing> {
   claim result.size == station_count
 
-  var passings = List<Passing>(), sample = 0
+  var passings = List<Passing>(), ahead = 0
   for station in 0..station_count {
     place = F64(station)
-    while sample < fixes.size - 2 and fixes[sample + 1].place < place { sample += 1 }
+    var sample = ahead, was_reset = false
+    while ahead < fixes.size - 2 and fixes[ahead + 1].place < place + 1.0 {
+      ahead += 1
+      if is_leap(samples[ahead - 1], samples[ahead]) { was_reset = true }
+      if was_reset and fixes[ahead].place < place { sample = ahead }
+    }
+
     (before, after) = (fixes[sample].place, fixes[sample + 1].place)
     share = if after > before { (place - before) / (after - before) } else { 1.0 }
     passings.push(Passing { sample, share: share.clamp(0.0, 1.0) })

@@ -51,7 +51,8 @@ pub view LapPath(lap: Lap, side: Side) {
 // Names a lap's shortcut or reset, at the place where it happened.
 pub view IncidentLabel(lap: Lap, side: Side) {
   incident = lap.incident else return
-  at = steering.frame.percent_of(lap.position_at(F64(lap.timing.ms[incident.station])))
+  position = lap.picked_up_at() else lap.position_at(F64(lap.timing.ms[incident.station]))
+  at = steering.frame.percent_of(position)
 
   <span class="incident lap-{side.name}" style.left="{at.x}%" style.top="{at.y}%">
     {incident.offense.name}
