@@ -84,9 +84,10 @@ test "laps that are 1.08 m apart are one line, and laps that are 1.12 m apart ar
 
 test "lines are compared from 8 m before a corner to 8 m after it" {
   // Being 5.5 m apart at two of those stations makes two lines, and at just one it doesn't.
-  expect line_sizes_beside(i => if 120 <= i <= 133 or 175 <= i <= 190 { 5.5 } else { 0.0 }) == [8]
+  expect line_sizes_beside(i => if 120 <= i <= 133 or 176 <= i <= 190 { 5.5 } else { 0.0 }) == [8]
+  expect line_sizes_beside(i => if 120 <= i <= 132 or 175 <= i <= 190 { 5.5 } else { 0.0 }) == [8]
   expect line_sizes_beside(i => if 120 <= i <= 134 { 5.5 } else { 0.0 }) == [4, 4]
-  expect line_sizes_beside(i => if 173 <= i <= 190 { 5.5 } else { 0.0 }) == [4, 4]
+  expect line_sizes_beside(i => if 174 <= i <= 190 { 5.5 } else { 0.0 }) == [4, 4]
 }
 
 test "a lap with a shortcut elsewhere is in no line and holds no best time" {
@@ -138,6 +139,13 @@ test "a corner asks nothing when over half of the laps take it flat out, and not
   recordings = List.filled(flat, lap_with_throttle(track, 0.91))
     + List.filled(lifting, lap_with_throttle(track, 0.89))
   expect Study(track, recordings).turns[0].verdict(150) == verdict
+}
+
+test "a lap that lifts at a corner's last station doesn't take it flat out" {
+  track = Circuit.kestrel.track()
+  var lap = lap_with_throttle(track, 1.0)
+  lap.samples[171].throttle = 0.0
+  expect Study(track, [lap]).turns[0].verdict(150) == :one_line
 }
 
 test "laps with an incident can't outvote a clean lap on whether a corner is flat out" {
