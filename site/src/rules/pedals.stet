@@ -88,7 +88,7 @@ pub spec fn most_are_flat_out(corner: Corner, laps: [Lap], clean: [Int]) -> Bool
 
 spec fn never_lifts(lap: Lap, corner: Corner) -> Bool {
   every station, reading in lap.readings {
-    if corner.start <= station < corner.end { reading.throttle > 0.9 }
+    if corner.start <= station <= corner.end { reading.throttle > 0.9 }
   }
 }
 

@@ -148,6 +148,35 @@ test "a lap that lifts at a corner's last station doesn't take it flat out" {
   expect Study(track, [lap]).turns[0].verdict(150) == :one_line
 }
 
+// For each corner, the station that's `meters` before its start, or else that far after its end.
+fn stations_beyond(track: Track, meters: Int, is_after: Bool) -> List<Int> {
+  find_corners(track).map(corner => {
+    if is_after { corner.end + meters / 2 } else { corner.start - meters / 2 }
+  })
+}
+
+test "each rule looks just as far beyond a corner's end as before its start" {
+  set_time_limit(120s)
+  track = each(Circuit.all).track()
+  meters = each(0, 2, 8, 10)
+  odd = stations_beyond(track, meters, each(false, true))
+
+  // These laps are alike and flat out, except that at those stations they lift and are 13 m apart.
+  recordings = [-6.5, 6.5].flat_map(offset => {
+    var samples = steady_lap(track, i => if odd.has(i) { offset } else { 0.0 })
+    for i in 0..samples.size {
+      samples[i].throttle = if odd.has(i) { 0.0 } else { 1.0 }
+    }
+
+    List.filled(4, Recording { driver: "Test", samples })
+  })
+
+  for turn in Study(track, recordings).turns {
+    expect turn.is_flat_out == (meters > 0)
+    expect turn.lines.map(line => line.laps.size) == (if meters <= 8 { [4, 4] } else { [8] })
+  }
+}
+
 test "laps with an incident can't outvote a clean lap on whether a corner is flat out" {
   track = Circuit.kestrel.track()
   (clean, others) = each((1.0, 0.0), (0.0, 1.0))
