@@ -76,7 +76,7 @@ corner, in six windows from a phone's to a desktop's.
 - A *corner* is a bend with a radius of 400 m or less that turns by at least 12°. Bends with less
   than 40 m between them are one corner.
 - A lap is *braking* when that pedal is over 10%, and takes a corner *flat out* if it stays above
-  90% throttle from the corner's start until its end. *Most* is more than half.
+  90% throttle all the way through the corner. *Most* is more than half.
 - A section begins where the first clean lap brakes for its corner, or where the corner starts if
   none does. A lap has no say in that if it's more than 1 m off the road anywhere from the start of
   the corner before to the start of this one. It's still ranked, can be in a line or hold a best

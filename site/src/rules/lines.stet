@@ -55,7 +55,7 @@ pub fn find_lines(
   claim every n in 1..result.size { result[n - 1].ms <= result[n].ms }
 
   (from, to) = (max(corner.start - margin, 0), min(corner.end + margin, track.finish()))
-  shapes = clean.map(i => laps[i].readings[from..to].map(reading => reading.offset))
+  shapes = clean.map(i => laps[i].readings[from..=to].map(reading => reading.offset))
 
   groups = group_alike(shapes, alike_meters)
     .filter(group => group.size >= fewest_laps)

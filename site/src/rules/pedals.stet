@@ -97,7 +97,7 @@ pub fn is_flat_out(corner: Corner, laps: [Lap], clean: [Int]) -> Bool {
   claim result == most_are_flat_out(corner, laps, clean)
 
   flat_count = clean.count(i => {
-    laps[i].readings[corner.start..corner.end].all(reading => reading.throttle > full_throttle)
+    laps[i].readings[corner.start..=corner.end].all(reading => reading.throttle > full_throttle)
   })
 
   flat_count * 2 > clean.size
