@@ -1,5 +1,5 @@
 import ./circuits { Circuit }
-import ./made_up { center_line, circle, cutting_lap, steady_lap, swerve, timed }
+import ./made_up { center_line, circle, cutting_lap, steady_lap, straight_between, swerve, timed }
 import ./projection { project }
 
 fn incident_in(track: Track, samples: [Sample]) -> Incident? {
@@ -34,6 +34,20 @@ test "cutting a corner, a hairpin or half of the figure eight is a shortcut" {
 test "driving over the grass to the finish line is a shortcut" {
   track = Circuit.paperclip.track()
   expect incident_in(track, cutting_lap(track, 1160, track.finish()))?.offense == Offense.shortcut
+}
+
+test "driving over the grass from beside the start line is a shortcut" {
+  // This misses the whole of the first corner.
+  track = Circuit.kestrel.track()
+  across = straight_between(track.beside(0, -8.5), track.beside(190, 0.0))
+  samples = timed(across + center_line(track, 190, track.finish() + 1))
+  expect incident_in(track, samples)?.offense == Offense.shortcut
+}
+
+test "starting 24 m past the start line is a shortcut" {
+  track = Circuit.kestrel.track()
+  expect incident_in(track, timed(center_line(track, 12, track.finish() + 1)))
+    == Incident { offense: :shortcut, station: 0 }
 }
 
 test "being put back on the track is a reset, whether that's behind or ahead" {
