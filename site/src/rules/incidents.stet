@@ -47,6 +47,7 @@ pub spec fn is_fair(track: Track, samples: [Sample], fixes: [Fix]) -> Bool {
   not has_reset(samples)
     and (every left in 0..samples.size { not takes_shortcut(samples, fixes, left) })
     and (every fix in fixes { not fix.has_changed_road })
+    and fixes[0].segment <= 0
     and fixes[fixes.size - 1].segment >= track.finish() - 1
 }
 
@@ -60,10 +61,11 @@ spec fn is_reset(before: Sample, after: Sample) -> Bool {
     > max(before.speed, after.speed) * F64(after.ms - before.ms) / 1000.0 + 5.0
 }
 
-// The car leaves the road after sample `left`, and has saved over 0.5 m by the time it's back.
+// The car leaves the road after sample `left`, and has saved over 0.5 m by the time it's back. One
+// that starts off the road is judged from where it starts.
 spec fn takes_shortcut(samples: [Sample], fixes: [Fix], left: Int) -> Bool {
   any back in left + 2..samples.size {
-    fixes[left].is_on_road
+    (fixes[left].is_on_road or left == 0)
       and is_next_on_road(fixes, left, back)
       and (fixes[back].place - fixes[left].place) * 2.0 > meters_driven(samples, left, back) + 0.5
   }

@@ -70,6 +70,27 @@ test "leaving the road is a shortcut if it saves 0.52 m, and not if it saves 0.4
     == Incident { offense: :shortcut, station: 106 }
 }
 
+test "a saving is judged alike at the start of a lap, in the middle and at the end" (steps: u8) {
+  // Each step saves 4 cm. At either end of the lap, the car is still off the road on the line.
+  track = circle()
+  length = Int(steps) + 2
+  from = each(0, 600, track.finish() - length)
+  samples = steady_lap(track, i => {
+    is_off =
+      from < i < from + length or (i is 0 and from == 0) or (i == track.finish() and from > 600)
+    if is_off { 8.01 } else { 7.99 }
+  })
+
+  expect (incident_in(track, samples) is none) == (length <= 12)
+}
+
+test "a lap is fair only if it has all of the road, whichever end is missing" {
+  track = each(Circuit.all).track()
+  missing = each(0, 2, 5, 8, 12, 40)
+  (from, to) = each((missing, track.finish()), (0, track.finish() - missing))
+  expect (incident_in(track, timed(center_line(track, from, to + 1))) is none) == (missing == 0)
+}
+
 test "a car that's within 1 m of the road takes no shortcut, however much it saves" {
   track = circle()
   expect incident_in(track, inside_lap(track, 0.99, 500)) is none
