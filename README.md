@@ -67,10 +67,11 @@ corner, in six windows from a phone's to a desktop's.
 ## What was decided
 
 - A *shortcut* is leaving the road, by more than 1 m, in a way that saves more than 0.5 m. So is
-  being found on another part of the track, or ending short of the finish line. Running wide isn't
-  one. A *reset* is a move that's over 5 m longer than the car's speed explains. Either takes the
-  whole lap out, even the corners that it drove fairly. Of two clean laps that tie, the earlier is
-  ahead.
+  being found on another part of the track, starting over 2 m past the start line, or ending over 2
+  m short of the finish line. A lap that starts or ends off the road is judged from or to that
+  place. Running wide isn't one. A *reset* is a move that's over 5 m longer than the car's speed
+  explains. Either takes the whole lap out, even the corners that it drove fairly. Of two clean laps
+  that tie, the earlier is ahead.
 - After a reset, the time spent driving some road again is shown as lost at the far end of that
   road, and not beyond it.
 - A *corner* is a bend with a radius of 400 m or less that turns by at least 12°. Bends with less

@@ -26,6 +26,9 @@ pub fn find_incident(track: Track, samples: [Sample], fixes: [Fix]) -> Incident?
     }
   }
 
+  // The lap began some way down the road.
+  if fixes[0].segment > 0 { return Incident { offense: :shortcut, station: 0 } }
+
   for i in 0..samples.size {
     if fixes[i].has_changed_road or begins_shortcut(samples, fixes, i) {
       middle = (fixes[i].segment + fixes[back_on_road(fixes, i)].segment) / 2
@@ -92,24 +95,24 @@ pub fn is_leap(before: Sample, after: Sample) -> Bool {
   before.position.distance_to(after.position) > driven + leap_meters
 }
 
-// Whether the car leaves the road after this sample, and gets farther along the track than it
-// drives before it's back.
-fn begins_shortcut(samples: [Sample], fixes: [Fix], last_on_road: Int) -> Bool {
-  require 0 <= last_on_road < samples.size and samples.size == fixes.size
-  claim result == takes_shortcut(samples, fixes, last_on_road)
+// Whether the car leaves the road after sample `left`, or starts off it, and gets farther along the
+// track than it drives before it's back.
+fn begins_shortcut(samples: [Sample], fixes: [Fix], left: Int) -> Bool {
+  require 0 <= left < samples.size and samples.size == fixes.size
+  claim result == takes_shortcut(samples, fixes, left)
 
-  if not fixes[last_on_road].is_on_road { return false }
-  back = back_on_road(fixes, last_on_road)
-  if back <= last_on_road + 1 { return false }
+  if left > 0 and not fixes[left].is_on_road { return false }
+  back = back_on_road(fixes, left)
+  if back <= left + 1 { return false }
 
   var driven = 0.0
-  for i in last_on_road..back {
-    invariant identical(driven, meters_driven(samples, last_on_road, i))
+  for i in left..back {
+    invariant identical(driven, meters_driven(samples, left, i))
 
     driven += samples[i].position.distance_to(samples[i + 1].position)
   }
 
-  (fixes[back].place - fixes[last_on_road].place) * spacing > driven + saving_meters
+  (fixes[back].place - fixes[left].place) * spacing > driven + saving_meters
 }
 
 // The next sample that's on the road, or else the last one of all.
