@@ -142,3 +142,11 @@ test "dragging the map pulls the road along with the pointer" {
   tab.point_at(css(".ground"), x + 80.0, y)
   expect span_of(tab) == (moved_from, moved_to)
 }
+
+test "the keyboard alone can take a close look at the start straight" {
+  tab = open_tab("/")
+  for key in ["i", "i", "i"] + List.filled(8, "h") + ["i"] { tab.press(key) }
+  wait(1s)
+  (from, to) = span_of(tab)
+  expect from < 50.0 < to and to - from < 100.0
+}
