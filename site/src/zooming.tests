@@ -150,3 +150,30 @@ test "the keyboard alone can take a close look at the start straight" {
   (from, to) = span_of(tab)
   expect from < 50.0 < to and to - from < 100.0
 }
+
+test "at any zoom, the keys bring every part of the lap into view" {
+  set_time_limit(120s)
+  tab = open_tab("/")
+  tab.set_frame_rate(2)
+  for _ in 0..each(1, 3, 6) { tab.press("i") }
+  wait(2s)
+  is_onward = each(false, true)
+
+  // Each view is as long as the last and overlaps it, all the way to that end of the lap.
+  var seen = span_of(tab)
+  while (if is_onward { seen.1 < 1527.0 } else { seen.0 > 0.0 }) {
+    tab.press(if is_onward { "l" } else { "h" })
+    wait(2s)
+    (from, to) = span_of(tab)
+    expect if is_onward { seen.0 < from < seen.1 } else { seen.0 < to < seen.1 }
+    expect (to - from).is_near(seen.1 - seen.0, 0.001)
+    seen = (from, to)
+  }
+
+  // The cursor can then be taken to the line itself.
+  for _ in 0..27 {
+    tab.press(if is_onward { "k" } else { "j" })
+  }
+
+  expect text_of(tab, ".cursor-distance") == (if is_onward { "3054 m" } else { "0 m" })
+}
