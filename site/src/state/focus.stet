@@ -53,10 +53,20 @@ pub fn show(span: Span) {
   @zoomed = span
 }
 
-// A second press during a glide zooms on from where that was going.
+// A second press during a glide goes on from where that was going.
+fn settled_span() -> Span {
+  if glide_to.running { @destination else @span } else { @span }
+}
+
 pub fn zoom_by(factor: F64) {
-  from = if glide_to.running { @destination else @span } else { @span }
+  from = settled_span()
   if factor == 0.0 { show_whole_lap() } else { glide_to(from.zoomed(factor, from.place_at(0.5))) }
+}
+
+// Moves along the lap by a share of the view.
+pub fn move_by(share: F64) {
+  from = settled_span()
+  glide_to(from.moved(share * from.length()))
 }
 
 pub fn show_whole_lap() {

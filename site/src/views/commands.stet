@@ -10,6 +10,8 @@ type Action =
   | previous
   | zoom_in
   | zoom_out
+  | back
+  | onward
   | whole_lap
   | earlier
   | later
@@ -22,6 +24,8 @@ const commands: List<Command<Action>> = [
   Command { id: :previous, label: "Previous corner", keys: "p" },
   Command { id: :zoom_in, label: "Zoom in", keys: "i" },
   Command { id: :zoom_out, label: "Zoom out", keys: "o" },
+  Command { id: :back, label: "Move the view back", keys: "h" },
+  Command { id: :onward, label: "Move the view on", keys: "l" },
   Command { id: :whole_lap, label: "Show the whole lap", keys: "w" },
   Command { id: :earlier, label: "Move the cursor back", keys: "j" },
   Command { id: :later, label: "Move the cursor on", keys: "k" },
@@ -42,6 +46,8 @@ pub fn press(event: KeyEvent) {
     :previous => focus.step(-1)
     :zoom_in => focus.zoom_by(2.0)
     :zoom_out => focus.zoom_by(0.5)
+    :back => focus.move_by(-0.5)
+    :onward => focus.move_by(0.5)
     :whole_lap => focus.show_whole_lap()
     :earlier => focus.nudge_cursor(-0.02)
     :later => focus.nudge_cursor(0.02)
