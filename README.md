@@ -8,6 +8,27 @@ distance, and shows where time is gained and which corners reward more than one 
 
 It's written in Stet, whose pages are experimental. This one has only been tried in Chromium.
 
+## Open questions
+
+- **Should a real choice need two different approaches?** Lines are grouped by their paths alone, so
+  one approach can be split into two lines that are equally quick. In its first 200 days, Long
+  Meadow's turn 5 is a real choice 17 times, and 16 of those are such a split, as on day 30. Turn 6
+  has 12 such days. Asking for more laps in a line, or more room between two, would hide some true
+  choices too.
+- **Should a slow exit pay beyond the finish line, and through a flat-out kink?** It pays for
+  neither, so some of its loss is never counted or goes to the kink. Counting on to the next braking
+  would take the best line's lead at Kestrel Crossing's turn 11 from 0.644 s to 0.817 s on day 1. It
+  would change no verdict in the first 200 days.
+- **Should one lap be enough to end a straight?** The first to brake decides, even if it lets go
+  again well before the corner. So Kestrel Crossing's turn 3 is charged for 18 to 40 m, by the day.
+  Going by the median lap would be steadier, but would charge some braking to the corner before.
+- **Should "Late apex" go by the apex?** It means a line that keeps more to the inside on the way
+  out than the classic one does. At Kestrel Crossing's turn 5, such a line has the earlier apex on
+  13 of the first 60 days.
+- **Should more be kept?** A reload goes back to day 1 and forgets the chosen laps and the slider,
+  and an earlier day can only be reached by counting up again. Saved banking that can't be read is
+  all ignored, and the page doesn't say so.
+
 ## Using it
 
 - **The map and the traces** zoom together. Scroll or pinch either one, drag along the lap, or click
@@ -24,8 +45,8 @@ It's written in Stet, whose pages are experimental. This one has only been tried
 **Gains and losses add up exactly.** It's proved that the sections cover the lap with no gap or
 overlap, and that for any two laps their gains and losses add up to the difference in their recorded
 times, in whole milliseconds. Each turn's entry, exit and straight is proved to be the difference
-between the two laps' times over just that stretch. That the figures on the screen are those numbers
-is tested.
+between the two laps' times over just that stretch. Working out those times from the samples, with
+where a reset's time is lost, is only tested. So is showing them on the screen.
 
 **A slow exit is charged for the straight that follows.** It's proved that the corners that are
 found are in order along the lap. It's proved that a corner's section runs to where the first clean
@@ -67,8 +88,8 @@ corner, in six windows from a phone's to a desktop's.
 ## What was decided
 
 - A *shortcut* is leaving the road, by more than 1 m, in a way that saves more than 0.5 m. So is
-  being found on another part of the track, starting over 2 m past the start line, or ending over 2
-  m short of the finish line. A lap that starts or ends off the road is judged from or to that
+  being found on another part of the track, starting over 2 m past the start line, or ending over
+  2 m short of the finish line. A lap that starts or ends off the road is judged from or to that
   place. Running wide isn't one. A *reset* is a move that's over 5 m longer than the car's speed
   explains. Either takes the whole lap out, even the corners that it drove fairly. Of two clean laps
   that tie, the earlier is ahead.
