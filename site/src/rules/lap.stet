@@ -38,7 +38,9 @@ pub fn align(track: Track, number: Int, recording: Recording) -> Lap {
   claim if result.is_clean() {
     (every i, fix in found {
       (fix.segment - segment_before(found, i)).abs() * station_meters <= 16
-    }) and found[0].segment <= 0 and found[found.size - 1].segment >= track.finish() - 1
+    })
+      and found[0].segment <= 0
+      and found[found.size - 1].segment >= track.finish() - 1
   }
 
   samples = recording.samples
