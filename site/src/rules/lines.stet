@@ -24,6 +24,8 @@ pub data Line {
   typical: Int,
   // That lap's time for the section, with the straight that follows.
   ms: Int,
+  // The laps' average position across the road, at each station from the corner's start to its end.
+  path: List<F64>,
 }
 
 // Whether a line has at least four laps, with the quickest through the section first, and is timed
@@ -36,6 +38,20 @@ pub spec fn is_timed_fairly(line: Line, section: Section, laps: [Lap]) -> Bool {
     })
     and line.typical == line.laps[line.laps.size / 4]
     and line.ms == section.ms(laps[line.typical].timing)
+}
+
+// Whether `path` is the average of all the laps in `group`, from the corner's start to its end.
+pub spec fn is_average_path(path: [F64], group: [Int], corner: Corner, laps: [Lap]) -> Bool {
+  path.size == corner.end - corner.start + 1
+    and (every n, offset in path {
+      (every i in group {
+        0 <= i < laps.size and 0 <= corner.start + n < laps[i].readings.size
+      })
+        and identical(
+          offset,
+          group.sum(i => laps[i].readings[corner.start + n].offset) / F64(group.size),
+        )
+    })
 }
 
 // The lines, quickest first. `clean` has the positions of the laps to consider.
@@ -52,6 +68,7 @@ pub fn find_lines(
   }
 
   claim every line in result { is_timed_fairly(line, section, laps) }
+  claim every line in result { is_average_path(line.path, line.laps, corner, laps) }
   claim every n in 1..result.size { result[n - 1].ms <= result[n].ms }
 
   (from, to) = (max(corner.start - margin, 0), min(corner.end + margin, track.finish()))
@@ -65,7 +82,16 @@ pub fn find_lines(
   names = name_lines(track, corner, laps, groups)
   List.filled_by(groups.size, n => {
     typical = typical_of(groups[n])
-    Line { name: names[n], laps: groups[n], typical, ms: section.ms(laps[typical].timing) }
+    ms = section.ms(laps[typical].timing)
+    Line { name: names[n], laps: groups[n], typical, ms, path: path_of(groups[n], corner, laps) }
+  })
+}
+
+fn path_of(group: [Int], corner: Corner, laps: [Lap]) -> List<F64> {
+  claim is_average_path(result, group, corner, laps)
+
+  List.filled_by(corner.end - corner.start + 1, n => {
+    group.sum(i => laps[i].readings[corner.start + n].offset) / F64(group.size)
   })
 }
 

@@ -2,12 +2,12 @@
 import ./best { best_through, counts, ideal_ms, is_best_through, is_ranking, least_ms, ranking }
 import ./corners { Corner, find_corners }
 import ./lap { Lap, align, is_lap_of }
-import ./lines { Line, find_lines, is_timed_fairly }
+import ./lines { Line, find_lines, is_average_path, is_timed_fairly }
 import ./pedals { braking_points, is_first_braking, is_flat_out, most_are_flat_out }
 import ./sections { Loss, Section, Sections, is_loss_in }
 import ./telemetry { Recording }
 import ./track { Track }
-import ./verdict { Verdict, has_two_quick, judge }
+import ./verdict { Verdict, has_two_quick_ways, judge }
 
 // One corner, with the straight that follows it.
 pub data Turn {
@@ -68,6 +68,10 @@ pub type Study {
   }
   claim every turn in @turns {
     every n in 1..turn.lines.size { turn.lines[n - 1].ms <= turn.lines[n].ms }
+  }
+  // A line's path is that of its own laps, through its own corner.
+  claim every turn in @turns {
+    every line in turn.lines { is_average_path(line.path, line.laps, turn.corner, @laps) }
   }
   // A corner is flat out just when most of the clean laps take it so.
   claim every turn in @turns {
@@ -159,7 +163,7 @@ pub fn Study.turn_near(self, station: Int) -> Turn {
 
 pub fn Turn.verdict(self, tolerance: Int) -> Verdict {
   claim (result == :flat_out) == @is_flat_out
-  claim (result == :choice) == (not @is_flat_out and has_two_quick(@lines, tolerance))
+  claim (result == :choice) == (not @is_flat_out and has_two_quick_ways(@lines, tolerance))
 
   judge(@lines, @is_flat_out, tolerance)
 }

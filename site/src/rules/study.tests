@@ -90,6 +90,28 @@ test "lines are compared from 8 m before a corner to 8 m after it" {
   expect line_sizes_beside(i => if 174 <= i <= 190 { 5.5 } else { 0.0 }) == [4, 4]
 }
 
+// The first corner's verdict, from four laps on the center line and four beside it. They're equally
+// quick, and always two lines, since they're far apart just before the corner.
+fn verdict_beside(offset_at: fn(Int) -> F64) -> Verdict {
+  track = Circuit.kestrel.track()
+  central = steady_lap(track, _ => 0.0)
+  beside = steady_lap(track, i => if 120 <= i <= 134 { 5.5 } else { offset_at(i) })
+  recordings =
+    [central, beside].flat_map(samples => { List.filled(4, Recording { driver: "Test", samples }) })
+
+  turn = Study(track, recordings).turns[0]
+  expect turn.lines.map(line => line.laps.size) == [4, 4]
+  turn.verdict(150)
+}
+
+test "two lines are a real choice just when they get 2 m apart, between the corner's two ends" {
+  station = each(136, 137, 154, 171, 172)
+  meters = each(-2.02, 1.98, 2.02)
+  is_choice = meters.abs() >= 2.0 and 137 <= station <= 171
+  expect verdict_beside(i => if i == station { meters } else { 0.0 })
+    == (if is_choice { Verdict.choice } else { Verdict.one_line })
+}
+
 test "a lap with a shortcut elsewhere is in no line and holds no best time" {
   cheat = cutting_lap(Circuit.kestrel.track(), 820, 960)
   study = study_of(four_laps(:classic, 100), extra: cheat)
