@@ -10,11 +10,6 @@ It's written in Stet, whose pages are experimental. This one has only been tried
 
 ## Open questions
 
-- **Should a real choice need two different approaches?** Lines are grouped by their paths alone, so
-  one approach can be split into two lines that are equally quick. In its first 200 days, Long
-  Meadow's turn 5 is a real choice 17 times, and 16 of those are such a split, as on day 30. Turn 6
-  has 12 such days. Asking for more laps in a line, or more room between two, would hide some true
-  choices too.
 - **Should a slow exit pay beyond the finish line, and through a flat-out kink?** It pays for
   neither, so some of its loss is never counted or goes to the kink. Counting on to the next braking
   would take the best line's lead at Kestrel Crossing's turn 11 from 0.644 s to 0.817 s on day 1. It
@@ -35,9 +30,10 @@ It's written in Stet, whose pages are experimental. This one has only been tried
   a corner's number. Point at a place to read the traces there, or press Replay. `?` lists the keys.
 - **Time** compares any two laps, with a running gap and a table of each corner's entry, exit and
   following straight.
-- **Corners** groups the laps by their driving line. A corner is a *real choice* if two lines are
-  equally quick, has *one right line* if not, and *asks nothing* if most clean laps take it flat
-  out. Bank a corner, and the same laps are driven again. Your banking is kept in the browser.
+- **Corners** groups the laps by their driving line. A corner is a *real choice* if two of its
+  equally quick lines are at least 2 m apart, has *one right line* if not, and *asks nothing* if
+  most clean laps take it flat out. Bank a corner, and the same laps are driven again. Your banking
+  is kept in the browser.
 - **Laps** has the best times, and shows why a lap was left out of them.
 
 ## The rules that it keeps
@@ -73,10 +69,13 @@ only tested. The tests also compare the incidents with what the generator planne
 analysis never sees.
 
 **A verdict is about the clean laps.** It's proved that a corner asks nothing just when most of them
-take it flat out, and that otherwise it's a real choice just when two of its lines are equally
-quick. It's proved that a line has at least four laps, all clean, and is timed as described below,
-with the straight that follows. Which laps are grouped into a line, that none is counted twice, and
-the lines' names are only tested. So is reading the throttle from the samples.
+take it flat out, and that otherwise it's a real choice just when two of its equally quick lines are
+at least 2 m apart. It's proved that a line has at least four laps, all clean, that its path is
+their average, and that it's timed as described below, with the straight that follows. It's also
+proved that the pair which is found for the words is equally quick, is as far apart as it's said to
+be, and that no such pair is farther. Which laps are grouped into a line, that none is counted
+twice, and the lines' names are only tested. So are reading the throttle and the position across the
+road from the samples, which pair wins a tie, and the words themselves, with their rounding.
 
 The proofs are about calls that return, so they don't rule out a panic. A track with no corner would
 cause one, and so would a recording with under two samples, but the page makes neither.
@@ -109,6 +108,14 @@ corner, in six windows from a phone's to a desktop's.
   after it, are one line, if there are at least four. A line is timed by the lap that's a quarter of
   the way down its order. *Equally quick* is within 0.150 s of the quickest line, which a slider
   changes.
+- A line's *path* is the average of its laps' positions across the road. Two lines are as far
+  *apart* as their paths get, from the corner's start to its end, both included. Neither line of a
+  real choice has to be the quickest. The rule won't always be right: one approach that's split by
+  2 m or more still counts as a choice, and two that stay closer don't.
+- The words under a real choice list the equally quick lines, and name the two that are farthest
+  apart. A tie goes to the pair whose upper line is higher in the table, and then whose lower one
+  is. If no two are 2 m apart, the words call them one way through and give the greatest distance,
+  and the list of corners shows only the quickest. Distances are rounded down to 0.1 m.
 - The car is a point with grip, power and drag, and the drivers try five approaches. So a verdict is
   about these laps, and a close one can change with the next day's.
 - A corner's number is outside the middle of its bend. If it would cover a road there, even on a

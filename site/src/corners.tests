@@ -1,6 +1,7 @@
 import test_tabs { BrowserTab, css, open_tab, wait }
 import ./reading { first_study, ms_in, points_of, text_of, trace_of }
 import ./rules/point { Point }
+import ./rules/study { Study, Turn }
 
 with test_tabs
 
@@ -16,19 +17,29 @@ fn column(tab: BrowserTab, n: Int) -> List<Text> {
   tab.texts(css(".lines tbody td:nth-child({n})"))
 }
 
-test "the list counts the corners whose two quickest lines are close" {
-  turns = first_study().turns
+// A slow model of a real choice, which goes back to the laps for each line's path.
+fn is_choice(study: Study, turn: Turn, tolerance: Int) -> Bool {
+  quick = turn.lines.filter(line => line.ms <= turn.lines[0].ms + tolerance)
+  for station in turn.corner.start..=turn.corner.end {
+    offsets = quick.map(line => {
+      line.laps.sum(i => study.laps[i].readings[station].offset) / F64(line.laps.size)
+    })
+
+    if offsets.any(left => offsets.any(right => right - left >= 2.0)) { return true }
+  }
+
+  false
+}
+
+test "the list counts the corners that have equally quick lines 2 m apart" {
+  study = first_study()
   tab = open_tab("/")
   tab.click("Corners")
   for tolerance in [150, 20, 500] {
     tab.type("Equally quick within", "{tolerance}")
-    expected: List<Text> = turns.map(turn => {
+    expected: List<Text> = study.turns.map(turn => {
       if turn.number == 2 { return "Asks nothing" }
-      if turn.lines[1].ms - turn.lines[0].ms <= tolerance {
-        "Real choice"
-      } else {
-        "One right line"
-      }
+      if is_choice(study, turn, tolerance) { "Real choice" } else { "One right line" }
     })
 
     choices = expected.count(it => it == "Real choice")

@@ -1,8 +1,8 @@
 // Says in words what the figures for a corner mean.
 import ../rules/lines { Line }
 import ../rules/sections { Loss }
-import ../rules/verdict { Verdict, is_quick }
-import ./words { seconds }
+import ../rules/verdict { Verdict, farthest_quick_pair, is_quick }
+import ./words { seconds, tenths_down }
 
 // `exit_speed` is how many km/h faster B is than A at the corner's end.
 pub fn story_of(loss: Loss, exit_speed: F64, straight_meters: Int) -> Text {
@@ -42,10 +42,17 @@ pub fn reason_for(verdict: Verdict, lines: [Line], tolerance: Int) -> Text {
     return "Most laps take it without lifting, so there’s nothing here for a player to get right."
   }
 
-  if verdict == :choice {
+  if farthest_quick_pair(lines, tolerance) is some(pair) {
     names = lines.filter(line => is_quick(line, lines, tolerance)).map(line => line.name.text())
     listed = "{names[..names.size - 1].join(", ")} and {names[names.size - 1]}"
-    return "{listed} are within {seconds(tolerance)} s of each other, counting the straight that follows."
+    quick = "{listed} are within {seconds(tolerance)} s of each other, counting the straight that follows."
+    meters = tenths_down(pair.meters)
+    if verdict == :one_line {
+      return "{quick} They’re really one way through, {meters} m apart at most."
+    }
+
+    (upper, lower) = (lines[pair.upper].name.text(), lines[pair.lower].name.text())
+    return "{quick} {upper} and {lower} are the farthest apart, at {meters} m."
   }
 
   match lines {

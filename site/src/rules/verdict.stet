@@ -8,10 +8,11 @@ pub table Verdict | title: Str {
   flat_out        | "Asks nothing"
 }
 
-// How many of the lines are within `tolerance` milliseconds of the quickest.
-pub fn quick_count(lines: [Line], tolerance: Int) -> Int {
-  lines.count(line => is_quick(line, lines, tolerance))
-}
+// Lines that stay closer than this, which is about a car's width, are one way through.
+pub const choice_meters = 2.0
+
+// Two lines, by their positions in a corner's table, and how far apart their paths get.
+pub data LinePair { upper: Int, lower: Int, meters: F64 }
 
 pub fn is_quick(line: Line, lines: [Line], tolerance: Int) -> Bool {
   lines.all(other => line.ms - other.ms <= tolerance)
@@ -41,34 +42,72 @@ pub fn judge(lines: [Line], is_flat_out: Bool, tolerance: Int) -> Verdict {
   claim (result == :flat_out) == is_flat_out
   claim (result == :choice) == (not is_flat_out and has_two_quick_ways(lines, tolerance))
 
-  proof two_are_counted(lines, line => is_quick(line, lines, tolerance))
   if is_flat_out { return :flat_out }
-  if quick_count(lines, tolerance) >= 2 { :choice } else { :one_line }
+  pair = farthest_quick_pair(lines, tolerance) else return :one_line
+  if pair.meters >= choice_meters { :choice } else { :one_line }
 }
 
-// A count is at least two just when two different lines pass.
-proof fn two_are_counted(lines: [Line], passes: fn(Line) -> Bool) {
-  claim (lines.count(passes) >= 2) == (any second in 0..lines.size {
-    any first in 0..second { passes(lines[first]) and passes(lines[second]) }
+// The two equally quick lines that are farthest apart. A tie goes to the pair that's higher in the
+// table.
+pub fn farthest_quick_pair(lines: [Line], tolerance: Int) -> LinePair? {
+  claim if result is some(pair) { is_quick_pair(pair, lines, tolerance) }
+  claim every lower in 0..lines.size {
+    every upper in 0..lower {
+      if are_quick(lines[upper], lines[lower], lines, tolerance) {
+        result is some(pair) and stay_within(lines[upper], lines[lower], pair.meters)
+      }
+    }
+  }
+
+  quick = List.filled_by(lines.size, n => n).filter(n => is_quick(lines[n], lines, tolerance))
+  pairs = quick.flat_map(upper => {
+    quick
+      .filter(lower => upper < lower)
+      .map(lower => LinePair { upper, lower, meters: meters_apart(lines[upper], lines[lower]) })
   })
 
-  if lines.size > 0 { two_are_counted(lines[..lines.size - 1], passes) }
+  prove every pair in pairs {
+    pair.meters >= 0.0 and stay_within(lines[pair.upper], lines[pair.lower], pair.meters)
+  }
+
+  prove every upper in quick {
+    every lower in quick {
+      if upper < lower {
+        any pair in pairs { pair.upper == upper and pair.lower == lower }
+      }
+    }
+  }
+
+  farthest = try pairs.max_by(pair => pair.meters)
+  prove every pair in pairs { pair.meters <= farthest.meters }
+  farthest
 }
 
-// These lines are all well apart.
-fn timed(times: [Int]) -> List<Line> {
-  List.filled_by(times.size, n => Line {
-    name: LineName { kind: :classic },
-    laps: [],
-    typical: 0,
-    ms: times[n],
-    path: [3.0 * F64(n)],
-  })
+// Whether these are two equally quick lines, which really do get that far apart.
+spec fn is_quick_pair(pair: LinePair, lines: [Line], tolerance: Int) -> Bool {
+  0 <= pair.upper < pair.lower < lines.size
+    and are_quick(lines[pair.upper], lines[pair.lower], lines, tolerance)
+    and (pair.meters == 0.0 or get_apart_by(lines[pair.upper], lines[pair.lower], pair.meters))
+    and pair.meters >= 0.0
 }
 
-expect judge(timed([5000, 5100, 5300]), false, 100) == :choice
-expect judge(timed([5000, 5101, 5102]), false, 100) == :one_line
-expect judge(timed([5300, 5000, 5000]), false, 0) == :choice
-expect judge(timed([5000]), false, 100) == :one_line
-expect judge(timed([5000, 5000]), true, 100) == :flat_out
-expect quick_count(timed([5000, 5080, 5160]), 100) == 2
+spec fn stay_within(a: Line, b: Line, meters: F64) -> Bool {
+  not any n in 0..min(a.path.size, b.path.size) { (a.path[n] - b.path[n]).abs() > meters }
+}
+
+fn meters_apart(a: Line, b: Line) -> F64 {
+  claim result >= 0.0 and stay_within(a, b, result)
+  claim result == 0.0 or get_apart_by(a, b, result)
+
+  var farthest = 0.0
+  for n in 0..a.path.size {
+    invariant farthest >= 0.0
+    invariant every k in 0..min(n, b.path.size) { not ((a.path[k] - b.path[k]).abs() > farthest) }
+    invariant farthest == 0.0 or get_apart_by(a, b, farthest)
+
+    meters = (a.path[n] - b.path[n]).abs()
+    if meters > farthest { farthest = meters }
+  }
+
+  farthest
+}

@@ -54,10 +54,10 @@ view CornerRow(turn: Turn) {
     </span>
     <span class="verdict">{@verdict.title}</span>
     <span class="quick">
-      if @verdict == :flat_out {
-        "Flat out"
-      } else {
-        for i, line in @quick key i { <LineChip name={line.name}/> }
+      match @verdict {
+        :flat_out => "Flat out"
+        :one_line => if turn.lines.first() is some(line) { <LineChip name={line.name}/> }
+        :choice => for i, line in @quick key i { <LineChip name={line.name}/> }
       }
     </span>
   </button>
