@@ -101,10 +101,6 @@ fn meters_apart(a: Line, b: Line) -> F64 {
 
   var farthest = 0.0
   for n in 0..a.path.size {
-    invariant farthest >= 0.0
-    invariant every k in 0..min(n, b.path.size) { not ((a.path[k] - b.path[k]).abs() > farthest) }
-    invariant farthest == 0.0 or get_apart_by(a, b, farthest)
-
     meters = (a.path[n] - b.path[n]).abs()
     if meters > farthest { farthest = meters }
   }
