@@ -1,4 +1,4 @@
-import test_tabs { BrowserTab, css, open_blank_tab, open_tab }
+import test_tabs { BrowserTab, css, open_blank_tab, open_tab, role }
 import ./reading { ms_in, text_of }
 
 with test_tabs
@@ -68,10 +68,33 @@ test "banking or restoring one circuit leaves every other change as it was" {
   expect first_shapes(tab) == ["Left-hander, banked 2°", "Right kink, banked 3°"]
 }
 
-test "a saved design that makes no sense is ignored" {
+const notice = "Your saved banking couldn’t be read, so the original banking is in use. Banking a corner will replace what was saved."
+
+fn open_with(saved: Str) -> BrowserTab {
   tab = open_blank_tab()
-  tab.store(:local, "design", `{"changes":[{"circuit":"kestrel","turn":1,"banking":900}]}`)
+  tab.store(:local, "design", saved)
   tab.visit("/")
+  tab
+}
+
+fn shows_notice(tab: BrowserTab) -> Bool { tab.texts(role(:alert)).has(notice) }
+
+test "saved banking that can't be read gets a notice, and is kept until a corner is banked" {
+  set_time_limit(120s)
+  saved = `{"changes":[{"circuit":"kestrel","turn":2,"banking":12},{"circuit":"kestrel","turn":1,"banking":900}]}`
+  tab = open_with(saved)
+  expect shows_notice(tab)
+  tab.click("Corners")
+  expect first_shapes(tab) == ["Left-hander, banked 8°", "Right kink"]
+  tab.reload()
+  expect shows_notice(tab) and tab.stored(:local, "design") == saved
+
   open_corner(tab, 1)
   expect text_of(tab, ".banking strong") == "8°"
+  open_corner(tab, 9)
+  tab.type("Banking", "12")
+  expect not shows_notice(tab)
+  tab.reload()
+  open_corner(tab, 9)
+  expect not shows_notice(tab) and text_of(tab, ".banking strong") == "12°"
 }
