@@ -1,5 +1,6 @@
 import test_tabs { BrowserTab, css, open_blank_tab, open_tab, role }
 import ./reading { ms_in, text_of }
+import ./rules/circuits { Circuit }
 
 with test_tabs
 
@@ -97,4 +98,69 @@ test "saved banking that can't be read gets a notice, and is kept until a corner
   tab.reload()
   open_corner(tab, 9)
   expect not shows_notice(tab) and text_of(tab, ".banking strong") == "12°"
+}
+
+const one_change = `{"changes":[{"circuit":"kestrel","turn":2,"banking":12}]}`
+
+test "whatever happens to the saved text, its banking is in use or else there's a notice" {
+  set_time_limit(3m)
+  (part, replacement) = each(
+    (one_change, ""),
+    (one_change, "null"),
+    ("]}", ""),
+    ("]}", `],"author":"Ada"}`),
+    ("changes", "edits"),
+    ("kestrel", "osprey"),
+    (`"turn":2,`, ""),
+    (":2,", ":0,"),
+    (":2,", ":1,"),
+    (":2,", ":11,"),
+    (":2,", ":12,"),
+    (`"kestrel","turn":2`, `"paperclip","turn":11`),
+    (":12", ":-12"),
+    (":12", ":17"),
+    (":12", ":12.5"),
+  )
+
+  saved = one_change.replace(part, replacement)
+  tab = open_with(saved)
+  tab.click("Corners")
+  is_in_use = tab.texts(css(".corner .shape")).any(shape => shape.ends_with("banked 12°"))
+  expect is_in_use != shows_notice(tab)
+  expect tab.stored(:local, "design") == saved
+}
+
+test "there's no notice with nothing saved, or with banking that can be read" {
+  expect open_tab("/").count(role(:alert)) == 0
+  expect open_with(`{"changes":[]}`).count(role(:alert)) == 0
+  expect open_with(one_change).count(role(:alert)) == 0
+}
+
+test "looking around neither hides the notice nor touches what was saved" {
+  set_time_limit(120s)
+  tab = open_with("damaged")
+  for circuit in Circuit.all {
+    tab.type("Circuit", circuit.title)
+    for control in ["Time", "Laps", "Corners", "New laps", "Turn 3 on the map", "All corners"] {
+      tab.click(control)
+      expect shows_notice(tab) and tab.stored(:local, "design") == "damaged"
+    }
+
+    expect not tab.is_visible("Restore the original banking")
+  }
+}
+
+test "the notice follows what other tabs save, and restoring doesn't replace it" {
+  set_time_limit(120s)
+  tab = open_with(one_change)
+  tab.click("Corners")
+  tab.click("Restore the original banking")
+  tab.store(:local, "design", "damaged", is_heard: each(true, false))
+  tab.click("Undo it")
+  expect shows_notice(tab) and tab.stored(:local, "design") == "damaged"
+
+  other = open_tab("/")
+  open_corner(other, 2)
+  other.type("Banking", "3")
+  expect not shows_notice(tab) and first_shapes(tab)[1] == "Right kink, banked 3°"
 }
