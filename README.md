@@ -21,8 +21,7 @@ It's written in Stet, whose pages are experimental. This one has only been tried
   out than the classic one does. At Kestrel Crossing's turn 5, such a line has the earlier apex on
   13 of the first 60 days.
 - **Should more be kept?** A reload goes back to day 1 and forgets the chosen laps and the slider,
-  and an earlier day can only be reached by counting up again. Saved banking that can't be read is
-  all ignored, and the page doesn't say so.
+  and an earlier day can only be reached by counting up again.
 
 ## Using it
 
@@ -80,9 +79,9 @@ road from the samples, which pair wins a tie, and the words themselves, with the
 The proofs are about calls that return, so they don't rule out a panic. A track with no corner would
 cause one, and so would a recording with under two samples, but the page makes neither.
 
-The generator, the saved banking and all that's drawn are only tested. That includes keeping the
-corners' numbers off the road and the labels beside the traces apart, which is tried at every
-corner, in six windows from a phone's to a desktop's.
+The generator, the saved banking with its notice, and all that's drawn are only tested. That
+includes keeping the corners' numbers off the road and the labels beside the traces apart, which is
+tried at every corner, in six windows from a phone's to a desktop's.
 
 ## What was decided
 
@@ -116,6 +115,11 @@ corner, in six windows from a phone's to a desktop's.
   apart. A tie goes to the pair whose upper line is higher in the table, and then whose lower one
   is. If no two are 2 m apart, the words call them one way through and give the greatest distance,
   and the list of corners shows only the quickest. Distances are rounded down to 0.1 m.
+- If any of the saved banking can't be read, or is for a corner that isn't there, none of it is
+  used. A notice above the map and the tabs says so, and that the original banking is in use. What
+  was saved is left alone until a corner is banked, which replaces it and ends the notice. A tab
+  that was already open keeps the banking that it had, and so does one whose new banking can't be
+  saved. There the notice says that the tab's unsaved banking is in use, and Restore isn't offered.
 - The car is a point with grip, power and drag, and the drivers try five approaches. So a verdict is
   about these laps, and a close one can change with the next day's.
 - A corner's number is outside the middle of its bend. If it would cover a road there, even on a

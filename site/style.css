@@ -37,6 +37,7 @@
 .top-bar h1 svg { color: var(--choice) }
 .top-bar select { width: auto }
 .top-bar .facts { flex: 1; font-size: 0.85rem }
+.unreadable { padding: 0.55rem 1rem; border-radius: 0 }
 
 /* A corner's number has its verdict's color, and a shape that says the same without color. */
 .is-choice { --verdict: var(--choice) }

@@ -5,6 +5,7 @@ import widgets/tooltips
 import ./rules/circuits { Circuit }
 import ./state/focus
 import ./state/session
+import ./views/banking { UnreadableNotice }
 import ./views/commands
 import ./views/map { TrackMap }
 import ./views/panel { Panel }
@@ -15,7 +16,7 @@ const stage_panes = [Pane { label: "Map", least: 160 }, Pane { label: "Traces", 
 
 view Page() {
   <div class="app dark" on.keydown={commands.press(event)}>
-    <TopBar/>
+    <div><TopBar/><UnreadableNotice/></div>
     <main>
       <section class="stage" aria-label="Track and traces">
         <Pickers/>

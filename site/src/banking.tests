@@ -71,6 +71,8 @@ test "banking or restoring one circuit leaves every other change as it was" {
 
 const notice = "Your saved banking couldn’t be read, so the original banking is in use. Banking a corner will replace what was saved."
 
+const unsaved_notice = notice.replace("the original", "this tab’s unsaved")
+
 fn open_with(saved: Str) -> BrowserTab {
   tab = open_blank_tab()
   tab.store(:local, "design", saved)
@@ -94,10 +96,10 @@ test "saved banking that can't be read gets a notice, and is kept until a corner
   expect text_of(tab, ".banking strong") == "8°"
   open_corner(tab, 9)
   tab.type("Banking", "12")
-  expect not shows_notice(tab)
+  expect tab.count(role(:alert)) == 0
   tab.reload()
   open_corner(tab, 9)
-  expect not shows_notice(tab) and text_of(tab, ".banking strong") == "12°"
+  expect tab.count(role(:alert)) == 0 and text_of(tab, ".banking strong") == "12°"
 }
 
 const one_change = `{"changes":[{"circuit":"kestrel","turn":2,"banking":12}]}`
@@ -157,10 +159,22 @@ test "the notice follows what other tabs save, and restoring doesn't replace it"
   tab.click("Restore the original banking")
   tab.store(:local, "design", "damaged", is_heard: each(true, false))
   tab.click("Undo it")
-  expect shows_notice(tab) and tab.stored(:local, "design") == "damaged"
+  expect tab.texts(role(:alert)) == [unsaved_notice] and tab.stored(:local, "design") == "damaged"
+  expect first_shapes(tab)[1] == "Right kink, banked 12°"
+  expect not tab.is_visible("Restore the original banking")
 
   other = open_tab("/")
   open_corner(other, 2)
   other.type("Banking", "3")
-  expect not shows_notice(tab) and first_shapes(tab)[1] == "Right kink, banked 3°"
+  expect tab.count(role(:alert)) == 0 and first_shapes(tab)[1] == "Right kink, banked 3°"
+}
+
+test "if new banking can't be saved, the notice stays, and doesn't say that the original is in use" {
+  tab = open_with("damaged")
+  tab.set_storage_full(true)
+  open_corner(tab, 2)
+  tab.type("Banking", "3")
+  expect tab.texts(role(:alert)).has(unsaved_notice) and text_of(tab, ".banking strong") == "3°"
+  tab.reload()
+  expect shows_notice(tab) and tab.stored(:local, "design") == "damaged"
 }

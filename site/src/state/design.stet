@@ -2,7 +2,10 @@
 import json { Json }
 import storage
 import ../rules/circuits { Circuit }
+import ../rules/corners { find_corners }
 import ../simulation/banking { Degrees, built_banking }
+
+const corner_counts = Circuit.all.map(circuit => find_corners(circuit.track()).size)
 
 data Change { circuit: Circuit, turn: Int, banking: Degrees }
 Change is Json
@@ -10,7 +13,27 @@ Change is Json
 data Design { changes: List<Change> = [] }
 Design is Json
 
-live saved = storage.slot("design", Design {})
+live saved = storage.slot("design", Design {}, from_text: read_design)
+
+// While this is true, only `bank` replaces what was saved.
+pub live is_unreadable = @saved.is_unreadable
+
+// A tab that's open keeps its changes, even if what's saved can no longer be read.
+pub live is_original = @saved.value.changes.is_empty()
+
+// Text that would lose some of its banking on the way in counts as unreadable too.
+fn read_design(text: Str) -> Design? {
+  design = try json.try_decode<Design>(text)
+
+  // Changes that are under another name are skipped, and would pass for none.
+  if design.changes.is_empty() {
+    return json.decode_strict<Design>(text) catch _ { none }
+  }
+
+  if design.changes.all(is_at_a_corner) { design } else { none }
+}
+
+fn is_at_a_corner(change: Change) -> Bool { 1 <= change.turn <= corner_counts[Int(change.circuit)] }
 
 pub fn banking_of(circuit: Circuit, turn: Int) -> Degrees {
   change = @saved.value.changes.last_where(it => it.circuit == circuit and it.turn == turn)
@@ -31,5 +54,8 @@ pub fn bank(circuit: Circuit, turn: Int, banking: Degrees) {
 }
 
 pub fn restore(circuit: Circuit) {
+  // Another tab may have saved since the designer was asked.
+  @saved.read_again()
+  if @is_unreadable { return }
   @saved.change(design => design.changes.retain(it => it.circuit != circuit))
 }

@@ -1,4 +1,4 @@
-// The controls that change the circuit.
+// The controls that change the circuit, and the notice for when those changes can't be read.
 import widgets/dialog
 import ../rules/study { Turn }
 import ../simulation/banking { Degrees, steepest_banking }
@@ -46,7 +46,16 @@ pub view RestoreButton() {
     }
   }
 
-  if design.is_changed(session.day.circuit) {
+  if design.is_changed(session.day.circuit) and not design.is_unreadable {
     <button on.click={await restore()}>"Restore the original banking"</button>
+  }
+}
+
+pub view UnreadableNotice() {
+  if design.is_unreadable {
+    in_use = if design.is_original { "the original" } else { "this tab’s unsaved" }
+    <p class="unreadable alert warning" role="alert">
+      "Your saved banking couldn’t be read, so {in_use} banking is in use. Banking a corner will replace what was saved."
+    </p>
   }
 }
