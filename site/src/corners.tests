@@ -184,3 +184,12 @@ test "a line becomes equally quick everywhere on the page, just when the slider 
     tab.click(css("#corner-1"))
   }
 }
+
+test "the slider stays where it is when a corner's words get longer" {
+  tab = open_corner(1)
+  tab.resize(1280, 1000)
+  tab.type("Equally quick within", "40")
+  top = tab.bounding_box("Equally quick within").y
+  tab.type("Equally quick within", "150")
+  expect tab.bounding_box("Equally quick within").y == top
+}

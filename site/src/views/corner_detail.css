@@ -2,7 +2,7 @@
 .stepper > :first-child { margin-inline-end: auto }
 .title { display: grid; gap: 0.2rem }
 .verdict { margin-inline-start: auto; color: var(--verdict); font-size: 0.95rem }
-.reason { min-height: 3em }
+.reason { min-height: 3lh }
 .quick { color: var(--choice) }
 
 figure { display: grid; gap: 0.3rem; margin: 0 }
