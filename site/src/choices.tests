@@ -32,7 +32,7 @@ test "the whole page counts a split line as one way through, until a third is eq
   tab.click(css("#corner-5"))
   expect text_of(tab, ".title .verdict") == "One right line"
   expect text_of(tab, ".reason")
-    == "Classic and Early apex are within 0.150 s of each other, counting the straight that follows. They’re really one way through, 1.6 m apart at most."
+    == "Classic and Early apex are within 0.150 s of each other, counting the straight that follows. They’re really one way through, 1.6 m apart at their farthest."
   expect tab.count(css(".lines tbody tr")) == 6
   expect text_of(tab, ".lines tbody tr:nth-child(2) td:first-child") == "Early apex"
   expect text_of(tab, ".lines tbody tr:nth-child(2) td:last-child") == "+0.053"
@@ -56,7 +56,7 @@ fn words_for(turn: Turn, tolerance: Int) -> Text {
 test "two lines on either side of the quickest can make a real choice" {
   turn = study_on(:meadow, 18).turns[5]
   expect words_for(turn, 150)
-    == "One right line: Classic and Late apex are within 0.150 s of each other, counting the straight that follows. They’re really one way through, 1.6 m apart at most."
+    == "One right line: Classic and Late apex are within 0.150 s of each other, counting the straight that follows. They’re really one way through, 1.6 m apart at their farthest."
   expect words_for(turn, 480)
     == "Real choice: Classic, Late apex and Tight are within 0.480 s of each other, counting the straight that follows. Late apex and Tight are the farthest apart, at 3.3 m."
 }
@@ -70,7 +70,7 @@ test "a corner is a real choice though its two quickest lines are one way throug
 
 test "lines that are just under 2 m apart aren't said to be 2.0 m apart" {
   expect words_for(study_on(:paperclip, 104).turns[1], 150)
-    == "One right line: Classic and Late apex are within 0.150 s of each other, counting the straight that follows. They’re really one way through, 1.9 m apart at most."
+    == "One right line: Classic and Late apex are within 0.150 s of each other, counting the straight that follows. They’re really one way through, 1.9 m apart at their farthest."
 }
 
 test "the first day's real choices" {

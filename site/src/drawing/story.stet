@@ -48,7 +48,7 @@ pub fn reason_for(verdict: Verdict, lines: [Line], tolerance: Int) -> Text {
     quick = "{listed} are within {seconds(tolerance)} s of each other, counting the straight that follows."
     meters = tenths_down(pair.meters)
     if verdict == :one_line {
-      return "{quick} They’re really one way through, {meters} m apart at most."
+      return "{quick} They’re really one way through, {meters} m apart at their farthest."
     }
 
     (upper, lower) = (lines[pair.upper].name.text(), lines[pair.lower].name.text())
