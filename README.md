@@ -8,21 +8,6 @@ distance, and shows where time is gained and which corners reward more than one 
 
 It's written in Stet, whose pages are experimental. This one has only been tried in Chromium.
 
-## Open questions
-
-- **Should a slow exit pay beyond the finish line, and through a flat-out kink?** It pays for
-  neither, so some of its loss is never counted or goes to the kink. Counting on to the next braking
-  would take the best line's lead at Kestrel Crossing's turn 11 from 0.644 s to 0.817 s on day 1. It
-  would change no verdict in the first 200 days.
-- **Should one lap be enough to end a straight?** The first to brake decides, even if it lets go
-  again well before the corner. So Kestrel Crossing's turn 3 is charged for 18 to 40 m, by the day.
-  Going by the median lap would be steadier, but would charge some braking to the corner before.
-- **Should "Late apex" go by the apex?** It means a line that keeps more to the inside on the way
-  out than the classic one does. At Kestrel Crossing's turn 5, such a line has the earlier apex on
-  13 of the first 60 days.
-- **Should more be kept?** A reload goes back to day 1 and forgets the chosen laps and the slider,
-  and an earlier day can only be reached by counting up again.
-
 ## Using it
 
 - **The map and the traces** zoom together. Scroll or pinch either one, drag along the lap, or click
@@ -101,12 +86,15 @@ tried at every corner, in six windows from a phone's to a desktop's.
   none does. A lap has no say in that if it's more than 1 m off the road anywhere from the start of
   the corner before to the start of this one. It's still ranked, can be in a line or hold a best
   time, and has its say at the other corners.
-- Every lap has the same rolling start, so the first section begins at the start line, and the last
-  corner is charged up to the finish line.
+- The first lap to brake ends a straight, even if it lets go again well before the corner.
+- Every lap has the same rolling start, so the first section begins at the start line. A slow exit
+  pays up to the finish line or the next corner's section, even a kink's, and no farther.
 - Laps whose paths are within about 1.1 m of each other on average, from 8 m before a corner to 8 m
   after it, are one line, if there are at least four. A line is timed by the lap that's a quarter of
   the way down its order. *Equally quick* is within 0.150 s of the quickest line, which a slider
   changes.
+- A line's name says how it differs from Classic through the whole corner, and not where one lap's
+  apex is.
 - A line's *path* is the average of its laps' positions across the road. Two lines are as far
   *apart* as their paths get, from the corner's start to its end, both included. Neither line of a
   real choice has to be the quickest. The rule won't always be right: one approach that's split by
@@ -115,6 +103,7 @@ tried at every corner, in six windows from a phone's to a desktop's.
   apart. A tie goes to the pair whose upper line is higher in the table, and then whose lower one
   is. If no two are 2 m apart, the words call them one way through and give the greatest distance,
   and the list of corners shows only the quickest. Distances are rounded down to 0.1 m.
+- A reload keeps only the banking, and not the circuit, the day, the chosen laps or the slider.
 - If any of the saved banking can't be read, or is for a corner that isn't there, none of it is
   used. A notice above the map and the tabs says so, and that the original banking is in use. What
   was saved is left alone until a corner is banked, which replaces it and ends the notice. A tab
