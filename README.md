@@ -19,6 +19,42 @@ It's written in Stet, whose pages are experimental. This one has only been tried
   most clean laps take it flat out. Bank a corner, and the same laps are driven again. Your banking
   is kept in the browser.
 - **Laps** has the best times, and shows why a lap was left out of them.
+- **Copy** opens an editor on a copy of the circuit, to lay out your own. **Edit** and **Delete** are
+  only for those. Drag a point or move it with the arrow keys, add one on a side, remove one, type
+  any figure, or paste over the text. Your circuits are kept in the browser.
+
+## Your own circuits
+
+A circuit has a name, a width, a start line and a ring of points, which are driven in order. The road
+runs straight between points and rounds each with a bend. It may cross itself or run along itself.
+The start line is so many meters from the last point, toward the first. As text, each point has a
+line with its x, y (down the map), radius and banking, in whole meters and degrees:
+
+    name Box
+    width 14
+    start 300
+    600 0 60 10
+    600 250 60 0
+    0 250 60 0
+    0 0 60 0
+
+Save is refused unless all of these hold, ends included:
+
+- The name has 1 to 40 characters, and no other circuit has it.
+- The width is 10 to 16 m. There are 3 to 40 points, with x and y within ±5,000, radius 20 to 350,
+  and banking 0 to 16.
+- Neighboring points are in different places. Their bends may touch, but not overlap.
+- The start line is on its straight, at least 50 m from both bends.
+- The lap is 500 to 6,000 m, and has a corner.
+
+Banking belongs to the points. A point is in the corner that holds its bend's middle, if any does,
+and a corner is driven with its points' steepest banking. The slider under Corners sets all of them
+and saves at once, and Restore isn't offered. In a copy of a built-in circuit, each point has its
+corner's present banking.
+
+Saving a circuit never loses a different one that another tab saved. If it can't be kept, the editor
+says so and stays open. A saved circuit that can't be read, or breaks a limit, is never driven. It
+gets a notice, and is only discarded if you agree.
 
 ## The rules that it keeps
 
@@ -101,9 +137,11 @@ tried at every corner, in six windows from a phone's to a desktop's.
   2 m or more still counts as a choice, and two that stay closer don't.
 - The words under a real choice list the equally quick lines, and name the two that are farthest
   apart. A tie goes to the pair whose upper line is higher in the table, and then whose lower one
-  is. If no two are 2 m apart, the words call them one way through and give the greatest distance,
-  and the list of corners shows only the quickest. Distances are rounded down to 0.1 m.
-- A reload keeps only the banking, and not the circuit, the day, the chosen laps or the slider.
+  is. If there are just two, the words only say how far apart they get. If no two are 2 m apart, the
+  words call them one way through and give the greatest distance, and the list of corners shows only
+  the quickest. Distances are rounded down to 0.1 m.
+- A reload keeps only the banking and your own circuits. It opens Kestrel Crossing, and doesn't keep
+  the day, the chosen laps or the slider.
 - If any of the saved banking can't be read, or is for a corner that isn't there, none of it is
   used. A notice above the map and the tabs says so, and that the original banking is in use. What
   was saved is left alone until a corner is banked, which replaces it and ends the notice. A tab
