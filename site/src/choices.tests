@@ -80,7 +80,7 @@ test "the first day's real choices" {
 
   expect choices == [[1, 3, 5, 8], [2, 5, 7, 10], [3, 11]]
   expect words_for(study_on(:kestrel, 1).turns[4], 150)
-    .ends_with("Classic and Early apex are the farthest apart, at 2.5 m.")
+    == "Real choice: Classic and Early apex are within 0.150 s of each other, counting the straight that follows. They get 2.5 m apart."
 }
 
 test "the help says what a real choice is" with test_tabs {

@@ -51,6 +51,7 @@ pub fn reason_for(verdict: Verdict, lines: [Line], tolerance: Int) -> Text {
       return "{quick} They’re really one way through, {meters} m apart at their farthest."
     }
 
+    if names.size == 2 { return "{quick} They get {meters} m apart." }
     (upper, lower) = (lines[pair.upper].name.text(), lines[pair.lower].name.text())
     return "{quick} {upper} and {lower} are the farthest apart, at {meters} m."
   }
