@@ -98,8 +98,8 @@
 .kind-tight { --kind: #ff6f6f }
 .kind-wide { --kind: #3fd9c4 }
 
-.line-chip { display: inline-flex; align-items: center; gap: 0.35rem; white-space: nowrap }
-.line-chip::before { content: ""; width: 0.8rem; height: 3px; border-radius: 2px; background: var(--ink) }
+.line-chip { display: inline-flex; align-items: baseline; gap: 0.35rem; white-space: nowrap }
+.line-chip::before { content: ""; align-self: center; width: 0.8rem; height: 3px; border-radius: 2px; background: var(--ink) }
 
 .help { width: 52rem; max-width: calc(100vw - 2rem) }
 .help .columns { margin-block: 1rem }

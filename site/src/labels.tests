@@ -120,3 +120,14 @@ test "no two labels touch when the traces' pane is at its smallest" {
     tab.press("n")
   }
 }
+
+test "a line's name is level with the numbers in its row" {
+  tab = open_circuit(:kestrel, 1280, 800)
+  tab.click("Corners")
+  tab.click("T5")
+  totals = tab.bounding_boxes(css(".lines td strong"))
+  expect totals.size == 5
+  for row, name in tab.bounding_boxes(css(".lines .line-chip")) {
+    expect middle_of(name).y.is_near(middle_of(totals[row]).y, 0.6)
+  }
+}
