@@ -33,7 +33,7 @@ fn numbers_on_road(tab: BrowserTab, circuit: Circuit) -> List<Int> {
 
   var numbers = List<Int>()
   for i, pin in tab.bounding_boxes(css(".pin")) {
-    touching = (pin.width + circuit.width * pixels_a_meter) / 2.0
+    touching = (pin.width + F64(circuit.width) * pixels_a_meter) / 2.0
     if road.any(point => point.distance_to(middle_of(pin)) < touching) { numbers.push(i + 1) }
   }
 

@@ -24,14 +24,9 @@ test "a figure eight turns as far to the left as to the right, and a loop turns 
 }
 
 test "a square with rounded corners is as long as its sides and its arcs" {
-  square = [
-    at(100.0, 0.0, 0.0),
-    at(200.0, 0.0, 50.0),
-    at(200.0, 200.0, 50.0),
-    at(0.0, 200.0, 50.0),
-    at(0.0, 0.0, 50.0),
-  ]
+  points = [at(200, 0, 50), at(200, 200, 50), at(0, 200, 50), at(0, 0, 50)]
+  square = Blueprint { name: "Square", width: 12, start: 100, points }
 
   // That's 4 × 100 m and a circle of 314 m, less a little for the smoothing.
-  expect lay_out(square, 12.0).meters() == 712
+  expect square.track().meters() == 712
 }
