@@ -1,4 +1,5 @@
 // A circuit as its designer gives it, in whole meters and degrees. It may break any limit.
+import unicode
 import ./layout { Vertex, lay_out }
 import ./point { Point }
 import ./track { Track }
@@ -9,12 +10,37 @@ pub data Anchor { x: Int, y: Int, radius: Int, banking: Int = 0 }
 // The start line is `start` meters from the last point, toward the first.
 pub data Blueprint { name: Text, width: Int, start: Int, points: List<Anchor> }
 
+// Extra spaces don't matter in a circuit's text, so a name can't have any.
+pub fn tidied(name: Str) -> Text { unicode.words(name).join(" ") }
+
 pub fn Anchor.position(self) -> Point { Point { x: F64(@x), y: F64(@y) } }
 
+pub fn Blueprint.next(self, point: Int) -> Int {
+  if point == @points.size - 1 { 0 } else { point + 1 }
+}
+
+pub fn Blueprint.previous(self, point: Int) -> Int {
+  if point == 0 { @points.size - 1 } else { point - 1 }
+}
+
 // Side n runs from point n to the next, so the start line is on the last side.
+pub fn Blueprint.side(self, n: Int) -> Point {
+  @points[@next(n)].position() - @points[n].position()
+}
+
 pub fn Blueprint.along_side(self, side: Int, meters: F64) -> Point {
-  from = @points[side].position()
-  from + (@points[(side + 1) % @points.size].position() - from).unit() * meters
+  @points[side].position() + @side(side).unit() * meters
+}
+
+// How many meters a point's bend takes from each of its two sides.
+pub fn Blueprint.reach(self, point: Int) -> F64 {
+  turn = @side(@previous(point)).turn_to(@side(point))
+  F64(@points[point].radius) * (turn.abs() / 2.0).tan()
+}
+
+// Where a side's straight begins and ends, in meters from its first point.
+pub fn Blueprint.straight(self, side: Int) -> (F64, F64) {
+  (@reach(side), @side(side).length() - @reach(@next(side)))
 }
 
 pub fn Blueprint.start_line(self) -> Point { @along_side(@points.size - 1, F64(@start)) }
@@ -32,3 +58,5 @@ test "the start line is measured from the last point, toward the first" {
   line = Blueprint { name: "Wedge", width: 12, start: 100, points }.start_line()
   expect line.distance_to(Point { x: 60.0, y: 80.0 }) < 1e-9
 }
+
+expect tidied(" Long \u{a0} Meadow\t") == "Long Meadow"

@@ -8,6 +8,9 @@ pub data Vertex { x: F64, y: F64, radius: F64 = 0.0 }
 const arc_steps = 48
 const smoothing_passes = 12
 
+// This is enough for the longest lap that the editor measures, which is 40 sides of 14 km.
+const most_stations = 300_000
+
 pub fn lay_out(sketch: [Vertex], width: F64) -> Track {
   var ring =
     spread_evenly(List.filled_by(sketch.size, i => rounded(sketch, i)).flat_map(arc => arc))
@@ -48,7 +51,7 @@ fn side(ring: [Point], i: Int) -> F64 { ring[i].distance_to(ring[(i + 1) % ring.
 fn spread_evenly(ring: [Point]) -> List<Point> {
   var length = 0.0
   for i in 0..ring.size { length += side(ring, i) }
-  count = (length / spacing).round().to_int_clamped(3, 100_000)
+  count = (length / spacing).round().to_int_clamped(3, most_stations)
   step = length / F64(count)
 
   var points = List<Point>(), i = 0, passed = 0.0
