@@ -1,7 +1,9 @@
 // A circuit as its designer gives it, in whole meters and degrees. It may break any limit.
 import unicode
-import ./layout { Vertex, lay_out }
+import ./corners { find_corners }
+import ./layout { Vertex, bend_middles, lay_out }
 import ./point { Point }
+import ./point_banking { bank_corner, corner_banking }
 import ./track { Track }
 
 // One of a circuit's points, which the road rounds with a bend.
@@ -46,6 +48,25 @@ pub fn Blueprint.straight(self, side: Int) -> (F64, F64) {
 pub fn Blueprint.start_line(self) -> Point { @along_side(@points.size - 1, F64(@start)) }
 
 pub fn Blueprint.track(self) -> Track { lay_out(@sketch(), F64(@width)) }
+
+// The station of that track at the middle of each point's bend.
+pub fn Blueprint.middles(self) -> List<Int> {
+  claim result.size == @points.size
+
+  bend_middles(@sketch())[1..]
+}
+
+// The banking that each corner is driven with.
+pub fn Blueprint.banking(self) -> List<Int> {
+  middles = @middles()
+  find_corners(@track()).map(corner => corner_banking(@points, middles, corner))
+}
+
+// Banks the points of the corner that has this number.
+pub fn Blueprint.bank(edit self, turn: Int, banking: Int) {
+  (middles, corner) = (@middles(), find_corners(@track())[turn - 1])
+  bank_corner(edit @points, middles, corner, banking)
+}
 
 fn Blueprint.sketch(self) -> List<Vertex> {
   line = @start_line()

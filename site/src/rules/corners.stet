@@ -73,6 +73,8 @@ fn measure(track: Track, start: Int, end: Int) -> Corner {
   Corner { start, middle, end, left_degrees, right_degrees, tightest_radius: 1.0 / sharpest }
 }
 
+pub fn Corner.holds(self, station: Int) -> Bool { @start <= station <= @end }
+
 pub fn Corner.degrees(self) -> F64 { @left_degrees + @right_degrees }
 
 pub fn Corner.is_chicane(self) -> Bool { min(@left_degrees, @right_degrees) >= least_degrees }

@@ -1,5 +1,5 @@
 // Turns a designer's sketch, which is a polygon with a radius at each vertex, into a track.
-import ./point { Point }
+import ./point { Point, mix }
 import ./track { Track, spacing }
 
 // A sketch begins at the start line, which is on a straight and so has no radius.
@@ -12,12 +12,38 @@ const smoothing_passes = 12
 const most_stations = 300_000
 
 pub fn lay_out(sketch: [Vertex], width: F64) -> Track {
-  var ring =
-    spread_evenly(List.filled_by(sketch.size, i => rounded(sketch, i)).flat_map(arc => arc))
+  Track(spread_evenly(eased(outline(sketch))), width)
+}
 
-  // A real corner tightens gradually, where an arc would begin all at once.
+// The station at the middle of each vertex's bend. It's found by distance along the lap, since the
+// nearest station could be on another road that passes the same place.
+pub fn bend_middles(sketch: [Vertex]) -> List<Int> {
+  claim result.size == sketch.size
+
+  arcs = outline(sketch)
+  ring = eased(arcs)
+  (along_arcs, along_ring) = (distances_along(arcs), distances_along(ring))
+  station_count = F64(stations_in(along_ring[ring.size]))
+  List.filled_by(sketch.size, i => {
+    // Easing moves the evenly spread points, and shortens the bends, but keeps each point's number.
+    middle = along_arcs[i * (arc_steps + 1) + arc_steps / 2]
+    place = middle / along_arcs[arcs.size] * F64(ring.size)
+    before = place.floor().to_int_clamped(0, ring.size - 1)
+    meters = mix(along_ring[before], along_ring[before + 1], place - F64(before))
+    (meters / along_ring[ring.size] * station_count).round().to_int_clamped()
+  })
+}
+
+// Each vertex's arc in turn. The straights are the gaps between them.
+pub fn outline(sketch: [Vertex]) -> List<Point> {
+  List.filled_by(sketch.size, i => rounded(sketch, i)).flat_map(arc => arc)
+}
+
+// A real corner tightens gradually, where an arc would begin all at once.
+fn eased(arcs: [Point]) -> List<Point> {
+  var ring = spread_evenly(arcs)
   for _ in 0..smoothing_passes { ring = smoothed(ring) }
-  Track(spread_evenly(ring), width)
+  ring
 }
 
 fn Vertex.point(self) -> Point { Point { x: @x, y: @y } }
@@ -46,12 +72,20 @@ fn smoothed(ring: [Point]) -> List<Point> {
 
 fn side(ring: [Point], i: Int) -> F64 { ring[i].distance_to(ring[(i + 1) % ring.size]) }
 
+// How far round a ring each of its points is, and then how long the whole ring is.
+fn distances_along(ring: [Point]) -> List<F64> {
+  var distances: List<F64> = [0.0]
+  for i in 0..ring.size { distances.push(distances[i] + side(ring, i)) }
+  distances
+}
+
+fn stations_in(meters: F64) -> Int { (meters / spacing).round().to_int_clamped(3, most_stations) }
+
 // The same ring, as points that are one station apart. It's stretched a little, so that a whole
 // number of them fit.
 fn spread_evenly(ring: [Point]) -> List<Point> {
-  var length = 0.0
-  for i in 0..ring.size { length += side(ring, i) }
-  count = (length / spacing).round().to_int_clamped(3, most_stations)
+  length = distances_along(ring)[ring.size]
+  count = stations_in(length)
   step = length / F64(count)
 
   var points = List<Point>(), i = 0, passed = 0.0

@@ -42,3 +42,8 @@ pub fn at_angle(radians: F64, meters: F64, radius: Int) -> (Int, Int, Int) {
 pub fn ring(count: Int, start: Int) -> Blueprint {
   circuit_of(14, start, List.filled_by(count, i => at_angle(tau * F64(i) / F64(count), 700.0, 20)))
 }
+
+// Twice round the same box, so that every part of the road is also another part.
+pub fn twice_round() -> Blueprint {
+  Blueprint { ..box(), name: "Twice round", points: box().points + box().points }
+}
