@@ -47,3 +47,13 @@ pub fn ring(count: Int, start: Int) -> Blueprint {
 pub fn twice_round() -> Blueprint {
   Blueprint { ..box(), name: "Twice round", points: box().points + box().points }
 }
+
+pub const box_text = """
+  name Box
+  width 14
+  start 300
+  600 0 60 10
+  600 250 60 0
+  0 250 60 0
+  0 0 60 0
+  """
