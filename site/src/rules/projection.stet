@@ -110,9 +110,52 @@ fn next_fix(track: Track, coming: [Sample], segment: Int) -> Fix {
 
   nearby = follow(track, coming[0].position, segment)
   if nearby.is_on_road { return nearby }
-  anywhere = nearest(track, coming[0].position, 0, track.finish() - 1)
-  if not drives_along(track, coming, anywhere.segment) { return nearby }
-  Fix { ..anywhere, has_changed_road: true }
+  other = other_road(track, coming) else return nearby
+  if only_runs_wide(track, coming, nearby.segment, other) { return nearby }
+  Fix { ..nearest(track, coming[0].position, other, other), has_changed_road: true }
+}
+
+// The segment that the car is on and drives along from, anywhere on the track. Where roads lie on
+// one another, it's the one that best fits the rest of the lap.
+fn other_road(track: Track, coming: [Sample]) -> Int? {
+  claim if result is some(segment) {
+    0 <= segment < track.finish() and drives_50_meters(track, coming, segment)
+  }
+
+  misses = List.filled_by(track.finish(), segment => miss(track, coming[0].position, segment))
+  var roads = List<Int>()
+  for segment, meters in misses {
+    is_closest_pass = (segment == 0 or meters < misses[segment - 1])
+      and (segment == misses.size - 1 or meters <= misses[segment + 1])
+    if is_closest_pass and drives_along(track, coming, segment) { roads.push(segment) }
+  }
+
+  roads.min_by(road => (misfit(track, trail(track, coming, road)), misses[road].ordered_bits()))
+}
+
+// Where roads overlap, a car that's wide of its own is on the other too. It hasn't changed roads if
+// it's back on its own before it leaves the other, and its own fits the rest of the lap better.
+fn only_runs_wide(track: Track, coming: [Sample], own: Int, other: Int) -> Bool {
+  (staying, moving) = (trail(track, coming, own), trail(track, coming, other))
+  back = staying.find_where(fix => fix.is_on_road) else return false
+  moving[..back].all(fix => fix.is_on_road) and misfit(track, staying) < misfit(track, moving)
+}
+
+// The rest of the lap, for a car that's followed from a segment and never changes roads.
+fn trail(track: Track, coming: [Sample], from: Int) -> List<Fix> {
+  var fixes = List<Fix>(), segment = from
+  for sample in coming {
+    fix = follow(track, sample.position, segment)
+    segment = fix.segment
+    fixes.push(fix)
+  }
+
+  fixes
+}
+
+// A trail that gets to the finish line fits best, and then one that's off the road least.
+fn misfit(track: Track, fixes: [Fix]) -> (Bool, Int) {
+  (fixes[fixes.size - 1].segment < track.finish() - 1, fixes.count(fix => not fix.is_on_road))
 }
 
 fn follow(track: Track, position: Point, segment: Int) -> Fix {

@@ -1,4 +1,5 @@
 import ./circuits { Circuit }
+import ./samples { overlapping, twice_round }
 import ./made_up { center_line, cutting_lap, steady_lap, straight_between, swerve, timed }
 
 // How many samples the nearest point of the whole track would put on the wrong part.
@@ -76,6 +77,25 @@ test "a car that drives 50 m along another part is found there, and found again 
   track = Circuit.paperclip.track()
   fixes = project(track, visiting_lap(track, 50))
   expect fixes.filter(fix => fix.has_changed_road).map(fix => fix.segment) == [6, 1134]
+}
+
+test "a car that runs wide along a road that overlaps its own is still on its own" {
+  // The second round's far straight is 4 m to the left of the first's and the third's.
+  track = overlapping().track()
+  (peak, meters) = each((400, -11.5), (1200, 11.5), (2000, -11.5))
+  samples = steady_lap(track, i => swerve(i, peak, 2.0 * meters).clamp(-11.5, 11.5))
+  expect project(track, samples).count(fix => not fix.is_on_road) > 25
+  expect_followed(track, samples)
+}
+
+test "a car that cuts across to a road that's driven twice is found on the right round" {
+  track = twice_round().track()
+  from = each(10, 807)
+  fixes = project(track, cutting_lap(track, from, from + 400))
+  expect fixes.count(fix => fix.has_changed_road) == 1
+  for back in 0..=track.finish() - from - 400 {
+    expect fixes[fixes.size - 1 - back].place.is_near(F64(track.finish() - back), 0.01)
+  }
 }
 
 test "a car is followed through a step of 16 m" {

@@ -48,6 +48,12 @@ pub fn twice_round() -> Blueprint {
   Blueprint { ..box(), name: "Twice round", points: box().points + box().points }
 }
 
+// The same with a round in between, whose road half overlaps the others'.
+pub fn overlapping() -> Blueprint {
+  beside = box().points.map(it => Anchor { ..it, x: it.x + 5, y: it.y + 4 })
+  Blueprint { ..box(), name: "Overlapping", points: box().points + beside + box().points }
+}
+
 pub const box_text = """
   name Box
   width 14
