@@ -1,6 +1,8 @@
 // Circuits that several tests use.
 import math { tau }
+import random { Rng }
 import ./blueprint { Anchor, Blueprint }
+import ./limits { approve, start_room }
 
 // Each point is its x, y and radius.
 pub fn circuit_of(width: Int, start: Int, points: [(Int, Int, Int)]) -> Blueprint {
@@ -54,6 +56,12 @@ pub fn overlapping() -> Blueprint {
   Blueprint { ..box(), name: "Overlapping", points: box().points + beside + box().points }
 }
 
+// Its one corner is all of the lap but the start straight.
+pub fn one_corner() -> Blueprint {
+  points = [(801, 0, 350), (801, 700, 350), (0, 700, 350), (0, 0, 350)]
+  Blueprint { ..circuit_of(10, 400, points), name: "Bowl" }
+}
+
 pub const box_text = """
   name Box
   width 14
@@ -63,3 +71,52 @@ pub const box_text = """
   0 250 60 0
   0 0 60 0
   """
+
+// A circuit that keeps the limits. Many are tangles, with bends and a start line at their limits.
+pub fn random_circuit(seed: Int) -> Blueprint {
+  var rng = random.new(seed)
+  loop {
+    var blueprint = circuit_of(10 + rng.below(7), 0, random_points(edit rng))
+    for i in 0..blueprint.points.size {
+      blueprint.points[i].banking = rng.below(17)
+      if rng.chance(0.5) { widen(edit blueprint, i, 20 + rng.below(331)) }
+    }
+
+    (nearest, farthest) = start_room(blueprint)
+    starts = [nearest.ceil(), farthest.floor(), (nearest + farthest) / 2.0]
+    blueprint.start = starts[rng.below(3)].to_int_clamped()
+    if approve(blueprint, []) is not none { return blueprint }
+  }
+}
+
+fn random_points(edit rng: Rng) -> List<(Int, Int, Int)> {
+  count = 3 + rng.below([3, 10, 38][rng.below(3)])
+  size = 40.0 + rng.float() * [120.0, 600.0][rng.below(2)]
+  (left, top) = (rng.below(8000) - 4000, rng.below(8000) - 4000)
+
+  // The points go round a middle one or more times, and stray from a circle by more or less.
+  (rounds, straying) = (F64(1 + rng.below(1 + count / 4)), [0.0, 0.1, 0.4, 1.0][rng.below(4)])
+  var points = List<(Int, Int, Int)>()
+  for i in 0..count {
+    angle = tau * rounds * (F64(i) + straying * rng.normal()) / F64(count)
+    (x, y, radius) = at_angle(angle, size * (1.0 - straying * rng.float()), 20)
+    points.push((left + x, top + y, radius))
+  }
+
+  // This leaves room for a start line.
+  if rng.chance(0.5) { points[0].1 += 200 }
+  points
+}
+
+// Gives a point the largest radius up to `most` that leaves room for its neighbors and a start.
+fn widen(edit blueprint: Blueprint, point: Int, most: Int) {
+  for radius in reverse 20..=most {
+    blueprint.points[point].radius = radius
+    if [point, blueprint.previous(point)].all(side => {
+      (from, to) = blueprint.straight(side)
+      to - from >= if side == blueprint.points.size - 1 { 101.0 } else { 0.0 }
+    }) {
+      return
+    }
+  }
+}

@@ -4,8 +4,8 @@ import ../rules/corners { Corner }
 import ../rules/telemetry { Recording }
 import ../rules/track { Track }
 import ./banking { Degrees, banked_grip }
-import ./car { Waypoint }
-import ./mishaps { Mishap, drive_cleanly, drive_with }
+import ./car { Waypoint, drive }
+import ./mishaps { Mishap, drive_with }
 import ./racing_line { Approach, racing_line }
 
 // `skill` is the share of the tires' grip that a driver dares to use.
@@ -30,6 +30,9 @@ const laps_each = 10
 const days_mishaps: List<Mishap> = [:cuts, :cuts, :cuts, :crashes, :crashes, :crashes, :runs_wide]
 const slow_exit_chance = 0.1
 
+// Every lap has the same rolling start, so none inherits time from the lap before.
+const rolling_start = 50.0
+
 // What a driver does at one corner of one lap.
 data Attempt { approach: Approach, grip: F64, exit_throttle: F64 }
 
@@ -42,7 +45,19 @@ pub fn test_laps(
   banking: [Degrees],
   seed: Int,
 ) -> List<Recording> {
-  plan_day(corners, seed).map(plan => record(plan, track, corners, banking))
+  plans = plan_day(corners, seed)
+  laps = plans.map(plan => record(plan, track, corners, banking))
+
+  // If a corner comes too soon for some lap to brake from that speed, they all start slower. A lap
+  // that cuts across the grass has no say in that.
+  var start_speed = rolling_start
+  for i, plan in plans {
+    if plan.mishap is some((:cuts, _)) { continue }
+    start_speed = min(start_speed, laps[i].samples[0].speed)
+  }
+
+  if start_speed == rolling_start { return laps }
+  plans.map(plan => record(plan, track, corners, banking, start_speed: start_speed))
 }
 
 fn plan_day(corners: [Corner], seed: Int) -> List<Plan> {
@@ -83,11 +98,17 @@ fn attempt(intended: Approach, driver: Driver, edit rng: Rng) -> Attempt {
   }
 }
 
-fn record(plan: Plan, track: Track, corners: [Corner], banking: [Degrees]) -> Recording {
+fn record(
+  plan: Plan,
+  track: Track,
+  corners: [Corner],
+  banking: [Degrees],
+  start_speed: F64 = rolling_start,
+) -> Recording {
   route = route_for(plan, track, corners, banking)
   samples = match plan.mishap {
-    some((mishap, corner)) => drive_with(mishap, corner, track, route)
-    none => drive_cleanly(route)
+    some((mishap, corner)) => drive_with(mishap, corner, track, route, start_speed)
+    none => drive(route, start_speed)
   }
 
   Recording { driver: plan.driver.title, samples }

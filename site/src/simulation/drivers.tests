@@ -1,8 +1,12 @@
+import ../rules/blueprint { Blueprint }
 import ../rules/circuits { Circuit }
 import ../rules/corners { find_corners }
 import ../rules/incidents { Offense }
 import ../rules/lap { align }
 import ../rules/projection { project }
+import ../rules/limits { approve }
+import ../rules/samples { circuit_of, one_corner, overlapping, random_circuit, tall, twice_round }
+import ../rules/study { Study }
 import ./banking { steepest_banking }
 
 fn offense_for(mishap: Mishap) -> Offense? {
@@ -80,4 +84,59 @@ test "banking a corner makes it quicker, and changes nothing before it" {
   level = align(track, 1, record_level(plan, track, corners))
   banked = align(track, 1, record(plan, track, corners, banking))
   expect banked.timing.ms[..800] == level.timing.ms[..800] and banked.ms() < level.ms() - 50
+}
+
+test "every lap has the same rolling start, even 50 m before a hairpin" {
+  track = Blueprint { ..tall(400), start: 330 }.track()
+  recordings = test_laps(track, find_corners(track), [0, 0], 1)
+  study = Study(track, recordings)
+  speeds = study.ranking.map(i => recordings[i].samples[0].speed)
+  expect speeds.size == 54 and speeds.all(speed => speed == speeds[0]) and 20.0 < speeds[0] < 45.0
+}
+
+// What has to hold of a test day on any circuit that can be saved.
+fn expect_good_day(blueprint: Blueprint, day: Int) {
+  expect approve(blueprint, []) is not none
+  (track, middles) = (blueprint.track(), blueprint.middles())
+  corners = find_corners(track)
+  expect corners.all(corner => middles.any(middle => corner.holds(middle)))
+
+  recordings = test_laps(track, corners, blueprint.banking().map(it => Degrees(it)), day)
+  study = Study(track, recordings)
+  for i, plan in plan_day(corners, day) {
+    lap = study.laps[i]
+    expect lap.readings.all(it => (it.speed + it.throttle + it.brake + it.offset).is_finite())
+
+    // A cut may turn out to save nothing, or to end too near the finish for the car to be found.
+    if plan.mishap is some((:cuts, _)) { continue }
+    expect lap.incident?.offense
+      == if plan.mishap is some((it, _)) { offense_for(it) } else { none }
+    expect lap.samples[0].speed == study.laps[study.ranking[0]].samples[0].speed
+    expect plan.mishap is not none or lap.off_road.is_empty()
+    expect project(track, lap.samples).last()?.segment == track.finish() - 1
+  }
+
+  expect study.turns.all(turn => not turn.lines.is_empty())
+}
+
+test "the oddest circuits can be driven and studied" {
+  set_time_limit(120s)
+  out_and_back = circuit_of(16, 1400, [
+    (2700, 0, 20), (2760, -40, 20), (2760, 40, 20), (2690, 0, 20),
+    (70, 0, 20), (0, 40, 20), (0, -40, 20), (60, 0, 20),
+  ])
+
+  // Its first corner goes twice round one circle.
+  circle = [(200, 0, 50), (200, 100, 50), (100, 100, 50), (100, 0, 50)]
+  way_home = [(260, 0, 20), (260, 200, 20), (-100, 200, 20), (-100, 0, 20)]
+  spiral = circuit_of(16, 100, circle[..] + circle + way_home)
+  expect_good_day(
+    each(twice_round(), overlapping(), one_corner(), tall(2959), out_and_back, spiral),
+    1,
+  )
+}
+
+test "any circuit that keeps the limits can be driven and studied" (seed: u32, day: u8) {
+  set_time_limit(120s)
+  expect_good_day(random_circuit(seed), day)
 }

@@ -8,18 +8,20 @@ import ./car { Waypoint, drive }
 
 pub type Mishap = runs_wide | cuts | crashes
 
-// Every lap has the same rolling start, so none inherits time from the lap before.
-const rolling_start = 50.0
 const restart_speed = 6.0
 
-pub fn drive_cleanly(route: [Waypoint]) -> List<Sample> { drive(route, rolling_start) }
-
 // `route` has a waypoint for each station.
-pub fn drive_with(mishap: Mishap, corner: Corner, track: Track, route: [Waypoint]) -> List<Sample> {
+pub fn drive_with(
+  mishap: Mishap,
+  corner: Corner,
+  track: Track,
+  route: [Waypoint],
+  start_speed: F64,
+) -> List<Sample> {
   match mishap {
-    :runs_wide => drive_cleanly(pushed_wide(corner, track, route, 4.0))
-    :cuts => drive_cleanly(cut_across(corner, route))
-    :crashes => crash_and_reset(corner, track, route)
+    :runs_wide => drive(pushed_wide(corner, track, route, 4.0), start_speed)
+    :cuts => drive(cut_across(corner, route), start_speed)
+    :crashes => crash_and_reset(corner, track, route, start_speed)
   }
 }
 
@@ -37,8 +39,13 @@ fn drawn_toward(offset: F64, station: Int, track: Track, route: [Waypoint]) -> L
   })
 }
 
-fn crash_and_reset(corner: Corner, track: Track, route: [Waypoint]) -> List<Sample> {
-  crash = drive_cleanly(pushed_wide(corner, track, route, 9.0)[..corner.end + 1])
+fn crash_and_reset(
+  corner: Corner,
+  track: Track,
+  route: [Waypoint],
+  start_speed: F64,
+) -> List<Sample> {
+  crash = drive(pushed_wide(corner, track, route, 9.0)[..corner.end + 1], start_speed)
   put_back_at = corner.start
   rest = drawn_toward(0.0, put_back_at, track, route)
   crash + drive(rest[put_back_at..], restart_speed, start_ms: crash[crash.size - 1].ms + sample_ms)
