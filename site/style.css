@@ -35,9 +35,12 @@
 
 .top-bar h1 { display: flex; align-items: center; gap: 0.5rem; font-size: 1.1rem; white-space: nowrap }
 .top-bar h1 svg { color: var(--choice) }
-.top-bar select { width: auto }
+.top-bar select { width: auto; max-width: 13rem; text-overflow: ellipsis }
 .top-bar .facts { flex: 1; font-size: 0.85rem }
 .unreadable { padding: 0.55rem 1rem; border-radius: 0 }
+.unusable { display: flex; align-items: center; justify-content: space-between; gap: 1rem; overflow-wrap: anywhere }
+.unusable p { max-width: none }
+.unusable button { flex: none }
 
 /* A corner's number has its verdict's color, and a shape that says the same without color. */
 .is-choice { --verdict: var(--choice) }

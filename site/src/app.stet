@@ -2,10 +2,9 @@ import icons { Icon }
 import extra/panes { Pane, Panes }
 import widgets/dialog
 import widgets/tooltips
-import ./rules/circuits { Circuit }
-import ./state/focus
 import ./state/session
 import ./views/banking { UnreadableNotice }
+import ./views/circuits { CircuitPicker, UnusableNotices }
 import ./views/commands
 import ./views/map { TrackMap }
 import ./views/panel { Panel }
@@ -16,7 +15,7 @@ const stage_panes = [Pane { label: "Map", least: 160 }, Pane { label: "Traces", 
 
 view Page() {
   <div class="app dark" on.keydown={commands.press(event)}>
-    <div><TopBar/><UnreadableNotice/></div>
+    <div><TopBar/><UnreadableNotice/><UnusableNotices/></div>
     <main>
       <section class="stage" aria-label="Track and traces">
         <Pickers/>
@@ -37,16 +36,7 @@ view Page() {
 view TopBar() {
   <header class="top-bar">
     <h1><Icon name={icons.route}/>"Corner by Corner"</h1>
-    <select
-      aria-label="Circuit"
-      value={session.day.circuit}
-      on.change={
-        focus.reset()
-        session.choose_circuit(value)
-      }
-    >
-      for circuit in Circuit.all { <option value={circuit.name}>{circuit.title}</option> }
-    </select>
+    <CircuitPicker/>
     <p class="facts muted">
       "{session.track.meters().with_commas()} m · {session.study.turns.size} corners · {session.study.laps.size} laps from test day {session.day.number}"
     </p>

@@ -1,5 +1,7 @@
 // Helpers for page tests, which read figures and drawings back from the page.
-import test_tabs { BrowserTab, css }
+import json
+import test_tabs { BrowserTab, css, open_blank_tab }
+import ./rules/blueprint { Blueprint }
 import ./rules/circuits { Circuit }
 import ./rules/corners { find_corners }
 import ./rules/study { Study }
@@ -65,3 +67,29 @@ pub fn trace_of(tab: BrowserTab, selector: Str) -> List<F64> {
 
 // Picks a lap by its number.
 pub fn pick(tab: BrowserTab, letter: Str, number: Int) { tab.type("Lap {letter}", "{number - 1}") }
+
+// Saves a circuit as another tab would, under a key that's made from its name.
+pub fn store_circuit(tab: BrowserTab, blueprint: Blueprint, is_heard: Bool = true) {
+  tab.store(:local, "circuit/{blueprint.name}", json.encode(blueprint), is_heard: is_heard)
+}
+
+// Opens the page, and chooses a circuit that was saved earlier.
+pub fn open_own(blueprint: Blueprint) -> BrowserTab {
+  tab = open_blank_tab()
+  store_circuit(tab, blueprint)
+  tab.visit("/")
+  tab.type("Circuit", blueprint.name)
+  tab
+}
+
+pub fn listed(tab: BrowserTab) -> List<Text> { tab.texts(css("[aria-label=Circuit] option")) }
+
+// The banking of each corner, as the list under Corners gives it.
+pub fn banking_shown(tab: BrowserTab) -> List<Int> {
+  tab.texts(css(".corner .shape")).map(shape => {
+    (_, some(degrees)) = shape.cut_text(", banked ") else return 0
+    degrees.replace("°", "").to_int() else panic("{shape} has no banking")
+  })
+}
+
+pub fn real_choices(tab: BrowserTab) -> List<Text> { tab.texts(css(".pin.is-choice")) }

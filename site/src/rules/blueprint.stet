@@ -1,4 +1,5 @@
 // A circuit as its designer gives it, in whole meters and degrees. It may break any limit.
+import json { Json }
 import unicode
 import ./corners { find_corners }
 import ./layout { Vertex, bend_middles, lay_out }
@@ -7,10 +8,12 @@ import ./point_banking { bank_corner, corner_banking }
 import ./track { Track }
 
 // One of a circuit's points, which the road rounds with a bend.
-pub data Anchor { x: Int, y: Int, radius: Int, banking: Int = 0 }
+pub data Anchor { x: Int, y: Int, radius: Int, banking: Int }
+pub Anchor is Json
 
 // The start line is `start` meters from the last point, toward the first.
 pub data Blueprint { name: Text, width: Int, start: Int, points: List<Anchor> }
+pub Blueprint is Json { is_saved = true }
 
 // Extra spaces don't matter in a circuit's text, so a name can't have any.
 pub fn tidied(name: Str) -> Text { unicode.words(name).join(" ") }
@@ -68,14 +71,15 @@ pub fn Blueprint.bank(edit self, turn: Int, banking: Int) {
   bank_corner(edit @points, middles, corner, banking)
 }
 
-fn Blueprint.sketch(self) -> List<Vertex> {
+// All that decides where the road goes.
+pub fn Blueprint.sketch(self) -> List<Vertex> {
   line = @start_line()
   [Vertex { x: line.x, y: line.y }]
     + @points.map(it => Vertex { x: F64(it.x), y: F64(it.y), radius: F64(it.radius) })
 }
 
 test "the start line is measured from the last point, toward the first" {
-  points = [(300, 400), (900, 0), (0, 0)].map(((x, y)) => Anchor { x, y, radius: 20 })
+  points = [(300, 400), (900, 0), (0, 0)].map(((x, y)) => Anchor { x, y, radius: 20, banking: 0 })
   line = Blueprint { name: "Wedge", width: 12, start: 100, points }.start_line()
   expect line.distance_to(Point { x: 60.0, y: 80.0 }) < 1e-9
 }

@@ -21,7 +21,7 @@ pub fn Circuit.blueprint(self) -> Blueprint {
 
 pub fn Circuit.track(self) -> Track { @blueprint().track() }
 
-fn at(x: Int, y: Int, radius: Int) -> Anchor { Anchor { x, y, radius } }
+fn at(x: Int, y: Int, radius: Int) -> Anchor { Anchor { x, y, radius, banking: 0 } }
 
 // It crosses itself on a bridge, and comes back from its hairpin close to the way in.
 const figure_eight: List<Anchor> = [

@@ -93,11 +93,11 @@ test "there are 3 to 40 points" {
 
   var many = box()
   for x in 1..=36 {
-    many.points.insert(2, Anchor { x: 100 + 10 * x, y: 250, radius: 20 })
+    many.points.insert(2, Anchor { x: 100 + 10 * x, y: 250, radius: 20, banking: 0 })
   }
 
   expect review(many, []) == fine(1594)
-  many.points.insert(2, Anchor { x: 500, y: 250, radius: 20 })
+  many.points.insert(2, Anchor { x: 500, y: 250, radius: 20, banking: 0 })
   expect faults_of(many) == [:point_count]
 }
 

@@ -6,7 +6,7 @@ import ./limits { approve, start_room }
 
 // Each point is its x, y and radius.
 pub fn circuit_of(width: Int, start: Int, points: [(Int, Int, Int)]) -> Blueprint {
-  anchors = points.map(((x, y, radius)) => Anchor { x, y, radius })
+  anchors = points.map(((x, y, radius)) => Anchor { x, y, radius, banking: 0 })
   Blueprint { name: "Sample", width, start, points: anchors }
 }
 

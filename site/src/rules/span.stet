@@ -5,7 +5,7 @@ import ./point { mix }
 // The closest zoom shows 60 m.
 pub const shortest_span = 30.0
 
-pub type Span { pub readonly from: F64, pub readonly to: F64, finish: F64 }
+pub type Span { pub readonly from: F64, pub readonly to: F64, pub readonly finish: F64 }
 
 // The span that's nearest to the one asked for, but is on the lap and isn't too short.
 pub fn Span.new(from: F64, to: F64, finish: F64) -> Span {

@@ -24,23 +24,26 @@ var destination: Span? = none
 var turn_number: Int? = none
 
 // The place on the lap that's pointed at, in stations.
-pub var cursor: F64? = none
+var pointed: F64? = none
 
-pub live span = @zoomed else whole_lap(session.track.finish())
+// Another tab can change the circuit at any time, which leaves those places on another lap.
+live lap = whole_lap(session.track.finish())
+pub live span = if @zoomed is some(zoomed) and zoomed.finish == @lap.finish { zoomed } else { @lap }
+pub live cursor: F64? = if @pointed is some(place) and @lap.holds(place) { place } else { none }
 pub live turn = session.study.turns.first_where(turn => turn.number == @turn_number)
 pub live station = @cursor.map(place => place.round().to_int_clamped(0, session.track.finish()))
 
 // Call this before the circuit changes, since nothing here means anything on another.
 pub fn reset() {
   glide_to.stop()
-  (@zoomed, @turn_number, @cursor) = (none, none, none)
+  (@zoomed, @turn_number, @pointed) = (none, none, none)
 }
 
-pub fn point_at(place: F64?) { @cursor = place }
+pub fn point_at(place: F64?) { @pointed = place }
 
 // Moves the cursor by a share of the view. If it wasn't in view, it appears in the middle.
 pub fn nudge_cursor(share: F64) {
-  @cursor = if @cursor is some(place) and @span.holds(place) {
+  @pointed = if @cursor is some(place) and @span.holds(place) {
     (place + share * @span.length()).clamp(@span.from, @span.to)
   } else {
     @span.place_at(0.5)
@@ -101,7 +104,7 @@ pub fn show_turn(turn: Turn) {
 action glide_to(target: Span) {
   restart if running
 
-  (@destination, @cursor) = (target, none)
+  (@destination, @pointed) = (target, none)
   if not Window.matches_media("(prefers-reduced-motion: reduce)") {
     start = copy @span
     began = await Window.next_frame()

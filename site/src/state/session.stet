@@ -1,25 +1,58 @@
 // The circuit and its test laps.
+import ../rules/blueprint { Blueprint }
 import ../rules/circuits { Circuit }
 import ../rules/corners { find_corners }
 import ../rules/study { Study }
+import ../simulation/banking { Degrees }
 import ../simulation/drivers { test_laps }
 import ./design
+import ./library
+
+pub type Pick = built_in(Circuit) | own(key: Text)
+
+pub const first_circuit = Pick.built_in(:kestrel)
 
 // A day's laps on a circuit come from its number, so the same day always has the same laps.
-pub data Day { circuit: Circuit = :kestrel, number: Int = 1 }
+pub data Day { circuit: Pick, number: Int }
 
-pub var day = Day {}
+var picked = first_circuit
+var day_number = 1
 
 // Lines that are within this many milliseconds of the quickest count as equally quick.
 pub var tolerance = 150
 
-pub live track = @day.circuit.track()
-live corners = find_corners(@track)
-pub live banking = List.filled_by(@corners.size, i => design.banking_of(@day.circuit, i + 1))
-pub live study = Study(@track, test_laps(@track, @corners, @banking, @day.number))
+// Another tab can delete the circuit that was picked, or what's saved for it can go bad.
+live is_gone = @picked is :own(key) and library.shelf.find(key) is none
 
-pub fn choose_circuit(circuit: Circuit) { @day.circuit = circuit }
+pub live day = Day { circuit: if @is_gone { first_circuit } else { @picked }, number: @day_number }
+
+pub live blueprint: Blueprint = match @day.circuit {
+  :built_in(circuit) => circuit.blueprint()
+  :own(key) => library.shelf.find(key)?.blueprint else panic("the circuit is gone")
+}
+
+pub live track = @blueprint.track()
+live corners = find_corners(@track)
+
+pub live banking: List<Degrees> = match @day.circuit {
+  :built_in(circuit) => List.filled_by(@corners.size, i => design.banking_of(circuit, i + 1))
+  :own(_) => @blueprint.banking().map(degrees => Degrees(degrees))
+}
+
+pub live study = Study(@track, test_laps(@track, @corners, @banking, @day_number))
+
+pub fn choose_circuit(circuit: Pick) { @picked = circuit }
+
+// Returns false if the designer's own circuit couldn't be saved with it.
+pub fn bank(turn: Int, banking: Degrees) -> Bool {
+  match copy @day.circuit {
+    :built_in(circuit) => design.bank(circuit, turn, banking)
+    :own(key) => return library.bank(key, copy @blueprint, turn, banking)
+  }
+
+  true
+}
 
 pub fn set_tolerance(ms: Int) { @tolerance = ms }
 
-pub fn drive_new_laps() { @day.number += 1 }
+pub fn drive_new_laps() { @day_number += 1 }

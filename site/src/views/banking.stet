@@ -1,5 +1,6 @@
 // The controls that change the circuit, and the notice for when those changes can't be read.
 import widgets/dialog
+import ../rules/circuits { Circuit }
 import ../rules/study { Turn }
 import ../simulation/banking { Degrees, steepest_banking }
 import ../state/design
@@ -8,14 +9,13 @@ import ../state/session
 // Driving the laps again takes a moment, so it waits until the slider is let go.
 pub view BankingSlider(turn: Turn) {
   var dragged_to: Int? = none
+  var has_failed = false
   live banking: Int = session.banking[turn.number - 1]
   live shown = @dragged_to else @banking
 
   fn finish_at(degrees: Int) {
     @dragged_to = none
-    if Degrees.of(degrees) is some(banking) {
-      design.bank(session.day.circuit, turn.number, banking)
-    }
+    if Degrees.of(degrees) is some(banking) { @has_failed = not session.bank(turn.number, banking) }
   }
 
   <label class="slider banking">
@@ -32,11 +32,13 @@ pub view BankingSlider(turn: Turn) {
     />
     <small>"The longer way round gets more grip, and the same laps are driven again."</small>
   </label>
+  if @has_failed {
+    <p class="alert warning" role="alert">"That banking couldn’t be saved, so it isn’t in use."</p>
+  }
 }
 
 pub view RestoreButton() {
-  fn restore() {
-    circuit = copy session.day.circuit
+  fn restore(take circuit: Circuit) {
     if await dialog.confirm(
       "Undo your banking on {circuit.title}?",
       accept: "Undo it",
@@ -46,8 +48,8 @@ pub view RestoreButton() {
     }
   }
 
-  if design.is_changed(session.day.circuit) and not design.is_unreadable {
-    <button on.click={await restore()}>"Restore the original banking"</button>
+  if session.day.circuit is :built_in(circuit) and design.is_changed(circuit) and not design.is_unreadable {
+    <button on.click={await restore(circuit)}>"Restore the original banking"</button>
   }
 }
 

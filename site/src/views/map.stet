@@ -85,7 +85,7 @@ view Ground() {
       <svg
         viewBox={steering.frame.view_box()}
         role="img"
-        aria-label="A map of {session.day.circuit.title}"
+        aria-label="A map of {session.blueprint.name}"
       >
         <Road/>
         <Markings/>
