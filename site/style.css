@@ -36,6 +36,7 @@
 .top-bar h1 { display: flex; align-items: center; gap: 0.5rem; font-size: 1.1rem; white-space: nowrap }
 .top-bar h1 svg { color: var(--choice) }
 .top-bar select { width: auto; max-width: 13rem; text-overflow: ellipsis }
+.circuit-buttons { display: flex; margin-inline: -0.5rem }
 .top-bar .facts { flex: 1; font-size: 0.85rem }
 .unreadable { padding: 0.55rem 1rem; border-radius: 0 }
 .unusable { display: flex; align-items: center; justify-content: space-between; gap: 1rem; overflow-wrap: anywhere }
@@ -104,6 +105,18 @@
 .line-chip { display: inline-flex; align-items: baseline; gap: 0.35rem; white-space: nowrap }
 .line-chip::before { content: ""; align-self: center; width: 0.8rem; height: 3px; border-radius: 2px; background: var(--ink) }
 
+.editor[open] {
+  display: grid;
+  grid-template: auto minmax(0, 1fr) auto / minmax(0, 1fr);
+  gap: 0;
+  width: min(84rem, 100vw - 2rem);
+  height: min(60rem, 100dvh - 2rem);
+  max-width: none;
+  max-height: none;
+  padding: 0;
+  overflow: clip;
+}
+
 .help { width: 52rem; max-width: calc(100vw - 2rem) }
 .help .columns { margin-block: 1rem }
 
@@ -116,6 +129,7 @@
 }
 
 @media (max-width: 600px) {
+  .editor[open] { width: 100vw; height: 100dvh; margin: 0; border: 0; border-radius: 0 }
   .top-bar { column-gap: 0.5rem }
   .top-bar h1 { flex: 1 0 40% }
   .top-bar .facts { font-size: 0.78rem; flex-basis: 40% }

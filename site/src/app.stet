@@ -4,8 +4,9 @@ import widgets/dialog
 import widgets/tooltips
 import ./state/session
 import ./views/banking { UnreadableNotice }
-import ./views/circuits { CircuitPicker, UnusableNotices }
+import ./views/circuits { CircuitButtons, CircuitPicker, UnusableNotices }
 import ./views/commands
+import ./views/editor { Editor }
 import ./views/map { TrackMap }
 import ./views/panel { Panel }
 import ./views/pickers { Pickers }
@@ -27,6 +28,7 @@ view Page() {
       </section>
       <Panel/>
     </main>
+    <Editor/>
     <commands.Help/>
     <tooltips.Tooltips/>
     <dialog.ConfirmDialog/>
@@ -37,6 +39,7 @@ view TopBar() {
   <header class="top-bar">
     <h1><Icon name={icons.route}/>"Corner by Corner"</h1>
     <CircuitPicker/>
+    <CircuitButtons/>
     <p class="facts muted">
       "{session.track.meters().with_commas()} m · {session.study.turns.size} corners · {session.study.laps.size} laps from test day {session.day.number}"
     </p>

@@ -1,6 +1,6 @@
 // Helpers for page tests, which read figures and drawings back from the page.
 import json
-import test_tabs { BrowserTab, css, open_blank_tab }
+import test_tabs { BrowserTab, css, open_blank_tab, open_tab }
 import ./rules/blueprint { Blueprint }
 import ./rules/circuits { Circuit }
 import ./rules/corners { find_corners }
@@ -93,3 +93,19 @@ pub fn banking_shown(tab: BrowserTab) -> List<Int> {
 }
 
 pub fn real_choices(tab: BrowserTab) -> List<Text> { tab.texts(css(".pin.is-choice")) }
+
+// What the editor says is wrong.
+pub fn problems(tab: BrowserTab) -> List<Text> { tab.texts(css(".problems p")) }
+
+pub fn paste_over(tab: BrowserTab, text: Str) {
+  tab.press_in("Circuit as text", "ctrl+a")
+  tab.paste("Circuit as text", text)
+}
+
+// Opens the page, and then the editor with this text in it.
+pub fn open_editor(text: Str) -> BrowserTab {
+  tab = open_tab("/")
+  tab.click("Copy")
+  paste_over(tab, text)
+  tab
+}

@@ -1,5 +1,7 @@
 // Says in words what's wrong with a circuit.
 import ../rules/blueprint { Blueprint }
+import ../rules/circuit_text { BadLine }
+import ../rules/draft { Figure }
 import ../rules/limits { Fault, Limit, start_margin, start_room }
 import ../rules/limits
 
@@ -9,8 +11,10 @@ pub fn words_for(fault: Fault, blueprint: Blueprint) -> Text {
     :name_length => "The name needs {range(limits.name_limit)} characters."
     :name_taken => "Another circuit is called “{blueprint.name}”."
     :width => "The width has to be {range(limits.width_limit)} m."
-    :point_count => "There have to be {range(limits.count_limit)} points, and not {blueprint.points.size}."
-    :place(_) => "Point {points}’s x and y have to be within ±{limits.place_limit.most.with_commas()}."
+    :point_count =>
+      "There have to be {range(limits.count_limit)} points, and not {blueprint.points.size}."
+    :place(_) =>
+      "Point {points}’s x and y have to be within ±{limits.place_limit.most.with_commas()}."
     :radius(_) => "Point {points}’s radius has to be {range(limits.radius_limit)} m."
     :banking(_) => "Point {points}’s banking has to be {range(limits.banking_limit)}°."
     :same_place(_) => "Points {points} are in the same place."
@@ -31,4 +35,25 @@ fn start_advice(blueprint: Blueprint) -> Text {
   room = Limit { least: nearest.ceil().to_int_clamped(), most: farthest.floor().to_int_clamped() }
   if room.least > room.most { return "That straight is too short." }
   "The start can be {room.least} to {room.most} m."
+}
+
+pub fn words_for_line(line: BadLine) -> Text {
+  wanted = match line.wanted {
+    :name => "“name” and then the name"
+    :width => "“width” and then a whole number"
+    :start => "“start” and then a whole number"
+    :point => "four whole numbers: x, y, radius and banking"
+  }
+
+  "Line {line.number} of the text can’t be read. It should have {wanted}."
+}
+
+pub fn words_for_mistyped(figure: Figure) -> Text {
+  what = match figure {
+    :width => "The width"
+    :start => "The start"
+    :of_point(point, part) => "Point {point + 1}’s {part.title}"
+  }
+
+  "{what} has to be a whole number."
 }

@@ -39,8 +39,11 @@ pub fn Blueprint.along_side(self, side: Int, meters: F64) -> Point {
 
 // How many meters a point's bend takes from each of its two sides.
 pub fn Blueprint.reach(self, point: Int) -> F64 {
-  turn = @side(@previous(point)).turn_to(@side(point))
-  F64(@points[point].radius) * (turn.abs() / 2.0).tan()
+  (arriving, leaving) = (@side(@previous(point)), @side(point))
+
+  // There's no turn to or from a neighbor that's in the same place.
+  if arriving == Point {} or leaving == Point {} { return 0.0 }
+  F64(@points[point].radius) * (arriving.turn_to(leaving).abs() / 2.0).tan()
 }
 
 // Where a side's straight begins and ends, in meters from its first point.

@@ -29,5 +29,6 @@ test "circuits are in order of name, and a second with the same name is set asid
   shelf = shelve([saved_as("a", eight()), saved_as("b", box()), saved_as("c", box())])
   expect shelf.own.map(own => own.key) == ["b", "a"]
   expect shelf.unusable.map(it => (it.saved.key, it.faults)) == [("c", [:name_taken])]
-  expect shelf.names(apart_from: "b") == ["Kestrel Crossing", "Paperclip Quay", "Long Meadow", "Eight"]
+  expect shelf.names(apart_from: "b")
+    == ["Kestrel Crossing", "Paperclip Quay", "Long Meadow", "Eight"]
 }

@@ -1,9 +1,10 @@
 // The designer's own circuits. Each is kept in the browser under a key of its own, so saving one
 // never touches another, whichever tab saved that.
 
+import page
 import storage
 import ../rules/blueprint { Blueprint }
-import ../rules/limits { approve }
+import ../rules/limits { Approved, approve }
 import ../rules/shelf { Saved, saved_text, shelve }
 
 const prefix = "circuit/"
@@ -27,10 +28,39 @@ fn read_all() -> List<Saved> {
 // A tab can miss what another saves, so every change begins with this.
 pub fn read_again() { @all = read_all() }
 
+pub type NotSaved = refused | not_kept
+
+// Saves a circuit in place of the one that has this key, or else as a new one. Returns its key.
+pub fn save(replacing: Text?, blueprint: Blueprint) -> Text fails NotSaved {
+  read_again()
+  circuit = approve(blueprint, @shelf.names(apart_from: replacing)) else fail NotSaved.refused
+
+  // What was saved may have gone bad since the editor opened, and then it's not to be written over.
+  key = if replacing is some(old_key) and @shelf.find(old_key) is not none {
+    old_key
+  } else {
+    "{prefix}{page.uuid()}"
+  }
+
+  if not keep(key, circuit) { fail NotSaved.not_kept }
+  key
+}
+
+fn keep(key: Str, circuit: Approved) -> Bool {
+  is_kept = Storage.set(:local, key, saved_text(circuit))
+  read_again()
+  is_kept
+}
+
+pub fn delete(key: Str) {
+  _ = Storage.set(:local, key, none)
+  read_again()
+}
+
 // Removes a circuit that can't be used, unless another tab has replaced it meanwhile.
 pub fn discard(saved: Saved) {
-  if Storage.get(:local, saved.key) == saved.text { _ = Storage.set(:local, saved.key, none) }
   read_again()
+  if @shelf.unusable.any(it => it.saved == saved) { delete(saved.key) }
 }
 
 // Banks a corner of the circuit that the designer was looking at. Returns false if it isn't saved.
@@ -42,8 +72,5 @@ pub fn bank(key: Str, seen: Blueprint, turn: Int, banking: Int) -> Bool {
   if latest.blueprint.sketch() != seen.sketch() { return false }
   var blueprint = copy latest.blueprint
   blueprint.bank(turn, banking)
-  banked = approve(blueprint, []) else panic("banking a corner broke a limit")
-  is_kept = Storage.set(:local, key, saved_text(banked))
-  read_again()
-  is_kept
+  keep(key, approve(blueprint, []) else panic("banking a corner broke a limit"))
 }

@@ -48,7 +48,9 @@ pub view RestoreButton() {
     }
   }
 
-  if session.day.circuit is :built_in(circuit) and design.is_changed(circuit) and not design.is_unreadable {
+  if session.day.circuit is :built_in(circuit)
+      and design.is_changed(circuit)
+      and not design.is_unreadable {
     <button on.click={await restore(circuit)}>"Restore the original banking"</button>
   }
 }

@@ -1,9 +1,10 @@
-// Choosing a circuit, and the notices for saved ones that can't be used.
+// Choosing, copying and deleting circuits, and the notices for saved ones that can't be used.
+import icons { Icon }
 import widgets/dialog
 import ../drawing/faults { words_for }
 import ../rules/circuits { Circuit }
 import ../rules/shelf { Unusable }
-import ../state/focus
+import ../state/editor
 import ../state/library
 import ../state/session { Pick }
 
@@ -16,14 +17,36 @@ pub view CircuitPicker() {
   <select
     aria-label="Circuit"
     value={@chosen}
-    on.change={
-      focus.reset()
-      session.choose_circuit(Circuit.from_name(value).map(it => Pick.built_in(it)) else :own(value))
-    }
+    on.change={editor.show(Circuit.from_name(value).map(it => Pick.built_in(it)) else :own(value))}
   >
     for circuit in Circuit.all { <option value={circuit.name}>{circuit.title}</option> }
     for own in library.shelf.own key own.key { <option value={own.key}>{own.name()}</option> }
   </select>
+}
+
+pub view CircuitButtons() {
+  fn delete(take key: Text) {
+    if await dialog.confirm(
+      "Delete {session.blueprint.name}?",
+      detail: "This can’t be undone.",
+      accept: "Delete it",
+      is_destructive: true,
+    ) {
+      editor.delete(key)
+    }
+  }
+
+  <div class="circuit-buttons">
+    <button class="ghost" on.click={editor.open_copy()}>
+      <Icon name={icons.copy_plus}/>"Copy"
+    </button>
+    if session.day.circuit is :own(key) {
+      <button class="ghost" on.click={editor.open_own()}><Icon name={icons.pencil}/>"Edit"</button>
+      <button class="ghost" on.click={await delete(key)}>
+        <Icon name={icons.trash_2}/>"Delete"
+      </button>
+    }
+  </div>
 }
 
 pub view UnusableNotices() {
