@@ -117,6 +117,25 @@
   overflow: clip;
 }
 
+.editor input { width: 100%; min-width: 0 }
+.editor :is(td, th) { padding: 0.15rem 0.2rem; vertical-align: middle; white-space: nowrap }
+.editor td input { padding-inline: 0.35rem }
+
+/* A point that's at fault is square as well as red. */
+.point-number {
+  display: inline-grid;
+  place-items: center;
+  width: 1.6rem;
+  height: 1.6rem;
+  border-radius: 50%;
+  background: var(--one-line);
+  color: var(--ground);
+  font-size: 0.8rem;
+  font-weight: 700;
+}
+
+.point-number.at-fault { border-radius: 0.2rem; background: #ff6f6f }
+
 .help { width: 52rem; max-width: calc(100vw - 2rem) }
 .help .columns { margin-block: 1rem }
 

@@ -16,9 +16,8 @@ pub type Figure = width | start | of_point(point: Int, part: Part)
 pub type Draft {
   // This is what's drawn. Nothing that can't be read gets into it.
   pub readonly blueprint: Blueprint,
-  // After changing this, call `follow_text`.
-  pub text: Text,
-  // The name and the figures as they were typed, which may be only halfway to what's meant.
+  // The text, the name and the figures as they were typed, which may be halfway to what's meant.
+  pub readonly text: Text,
   pub readonly name: Text,
   typed: Map<Figure, Text> = Map(),
 }
@@ -29,9 +28,10 @@ pub fn Draft.new(blueprint: Blueprint) -> Draft {
   Draft { blueprint, text: circuit_text.write(blueprint), name: blueprint.name }
 }
 
-pub fn Draft.follow_text(edit self) {
-  blueprint = circuit_text.read(@text) catch _ { return }
-  self = Draft { ..Draft(blueprint), text: @text }
+pub fn Draft.type_text(edit self, text: Str) {
+  @text = text
+  blueprint = circuit_text.read(text) catch _ { return }
+  self = Draft { ..Draft(blueprint), text }
 }
 
 pub fn Draft.bad_line(self) -> BadLine? {

@@ -3,11 +3,9 @@ import ./samples { box, box_text, box_with }
 
 test "text that can't be read leaves the drawing alone, until it's mended or written over" {
   var draft = Draft(box())
-  draft.text = box_text.replace("600 250 60", "600 250 sixty").replace("14", "12")
-  draft.follow_text()
+  draft.type_text(box_text.replace("600 250 60", "600 250 sixty").replace("14", "12"))
   expect draft.blueprint == box() and draft.bad_line()?.number == 5
-  draft.text = draft.text.replace("sixty", " 61")
-  draft.follow_text()
+  draft.type_text(draft.text.replace("sixty", " 61"))
   expect draft.blueprint == Blueprint { ..box_with(60, 61), width: 12 }
   expect draft.bad_line() is none and draft.text.contains("250  61")
 }
@@ -61,8 +59,7 @@ test "the text and the drawing agree after any edits" (steps: [Step]) {
       }
       :scribble(figure, entry) => draft.type_figure(within(figure, count), entry)
       :paste(blueprint) => {
-        draft.text = circuit_text.write(Blueprint { ..blueprint, name: tidied(blueprint.name) })
-        draft.follow_text()
+        draft.type_text(circuit_text.write(Blueprint { ..blueprint, name: tidied(blueprint.name) }))
       }
       :move(point, x, y) => draft.move_point(Int(point) % count, x, y)
       :add(side) => draft.add_point(Int(side) % count)

@@ -11,7 +11,12 @@ h3 { font-size: 0.95rem }
 .workbench { display: grid; grid-template: minmax(0, 1fr) / minmax(0, 1fr) 31rem; margin: 0 }
 .figures { display: grid; grid-template-columns: minmax(0, 1fr); grid-auto-rows: max-content; gap: 0.6rem; padding: 1rem; overflow-y: auto }
 .basics { display: grid; grid-template-columns: minmax(0, 1fr) 4.5rem 4.5rem; gap: 0.6rem }
-input { width: 100%; min-width: 0 }
+
+.text-form { display: grid; grid-template-columns: auto minmax(0, 1fr); gap: 0.5rem }
+.line-numbers, textarea { padding-block: 0.4rem; font-family: ui-monospace, monospace; line-height: 1.4rem }
+.line-numbers { min-width: 1.6rem; border-block: 1px solid transparent; color: var(--muted-foreground); font-size: 0.8rem; text-align: end }
+.line-numbers .danger { font-weight: 700 }
+textarea { max-height: none; resize: none; white-space: pre }
 
 /* Its height is fixed, so that the drawing doesn't move under a drag as problems come and go. */
 .problems { flex: 1; min-width: 0; height: 3lh; align-content: center; overflow-y: auto; overflow-wrap: anywhere }

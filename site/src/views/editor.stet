@@ -1,11 +1,12 @@
 // The dialog in which a designer lays out a circuit.
-import extra/code_view
 import widgets/dialog
 import ../drawing/faults { words_for, words_for_line, words_for_mistyped }
-import ../rules/draft { Draft, Figure }
+import ../rules/draft { Draft }
 import ../rules/limits { review }
 import ../state/editor { Job }
 import ../state/library
+import ./figure_field { FigureField }
+import ./point_table { PointTable }
 
 pub view Editor() {
   if editor.job is some(job) { <EditorDialog job={job}/> }
@@ -16,6 +17,7 @@ view EditorDialog(job: Job) {
   var was_not_kept = false
   live found = review(@draft.blueprint, library.shelf.names(apart_from: job.key))
   live problems = problems_of(@draft) + @found.faults.map(it => words_for(it, @draft.blueprint))
+  live marked = @found.faults.flat_map(fault => fault.points(@draft.blueprint))
 
   fn save() {
     @was_not_kept = false
@@ -67,6 +69,7 @@ view EditorDialog(job: Job) {
         <p class="note">
           "Figures are whole meters or degrees, and y runs down the map. The start is measured from the last point, toward the first."
         </p>
+        <PointTable draft={edit @draft} faults={@found.faults} marked={@marked}/>
         <TextForm draft={edit @draft}/>
       </div>
     </div>
@@ -91,39 +94,27 @@ fn problems_of(draft: Draft) -> List<Text> {
   if draft.bad_line() is some(line) { [words_for_line(line)] + mistyped } else { mistyped }
 }
 
-pub view FigureField(edit draft: Draft, figure: Figure, is_at_fault: Bool, ...input) {
-  <input
-    // A phone's number pad may have no minus sign.
-    inputmode={if figure is not :of_point(_, :x | :y) { "numeric" }}
-    autocomplete="off"
-    aria-invalid={is_at_fault or @draft.mistyped().has(figure)}
-    value={@draft.entry(figure)}
-    on.input={@draft.type_figure(figure, value)}
-    ...
-  />
-}
-
+// The lines are numbered, so that a bad one can be found.
 view TextForm(edit draft: Draft) {
-  live marks: List<code_view.Mark> = if @draft.bad_line() is some(line) {
-    [
-      code_view.Mark {
-        line: line.number,
-        start: 0,
-        end: @draft.text.lines().get(line.number - 1)?.size else 0,
-      },
-    ]
-  } else {
-    []
-  }
+  live line_count = @draft.text.split('\n').list().size
+  live bad_line = @draft.bad_line()?.number
 
   <h3>"As text"</h3>
-  <code_view.CodeField
-    aria-label="Circuit as text"
-    value={edit @draft.text}
-    marks={@marks}
-    indent=""
-    on.input={@draft.follow_text()}
-  />
+  <div class="text-form">
+    <div class="line-numbers" aria-hidden="true">
+      for number in 1..=@line_count { <div class.danger={number == @bad_line}>"{number}"</div> }
+    </div>
+    <textarea
+      aria-label="Circuit as text"
+      aria-invalid={@bad_line is not none}
+      rows={@line_count}
+      wrap="off"
+      spellcheck="false"
+      autocapitalize="off"
+      value={@draft.text}
+      on.input={@draft.type_text(value)}
+    ></textarea>
+  </div>
   <p class="note">
     "Copy it out, or paste over it. After the first three lines, each has a point’s x, y, radius and banking."
   </p>
