@@ -119,6 +119,7 @@
 
 .editor input { width: 100%; min-width: 0 }
 .editor :is(td, th) { padding: 0.15rem 0.2rem; vertical-align: middle; white-space: nowrap }
+.editor td:nth-child(2), .editor td:nth-child(3) { width: 20% }
 .editor td input { padding-inline: 0.35rem }
 
 /* A point that's at fault is square as well as red. */
@@ -149,6 +150,9 @@
 
 @media (max-width: 600px) {
   .editor[open] { width: 100vw; height: 100dvh; margin: 0; border: 0; border-radius: 0 }
+  .editor :is(td, th) { padding-inline: 0.1rem }
+  .editor th { font-size: 0.75rem }
+  .editor td input { padding-inline: 0.2rem }
   .top-bar { column-gap: 0.5rem }
   .top-bar h1 { flex: 1 0 40% }
   .top-bar .facts { font-size: 0.78rem; flex-basis: 40% }

@@ -47,12 +47,14 @@ test "a point's figures can be typed, and the points at fault are marked" {
   expect text_of(tab, ".length") == "Lap 1,540 m" and tab.count(css(".at-fault")) == 0
   tab.type("Point 1’s radius", "126")
   expect tab.texts(css(".points .at-fault")) == ["1", "2"] and tab.is_disabled("Save")
+  expect tab.texts(css(".plan .at-fault")) == ["1", "2"]
   tab.type("Point 1’s radius", "60")
   tab.type("Point 2’s radius", "60")
 
   tab.type("Point 3’s x", "-")
   expect problems(tab) == ["Point 3’s x has to be a whole number."]
     and circuit_text(tab) == box_text
+  expect tab.texts(css(".plan .at-fault")) == ["3"]
   tab.type("Point 3’s x", "-40")
   tab.type("Point 3’s y", "260")
   tab.type("Point 3’s banking", "5")

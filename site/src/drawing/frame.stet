@@ -6,16 +6,20 @@ pub data Frame { left: F64, top: F64, width: F64, height: F64 }
 
 // The smallest frame around the track from one place to another, with some room to spare.
 pub fn frame_around(track: Track, from: F64, to: F64) -> Frame {
-  (start, end) = (track.beside_place(from, 0.0), track.beside_place(to, 0.0))
-  var low = Point { x: min(start.x, end.x), y: min(start.y, end.y) }
-  var high = Point { x: max(start.x, end.x), y: max(start.y, end.y) }
-  for i in from.ceil().to_int_clamped()..=to.floor().to_int_clamped() {
-    position = track.stations[i].position
-    low = Point { x: min(low.x, position.x), y: min(low.y, position.y) }
-    high = Point { x: max(high.x, position.x), y: max(high.y, position.y) }
+  ends = [track.beside_place(from, 0.0), track.beside_place(to, 0.0)]
+  between = track.stations[from.ceil().to_int_clamped()..to.floor().to_int_clamped() + 1]
+  frame_of(ends[..] + between.map(station => station.position), track.half_width * 2.0)
+}
+
+// The same for one point or more. It has `margin` meters to spare, and more if it's large.
+pub fn frame_of(points: [Point], margin: F64) -> Frame {
+  var low = points[0], high = points[0]
+  for point in points {
+    low = Point { x: min(low.x, point.x), y: min(low.y, point.y) }
+    high = Point { x: max(high.x, point.x), y: max(high.y, point.y) }
   }
 
-  room = track.half_width * 2.0 + low.distance_to(high) * 0.035
+  room = margin + low.distance_to(high) * 0.035
   Frame {
     left: low.x - room,
     top: low.y - room,

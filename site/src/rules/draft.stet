@@ -13,6 +13,10 @@ pub table Part | title: Str {
 
 pub type Figure = width | start | of_point(point: Int, part: Part)
 
+pub fn Figure.point(self) -> Int? {
+  if self is :of_point(point, _) { point } else { none }
+}
+
 pub type Draft {
   // This is what's drawn. Nothing that can't be read gets into it.
   pub readonly blueprint: Blueprint,

@@ -5,7 +5,7 @@ h2 { font-size: 1.1rem }
 h3 { font-size: 0.95rem }
 
 .length, .note { color: var(--muted-foreground) }
-.length strong { color: var(--foreground); font-size: 1.1rem }
+.length strong { color: var(--foreground) }
 .note { font-size: 0.85rem }
 
 .workbench { display: grid; grid-template: minmax(0, 1fr) / minmax(0, 1fr) 31rem; margin: 0 }

@@ -6,6 +6,7 @@ import ../rules/limits { review }
 import ../state/editor { Job }
 import ../state/library
 import ./figure_field { FigureField }
+import ./plan { Plan }
 import ./point_table { PointTable }
 
 pub view Editor() {
@@ -18,6 +19,7 @@ view EditorDialog(job: Job) {
   live found = review(@draft.blueprint, library.shelf.names(apart_from: job.key))
   live problems = problems_of(@draft) + @found.faults.map(it => words_for(it, @draft.blueprint))
   live marked = @found.faults.flat_map(fault => fault.points(@draft.blueprint))
+    + @draft.mistyped().filter_map(figure => figure.point())
 
   fn save() {
     @was_not_kept = false
@@ -33,11 +35,12 @@ view EditorDialog(job: Job) {
         if @found.meters is some(meters) {
           "Lap " <strong>"{meters.with_commas()} m"</strong>
         } else {
-          "No lap to measure yet"
+          "No lap to measure"
         }
       </p>
     </header>
     <div class="workbench">
+      <Plan draft={edit @draft} marked={@marked}/>
       <div class="figures">
         <div class="basics">
           <label>

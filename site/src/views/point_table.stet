@@ -24,9 +24,16 @@ pub view PointTable(edit draft: Draft, faults: [Fault], marked: [Int]) {
   var query = data_table.Query { page_size: count_limit.most }
   live count = @draft.blueprint.points.size
   live rows = List.filled_by(@count, point => PointRow { point })
-  live table = data_table.table(@rows, row => "{row.point}", columns, @query, on.query: @query = value)
+  live table =
+    data_table.table(@rows, row => "{row.point}", columns, @query, on.query: @query = value)
 
-  <data_table.Table table={@table} label="Points" empty="Type some points in the text below." cards={false} class="points">
+  <data_table.Table
+    table={@table}
+    label="Points"
+    empty="Type some points in the text below."
+    cards={false}
+    class="points"
+  >
     view cell(row, field) {
       if row.point >= @count { return }
       if field == "point" {
@@ -43,6 +50,7 @@ pub view PointTable(edit draft: Draft, faults: [Fault], marked: [Int]) {
       }
     }
   </data_table.Table>
+
   // Only text can give a circuit too many points.
   if @table.page_count > 1 { <data_table.Footer table={@table}/> }
 }
