@@ -41,7 +41,7 @@ view TopBar() {
     <CircuitPicker/>
     <CircuitButtons/>
     <p class="facts muted">
-      "{session.track.meters().with_commas()} m · {session.study.turns.size} corners · {session.study.laps.size} laps from test day {session.day.number}"
+      "{session.track.meters().with_commas()} m · {session.study.turns.size.with_noun("corner", "corners")} · {session.study.laps.size} laps from test day {session.day.number}"
     </p>
     <button on.click={session.drive_new_laps()}>
       <Icon name={icons.dices}/><span>"New laps"</span>

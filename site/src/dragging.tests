@@ -1,6 +1,6 @@
 // The editor's drawing. These need Chromium's layout.
 import test_tabs { BoundingBox, BrowserTab, css, open_blank_tab }
-import ./reading { open_editor, open_own, paste_over, points_of, problems, text_of }
+import ./reading { is_inside, open_editor, open_own, paste_over, points_of, problems, text_of }
 import ./rules/circuit_text { read, write }
 import ./rules/point { Point }
 import ./rules/samples { box, box_text, eight, tall }
@@ -92,13 +92,6 @@ test "on a phone, the editor fits, and a finger drags a point or adds one" {
   tab.finger_up()
   points = read(tab.value("Circuit as text")).points
   expect points.size == 5 and points[2].x == 300 and 300 < points[2].y < 350
-}
-
-fn is_inside(inner: BoundingBox, outer: BoundingBox) -> Bool {
-  outer.x <= inner.x
-    and outer.y <= inner.y
-    and inner.x + inner.width <= outer.x + outer.width
-    and inner.y + inner.height <= outer.y + outer.height
 }
 
 test "a tall circuit fits the editor, with its numbers apart" {

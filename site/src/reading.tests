@@ -1,6 +1,6 @@
 // Helpers for page tests, which read figures and drawings back from the page.
 import json
-import test_tabs { BrowserTab, css, open_blank_tab, open_tab }
+import test_tabs { BoundingBox, BrowserTab, css, open_blank_tab, open_tab }
 import ./rules/blueprint { Blueprint }
 import ./rules/circuits { Circuit }
 import ./rules/corners { find_corners }
@@ -108,4 +108,11 @@ pub fn open_editor(text: Str) -> BrowserTab {
   tab.click("Copy")
   paste_over(tab, text)
   tab
+}
+
+pub fn is_inside(inner: BoundingBox, outer: BoundingBox) -> Bool {
+  outer.x <= inner.x
+    and outer.y <= inner.y
+    and inner.x + inner.width <= outer.x + outer.width
+    and inner.y + inner.height <= outer.y + outer.height
 }

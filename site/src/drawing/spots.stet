@@ -10,12 +10,21 @@ const distances = [10.0, 20.0, 35.0, 50.0, 70.0]
 // A number's radius, as a share of that distance.
 const radius_share = 0.63
 
+// Where a road runs along itself, two corners' numbers are kept this many meters apart.
+const least_apart = 40.0
+
 // A point on the road's edge, and the way from there to the number.
 pub data Spot { edge: Point, outward: Point }
 
+pub fn number_spots(track: Track, corners: [Corner]) -> List<Spot> {
+  var spots = List<Spot>()
+  for corner in corners { spots.push(number_spot(track, corner, spots)) }
+  spots
+}
+
 // The spot that's nearest to the middle of the bend, and where the number covers no road. It's on
 // the inside only if the outside has no room.
-pub fn number_spot(track: Track, corner: Corner) -> Spot {
+fn number_spot(track: Track, corner: Corner, taken: [Spot]) -> Spot {
   outside = -track.stations[corner.middle].curvature.sign()
   stations = List
     .filled_by(corner.end - corner.start + 1, n => corner.start + n)
@@ -26,7 +35,11 @@ pub fn number_spot(track: Track, corner: Corner) -> Spot {
     outward: track.stations[station].heading.right() * side,
   }))
 
-  spots.first_where(spot => spot.is_clear(track)) else spots[0]
+  spots.first_where(spot => spot.is_apart_from(taken) and spot.is_clear(track)) else spots[0]
+}
+
+fn Spot.is_apart_from(self, others: [Spot]) -> Bool {
+  others.all(other => other.edge.distance_to(@edge) > least_apart)
 }
 
 fn Spot.is_clear(self, track: Track) -> Bool {

@@ -58,8 +58,14 @@ pub fn overlapping() -> Blueprint {
 
 // Its one corner is all of the lap but the start straight.
 pub fn one_corner() -> Blueprint {
-  points = [(801, 0, 350), (801, 700, 350), (0, 700, 350), (0, 0, 350)]
-  Blueprint { ..circuit_of(10, 400, points), name: "Bowl" }
+  points = [(700, 0, 100), (700, 450, 350), (0, 450, 350), (0, 0, 100)]
+  Blueprint { ..circuit_of(10, 350, points), name: "Bowl" }
+}
+
+// The most corners that there can be, on a lap that's nearly the longest.
+pub fn zigzag() -> Blueprint {
+  points = List.filled_by(40, i => at_angle(tau * F64(i) / 40.0, if i % 2 == 0 { 880.0 } else { 815.0 }, 20))
+  Blueprint { ..circuit_of(16, 74, points), name: "Zigzag" }
 }
 
 pub const box_text = """

@@ -32,7 +32,7 @@ pub live blueprint: Blueprint = match @day.circuit {
 }
 
 pub live track = @blueprint.track()
-live corners = find_corners(@track)
+pub live corners = find_corners(@track)
 
 pub live banking: List<Degrees> = match @day.circuit {
   :built_in(circuit) => List.filled_by(@corners.size, i => design.banking_of(circuit, i + 1))

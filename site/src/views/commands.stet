@@ -77,6 +77,10 @@ pub view Help() {
           </p>
           <p><strong>"Laps"</strong>" has the best times, which leave out shortcuts and resets."</p>
           <p>
+            <strong>"Copy"</strong>
+            " opens an editor on a copy of the circuit, to lay out your own. Yours are kept in this browser."
+          </p>
+          <p>
             "Scroll or pinch to zoom, and drag to move along the lap, on the map or on the traces."
           </p>
         </div>

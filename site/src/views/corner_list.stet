@@ -12,7 +12,7 @@ pub view CornerList() {
   live choices = @turns.count(turn => turn.verdict(session.tolerance) == :choice)
 
   <h2 class="headline">
-    "{@choices} of {@turns.size} corners {if @choices == 1 { "rewards" } else { "reward" }} more than one line"
+    "{@choices} of {@turns.size.with_noun("corner", "corners")} {if @choices == 1 or @turns.size == 1 { "rewards" } else { "reward" }} more than one line"
   </h2>
   <ToleranceSlider/>
   <ul class="corners">

@@ -68,6 +68,8 @@ view Records() {
 }
 
 view LeftOut() {
+  if session.study.laps.all(lap => lap.is_clean()) { return }
+
   <div class="left-out">
     <p class="note">"These are left out of every best time. Choose one to see why."</p>
     for i, lap in session.study.laps key i {

@@ -27,6 +27,9 @@
 .legend .turn-number { width: 0.75rem; height: 0.75rem; margin-inline-end: 0.3rem; vertical-align: -0.08rem }
 
 .viewport { position: relative; margin-bottom: 0.4rem; display: grid; place-items: center; container-type: size }
+
+/* A designer's circuit may have any shape, and so a corner's number at any edge of its frame. */
+.viewport.roomy { margin: 1.7rem }
 .ground { position: absolute; inset: 0; display: grid; place-items: center; touch-action: pan-y; cursor: crosshair }
 
 /* The largest box of the drawing's shape that fits, so that labels can be placed in percent. */
@@ -42,6 +45,8 @@
 .frame svg { display: block; width: 100%; height: 100%; overflow: visible }
 polyline { fill: none; stroke-linejoin: round }
 
+/* This only shows on a map so small that the road would be a hairline. */
+.thread { stroke: #76818f; stroke-width: 3px; vector-effect: non-scaling-stroke }
 .verge { stroke: #0a100f }
 .edge { stroke: #76818f }
 .curb { stroke: #b9565a; stroke-dasharray: 3 3 }

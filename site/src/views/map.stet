@@ -3,7 +3,7 @@ import icons { Icon }
 import extra/gestures
 import extra/zoomable/buttons
 import ../drawing/paths { across, center_line }
-import ../drawing/spots { number_spot }
+import ../drawing/spots { number_spots }
 import ../rules/study { Turn }
 import ../rules/verdict { Verdict }
 import ../state/focus
@@ -13,6 +13,8 @@ import ../state/session
 import ./map_laps { Cars, GainTints, IncidentLabel, LapPath }
 import ./map_lines { DrivingLines, VerdictTints }
 import ./steering
+
+live spots = number_spots(session.track, session.corners)
 
 pub view TrackMap() {
   <div class="map">
@@ -25,7 +27,7 @@ pub view TrackMap() {
       />
       <Legend/>
     </div>
-    <div class="viewport" style.--shape={steering.frame.width / steering.frame.height}>
+    <div class="viewport" class.roomy={session.day.circuit is :own(_)} style.--shape={steering.frame.width / steering.frame.height}>
       <Ground/>
       <div class="frame labels">
         <StartLabel/>
@@ -111,6 +113,7 @@ view Markings() {
 view Road() {
   live width = session.track.half_width * 2.0
 
+  <polyline class="thread" points={center_line(session.track, 0, session.track.finish())}/>
   for turn in session.study.turns key turn.number {
     (from, to) = (turn.section.from, turn.section.to)
     <polyline
@@ -149,7 +152,7 @@ view StartLabel() {
 
 // A corner's number, just beside the bend.
 view Pin(turn: Turn) {
-  live spot = number_spot(session.track, turn.corner)
+  live spot = @spots[turn.number - 1]
   live at = steering.frame.percent_of(@spot.edge)
   live verdict = turn.verdict(session.tolerance)
 

@@ -66,11 +66,13 @@ view Picker(side: Side) {
       <optgroup label="Clean laps">
         for i in session.study.ranking { <option value={i}>{describe(@laps[i])}</option> }
       </optgroup>
-      <optgroup label="Left out of the best times">
-        for i in 0..@laps.size if not @laps[i].is_clean() {
-          <option value={i}>{describe(@laps[i])}</option>
-        }
-      </optgroup>
+      if session.study.ranking.size < @laps.size {
+        <optgroup label="Left out of the best times">
+          for i in 0..@laps.size if not @laps[i].is_clean() {
+            <option value={i}>{describe(@laps[i])}</option>
+          }
+        </optgroup>
+      }
     </select>
   </label>
 }

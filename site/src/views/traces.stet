@@ -15,6 +15,9 @@ live along = Scale { low: focus.span.from, high: focus.span.to }
 
 const pedal_scale = Scale { low: -12.0, high: 112.0 }
 
+// With more corners than this, the strip only has room for their numbers.
+const most_lettered = 20
+
 // A scale that fits the part of each trace that's in view.
 fn scale_in_view(traces: [List<F64>], least_range: F64) -> Scale {
   (from, to) = (@along.low.floor().to_int_clamped(), @along.high.ceil().to_int_clamped())
@@ -72,7 +75,8 @@ view SectionStrip() {
           style.width="{right - left}%"
           on.click={focus.show_turn(turn)}
         >
-          <span class="wide-only">"T"</span>"{turn.number}"
+          if session.study.turns.size <= most_lettered { <span class="wide-only">"T"</span> }
+          "{turn.number}"
         </button>
       }
     }

@@ -1,0 +1,85 @@
+// The page, on circuits that are unlike the built-in ones.
+import test_tabs { BrowserTab, css }
+import ./reading { is_inside, ms_in, open_own, pick, real_choices, store_circuit, text_of }
+import ./rules/samples { eight, one_corner, ring, tall, twice_round, zigzag }
+
+with test_tabs
+
+fn picked_ms(tab: BrowserTab, letter: Str) -> Int {
+  lap = tab.value("Lap {letter}")
+  ms_in(text_of(tab, "[aria-label='Lap {letter}'] option[value='{lap}']").cut(' ').0)
+}
+
+// Whether the table's gains and losses come to the difference between the two laps' times.
+fn adds_up(tab: BrowserTab) -> Bool {
+  tab.texts(css(".gains .change")).sum(ms_in) == picked_ms(tab, "B") - picked_ms(tab, "A")
+}
+
+test "a figure of eight has its shortcuts and resets, and its gains and losses add up" {
+  set_time_limit(120s)
+  tab = open_own(eight())
+  expect text_of(tab, ".facts").starts_with("1,424 m · 4 corners")
+  expect real_choices(tab) == ["1", "2", "3", "4"]
+  for (a, b) in [(1, 60), (9, 15), (33, 2)] {
+    pick(tab, "A", a)
+    pick(tab, "B", b)
+    expect adds_up(tab)
+  }
+
+  tab.click("Laps")
+  expect tab.texts(css(".records dd"))[2] == "54 of 60"
+  expect ["shortcut", "reset"].map(it => tab.count(css(".left-out button"), showing: it)) == [3, 3]
+}
+
+test "all of a tall circuit fits the map, with its numbers" {
+  set_time_limit(120s)
+  tab = open_own(tall(2800))
+  expect text_of(tab, ".facts").starts_with("5,682 m · 2 corners")
+  for (width, height) in [(1280, 720), (1920, 1080), (360, 640)] {
+    tab.resize(width, height)
+    (map, toolbar) = (tab.bounding_box(css(".map")), tab.bounding_box(css(".map .toolbar")))
+    for box in tab.bounding_boxes(css(".map :is(.pin, .asphalt)")) {
+      expect is_inside(box, map) and not box.overlaps(toolbar)
+    }
+
+    expect not tab.overflows_horizontally(css("html"))
+  }
+}
+
+test "every one of 40 corners is in the table, so it still adds up" {
+  set_time_limit(120s)
+  tab = open_own(zigzag())
+  expect text_of(tab, ".facts").contains("40 corners")
+  expect tab.count(css(".gains tbody tr")) == 40 and adds_up(tab)
+  expect tab.texts(css(".sections button")).last() == "40"
+}
+
+test "where the road runs along itself, no corner's number hides another" {
+  pins = open_own(twice_round()).bounding_boxes(css(".pin"))
+  expect pins.size == 8
+  for i, pin in pins {
+    expect pins[..i].all(other => (other.x - pin.x).hypot(other.y - pin.y) > pin.width)
+  }
+}
+
+test "a circuit can have just one corner" {
+  set_time_limit(120s)
+  tab = open_own(one_corner())
+  expect text_of(tab, ".facts").contains("· 1 corner ·") and adds_up(tab)
+  tab.click("Corners")
+  expect text_of(tab, ".headline").ends_with(" of 1 corner rewards more than one line")
+  tab.press("n")
+  tab.press("n")
+  expect text_of(tab, ".title .turn-number") == "1"
+}
+
+test "with no sharp corner, no lap is left out" {
+  set_time_limit(120s)
+  tab = open_own(eight())
+  tab.click("Laps")
+  expect tab.count(css(".left-out")) == 1 and tab.count(css("optgroup")) == 4
+  store_circuit(tab, ring(24, 90))
+  tab.type("Circuit", "Sample")
+  expect tab.texts(css(".records dd"))[2] == "60 of 60"
+  expect tab.count(css(".left-out")) == 0 and tab.count(css("optgroup")) == 2
+}
