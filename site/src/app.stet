@@ -2,6 +2,7 @@ import icons { Icon }
 import extra/panes { Pane, Panes }
 import widgets/dialog
 import widgets/tooltips
+import ./state/library
 import ./state/session
 import ./views/banking { UnreadableNotice }
 import ./views/circuits { CircuitButtons, CircuitPicker, UnusableNotices }
@@ -11,6 +12,9 @@ import ./views/map { TrackMap }
 import ./views/panel { Panel }
 import ./views/pickers { Pickers }
 import ./views/traces { Traces }
+
+// No saved circuit is removed, whether or not it can be used, unless the designer has agreed.
+claim before library.delete(_) { dialog.confirm returned true }
 
 const stage_panes = [Pane { label: "Map", least: 160 }, Pane { label: "Traces", least: 260 }]
 

@@ -92,12 +92,20 @@ fn road_faults(blueprint: Blueprint) -> List<Fault> {
   var faults = List<Fault>()
   if not count_limit.allows(blueprint.points.size) { faults.push(:point_count) }
   for i, point in blueprint.points {
+    invariant faults.is_empty()
+      == (3 <= blueprint.points.size <= 40
+        and (every done in 0..i { is_good_point(blueprint.points[done]) }))
+
     if not (place_limit.allows(point.x) and place_limit.allows(point.y)) { faults.push(:place(i)) }
     if not radius_limit.allows(point.radius) { faults.push(:radius(i)) }
   }
 
   if blueprint.points.size < count_limit.least { return faults }
+  spec points_are_good = faults.is_empty()
   for side in 0..blueprint.points.size {
+    invariant faults.is_empty()
+      == (points_are_good and (every done in 0..side { is_good_side(blueprint, done) }))
+
     (first, second) = (blueprint.points[side], blueprint.points[blueprint.next(side)])
     (from, to) = blueprint.straight(side)
     if first.x == second.x and first.y == second.y {
@@ -117,7 +125,6 @@ pub fn start_room(blueprint: Blueprint) -> (F64, F64) {
 }
 
 fn review_lap(blueprint: Blueprint) -> Review {
-  proved require has_good_road(blueprint)
   claim result.faults.is_empty() == has_good_lap(blueprint)
   claim if result.meters is some(meters) { meters == blueprint.track().meters() }
 
@@ -165,16 +172,19 @@ spec fn has_good_figures(blueprint: Blueprint) -> Bool {
 
 spec fn has_good_road(blueprint: Blueprint) -> Bool {
   3 <= blueprint.points.size <= 40
-    and (every point in blueprint.points {
-      -5000 <= point.x <= 5000 and -5000 <= point.y <= 5000 and 20 <= point.radius <= 350
-    })
-    and (every side in 0..blueprint.points.size {
-      are_apart(blueprint.points[side], blueprint.points[blueprint.next(side)])
-        and blueprint.straight(side).0 <= blueprint.straight(side).1 + 1e-9
-    })
+    and (every point in blueprint.points { is_good_point(point) })
+    and (every side in 0..blueprint.points.size { is_good_side(blueprint, side) })
 }
 
-spec fn are_apart(a: Anchor, b: Anchor) -> Bool { a.x != b.x or a.y != b.y }
+spec fn is_good_point(point: Anchor) -> Bool {
+  -5000 <= point.x <= 5000 and -5000 <= point.y <= 5000 and 20 <= point.radius <= 350
+}
+
+spec fn is_good_side(blueprint: Blueprint, side: Int) -> Bool {
+  (first, second) = (blueprint.points[side], blueprint.points[blueprint.next(side)])
+  (from, to) = blueprint.straight(side)
+  (first.x != second.x or first.y != second.y) and from <= to + 1e-9
+}
 
 spec fn has_good_lap(blueprint: Blueprint) -> Bool {
   (from, to) = blueprint.straight(blueprint.points.size - 1)

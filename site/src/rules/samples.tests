@@ -64,7 +64,10 @@ pub fn one_corner() -> Blueprint {
 
 // The most corners that there can be, on a lap that's nearly the longest.
 pub fn zigzag() -> Blueprint {
-  points = List.filled_by(40, i => at_angle(tau * F64(i) / 40.0, if i % 2 == 0 { 880.0 } else { 815.0 }, 20))
+  points = List.filled_by(
+    40,
+    i => at_angle(tau * F64(i) / 40.0, if i % 2 == 0 { 880.0 } else { 815.0 }, 20),
+  )
   Blueprint { ..circuit_of(16, 74, points), name: "Zigzag" }
 }
 

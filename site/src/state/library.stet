@@ -47,6 +47,10 @@ pub fn save(replacing: Text?, blueprint: Blueprint) -> Text fails NotSaved {
 }
 
 fn keep(key: Str, circuit: Approved) -> Bool {
+  // It writes to that one key, and only says that it's kept if the browser did.
+  claim before Storage.set(_, written, value) { written == key and value is not none }
+  claim if result { Storage.set returned true }
+
   is_kept = Storage.set(:local, key, saved_text(circuit))
   read_again()
   is_kept

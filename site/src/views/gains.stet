@@ -38,7 +38,14 @@ live biggest = @rows.max_by(row => row.total.abs()) else @rows[0]
 pub view Gains() {
   // There's one page, with room for every corner of any circuit.
   var query = data_table.Query { page_size: 100 }
-  live table = data_table.table(@rows, row => "{row.turn}", columns, @query, default_sort: "turn", on.query: @query = value)
+  live table = data_table.table(
+    @rows,
+    row => "{row.turn}",
+    columns,
+    @query,
+    default_sort: "turn",
+    on.query: @query = value,
+  )
 
   <Warnings/>
   <Story turn={focus.turn else session.study.turns[@biggest.turn - 1]}/>

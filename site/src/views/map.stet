@@ -27,7 +27,11 @@ pub view TrackMap() {
       />
       <Legend/>
     </div>
-    <div class="viewport" class.roomy={session.day.circuit is :own(_)} style.--shape={steering.frame.width / steering.frame.height}>
+    <div
+      class="viewport"
+      class.roomy={session.day.circuit is :own(_)}
+      style.--shape={steering.frame.width / steering.frame.height}
+    >
       <Ground/>
       <div class="frame labels">
         <StartLabel/>
