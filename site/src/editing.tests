@@ -86,3 +86,8 @@ test "the text is followed key by key, and the keyboard can leave it" {
   tab.press("tab")
   expect tab.is_focused("Cancel")
 }
+
+test "clicking and typing at random in the editor breaks nothing" {
+  set_time_limit(3m)
+  open_editor(box_text).run_random_steps(30)
+}
