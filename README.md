@@ -56,6 +56,25 @@ Saving a circuit never loses a different one that another tab saved. If it can't
 says so and stays open. A saved circuit that can't be read, or breaks a limit, is never driven. It
 gets a notice, and is only discarded if you agree.
 
+These were decided along the way:
+
+- A name's extra spaces are dropped, capitals count when names are compared, and an emoji or an
+  accented letter is one character. A copy's number goes after the whole name, so a copy of "Box 2"
+  is "Box 2 2", and a long name is cut short to make room. Your circuits are listed by name.
+- Bad lines are counted with the blank ones. Changing a field or a point writes the text afresh, even
+  if it couldn't be read. A field that doesn't have a whole number blocks Save too.
+- The lap's length, and whether it has a corner, are only given while the points and their bends keep
+  the limits and the start line is on its straight. Lengths are compared to a billionth of a meter.
+- A new point goes halfway down its side's straight, with a radius of 20 and no banking. On the last
+  side it goes halfway to the start line, and the start is changed so that the line stays put. The
+  buttons stop at 3 and 40 points. An arrow key moves a point by 1 m, or with Shift by 10 m.
+- Escape is Cancel, and doesn't ask. A click outside the editor does nothing.
+- If two tabs edit the same circuit, the later Save wins. If it was deleted or went bad meanwhile, it's
+  saved as a new one. If two saved circuits have one name, one of them gets the notice.
+- The page follows what another tab does to the circuit that it's showing, and goes to Kestrel
+  Crossing if that's gone. Banking that can't be saved isn't used, and the page says so. That's also
+  so if another tab has changed the road without this one hearing of it.
+
 ## The rules that it keeps
 
 **Gains and losses add up exactly.** It's proved that the sections cover the lap with no gap or
@@ -77,8 +96,8 @@ proved that a car is only found on another part if it goes on to drive 50 m alon
 a lap is never clean. It's also proved that a clean lap is followed from the start to the finish in
 steps of at most 16 m. That a car which does drive those 50 m is found there is only tested. So is
 measuring how far a car is from the center line, and that the place found is the true one, which is
-tried on the bridge, beside a neighboring straight and on generated laps. So is turning those places
-into times.
+tried on the bridge, beside a neighboring straight, on roads that lie on one another and on generated
+laps. So is turning those places into times.
 
 **Shortcuts and resets stay out of the best times.** Given the places found for its samples, it's
 proved that a lap is clean just when it has no shortcut or reset, as they're defined below. It's
@@ -97,12 +116,27 @@ be, and that no such pair is farther. Which laps are grouped into a line, that n
 twice, and the lines' names are only tested. So are reading the throttle and the position across the
 road from the samples, which pair wins a tie, and the words themselves, with their rounding.
 
+**A circuit that breaks a limit is never saved or driven.** It's proved that a circuit is approved
+just when it keeps the limits above, and that the editor's review finds a fault just when it doesn't.
+Only an approved circuit can be listed. It's also proved that the page only deletes or discards one
+after you've agreed. Working out where a bend ends and how long the lap is, gathering the other
+circuits' names, and which fault is named and marked are only tested. So is that every approved
+circuit can be driven and studied, which is tried on generated circuits and on the oddest by hand.
+
+**Banking stays with its point.** It's proved that moving, adding or removing a point leaves the
+others as they were, and that a point which is moved keeps its banking. Given where the bends'
+middles are, it's proved that a corner's banking is the steepest of its points', and that banking a
+corner sets all of those and no other. Finding the middles, picking the corner by its number and
+typing a figure are only tested. So is that a circuit comes back unchanged from its text or a
+reload, that a copy has its original's laps, and all that happens between tabs.
+
 The proofs are about calls that return, so they don't rule out a panic. A track with no corner would
-cause one, and so would a recording with under two samples, but the page makes neither.
+cause one, and so would a recording with under two samples, but the page drives neither.
 
 The generator, the saved banking with its notice, and all that's drawn are only tested. That
 includes keeping the corners' numbers off the road and the labels beside the traces apart, which is
-tried at every corner, in six windows from a phone's to a desktop's.
+tried at every corner of the built-in circuits, in six windows from a phone's to a desktop's. On a
+crowded circuit of your own, a number may have nowhere to go that's clear.
 
 ## What was decided
 
@@ -112,6 +146,10 @@ tried at every corner, in six windows from a phone's to a desktop's.
   place. Running wide isn't one. A *reset* is a move that's over 5 m longer than the car's speed
   explains. Either takes the whole lap out, even the corners that it drove fairly. Of two clean laps
   that tie, the earlier is ahead.
+- Where roads overlap, a car that's wide of its own can be on the other. It isn't moved there if it's
+  back on its own before it leaves the other, and its own fits the rest of the lap better. A car that
+  does change roads is found on the one that fits best. That's one on which it gets to the finish
+  line, and then the one on which it's off the road least.
 - After a reset, the time spent driving some road again is shown as lost at the far end of that
   road, and not beyond it.
 - A *corner* is a bend with a radius of 400 m or less that turns by at least 12°. Bends with less
@@ -125,6 +163,10 @@ tried at every corner, in six windows from a phone's to a desktop's.
 - The first lap to brake ends a straight, even if it lets go again well before the corner.
 - Every lap has the same rolling start, so the first section begins at the start line. A slow exit
   pays up to the finish line or the next corner's section, even a kink's, and no farther.
+- That start is at 180 km/h, unless the first corner comes too soon for some lap. Then the whole day
+  starts as fast as that lap can. Only a lap that cuts across the grass may start slower still.
+- Drivers only cut, crash or run wide at corners of over 70°, so a circuit with none has 60 clean
+  laps. On some circuits a cut saves no distance, and then it counts as running wide.
 - Laps whose paths are within about 1.1 m of each other on average, from 8 m before a corner to 8 m
   after it, are one line, if there are at least four. A line is timed by the lap that's a quarter of
   the way down its order. *Equally quick* is within 0.150 s of the quickest line, which a slider
@@ -161,8 +203,14 @@ markup. The page tests are at the top. Check it with `stet prove --thorough` and
 from the code's constants. That's on purpose, so changing a limit means changing both.
 
 It uses Stet's look, data tables, panes, gestures, zoom buttons, tabs, dialogs, tooltips, shortcuts
-and icons. It leaves out three parts that might have fitted:
+and icons. It leaves out these parts that might have fitted:
 
 - extra/zoomable's frame and the range slider each keep a view of their own, as a picture's scale or
   as whole numbers. Here the map and the traces have to follow one smoothly changing stretch of lap.
 - A combobox would pick laps by typing, but they're chosen by rank, which a plain select shows.
+- extra/code_view's field keeps Tab until Escape is pressed, which would close the editor. So a
+  circuit's text is in a plain field, with line numbers beside it.
+- The data table's grid refuses a bad entry, where the editor has to draw it and say what's wrong.
+  And in extra/zoomable's frame a drag moves the picture, where in the editor it moves a point.
+- `storage.records` shows a change before it knows that it's kept. So each circuit has a key of its
+  own in the browser's storage, whose answer the editor has at once.
