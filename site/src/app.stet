@@ -2,6 +2,7 @@ import icons { Icon }
 import extra/panes { Pane, Panes }
 import widgets/dialog
 import widgets/tooltips
+import ./state/design
 import ./state/library
 import ./state/session
 import ./views/banking { UnreadableNotice }
@@ -15,6 +16,14 @@ import ./views/traces { Traces }
 
 // No saved circuit is removed, whether or not it can be used, unless the designer has agreed.
 claim before library.delete(_) { dialog.confirm returned true }
+
+claim never uses Storage.set except [
+  library.delete,
+  library.save,
+  library.bank,
+  design.bank,
+  design.restore,
+]
 
 const stage_panes = [Pane { label: "Map", least: 160 }, Pane { label: "Traces", least: 260 }]
 
