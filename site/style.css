@@ -137,6 +137,7 @@
 
 .point-number.at-fault { border-radius: 0.2rem; background: #ff6f6f }
 
+dialog.confirm { overflow-wrap: anywhere }
 .help { width: 52rem; max-width: calc(100vw - 2rem) }
 .help .columns { margin-block: 1rem }
 

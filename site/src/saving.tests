@@ -202,3 +202,13 @@ fn set_radii(tab: BrowserTab, from: Str, to: Str) {
   )
   tab.click("Save")
 }
+
+test "the longest name fits a phone" {
+  set_time_limit(120s)
+  var named = box()
+  named.name = "W".repeat(40)
+  tab = open_own(named)
+  tab.resize(360, 700)
+  tab.click("Delete")
+  expect not tab.overflows_horizontally(css("html, dialog"))
+}
