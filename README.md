@@ -17,7 +17,7 @@ It's written in Stet, whose pages are experimental. This one has only been tried
 - **Corners** groups the laps by their driving line. A corner is a *real choice* if two of its
   equally quick lines are at least 2 m apart, has *one right line* if not, and *asks nothing* if
   most clean laps take it flat out. Bank a corner, and the same laps are driven again. Your banking
-  is kept in the browser.
+  is kept in the browser. On your own circuits, you can change a corner's radius there too.
 - **Laps** has the best times, and shows why a lap was left out of them.
 - **Copy** opens an editor on a copy of the circuit, to lay out your own. **Edit** and **Delete** are
   only for those. Drag a point or move it with the arrow keys, add one on a side, remove one, type
@@ -52,6 +52,12 @@ and a corner is driven with its points' steepest banking. The slider under Corne
 and saves at once, and Restore isn't offered. In a copy of a built-in circuit, each point has its
 corner's present banking.
 
+The Radius slider under Corners runs from 20 to 350 m, and shows the smallest radius among the
+corner's points. Letting go gives all of them that radius, saves at once, and drives the same day
+again. Letting go where it was changes nothing. The corner that's then open and in view is whichever
+holds the first of those points, and if none does, you get the list. A radius that can't be saved
+isn't used, and the page says so. A built-in circuit has to be copied first.
+
 Saving a circuit never loses a different one that another tab saved. If it can't be kept, the editor
 says so and stays open. A saved circuit that can't be read, or breaks a limit, is never driven. It
 gets a notice, and is only discarded if you agree.
@@ -73,7 +79,11 @@ These were decided along the way:
   saved as a new one. If two saved circuits have one name, one of them gets the notice.
 - The page follows what another tab does to the circuit that it's showing, and goes to Kestrel
   Crossing if that's gone. Banking that can't be saved isn't used, and the page says so. That's also
-  so if another tab has changed the road without this one hearing of it.
+  so if another tab has changed the road without this one hearing of it. Both go for a radius too.
+- The limits hold for the Radius slider as they do for Save. A radius that would break one, as when
+  two bends would overlap, isn't used. The slider goes back, and the page names the fault.
+- By keyboard, letting go of the Radius slider is letting go of the key. So holding an arrow key is
+  one change, and not one for each meter on the way.
 
 ## The rules that it keeps
 
@@ -166,7 +176,7 @@ crowded circuit of your own, a number may have nowhere to go that's clear.
 - That start is at 180 km/h, unless the first corner comes too soon for some lap. Then the whole day
   starts as fast as that lap can. Only a lap that cuts across the grass may start slower still.
 - Drivers only cut, crash or run wide at corners of over 70°, so a circuit with none has 60 clean
-  laps. On some circuits a cut saves no distance, and then it counts as running wide.
+  laps.
 - Laps whose paths are within about 1.1 m of each other on average, from 8 m before a corner to 8 m
   after it, are one line, if there are at least four. A line is timed by the lap that's a quarter of
   the way down its order. *Equally quick* is within 0.150 s of the quickest line, which a slider
@@ -193,6 +203,14 @@ crowded circuit of your own, a number may have nowhere to go that's clear.
   about these laps, and a close one can change with the next day's.
 - A corner's number is outside the middle of its bend. If it would cover a road there, even on a
   small map, it moves along the bend, or else to the inside.
+- "Start" is written along the road, beside the line. It's on the lower side, unless another road
+  leaves more room on the other. In the editor, a point's number is outside its bend, and moves round
+  the point if it would cover another number there.
+
+## Limits
+
+- A cut that saves no distance isn't a shortcut. It counts as running wide, so that lap is clean, even
+  if it's the best. Drivers make such cuts on some circuits of your own.
 
 ## The code
 
