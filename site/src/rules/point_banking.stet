@@ -35,6 +35,6 @@ pub fn bank_corner(edit points: List<Anchor>, middles: [Int], corner: Corner, ba
   }
 }
 
-spec fn is_in(middle: Int, corner: Corner) -> Bool {
+pub spec fn is_in(middle: Int, corner: Corner) -> Bool {
   corner.start <= middle and middle <= corner.end
 }
