@@ -91,7 +91,7 @@
 .panel > [role=tablist] { padding: 0.55rem 1rem 0 }
 
 .slider { gap: 0.1rem; font-weight: 400 }
-.banking { padding: 0.6rem 0.8rem; border: 1px solid var(--border); border-radius: var(--radius); background: var(--card) }
+.banking, .radius { padding: 0.6rem 0.8rem; border: 1px solid var(--border); border-radius: var(--radius); background: var(--card) }
 .slider input { width: 100% }
 
 /* A driving line's color goes with its name. A second line of that name gets a neighboring hue. */

@@ -21,6 +21,7 @@ claim never uses Storage.set except [
   library.delete,
   library.save,
   library.bank,
+  library.set_radius,
   design.bank,
   design.restore,
 ]

@@ -1,7 +1,9 @@
 // The page, on circuits that the designer has already saved.
 import json
 import test_tabs { BrowserTab, css, open_blank_tab, open_tab, role, wait }
-import ./reading { banking_shown, listed, open_own, real_choices, store_circuit, text_of }
+import ./reading {
+  banking_shown, listed, open_own, open_turn, real_choices, store_circuit, text_of,
+}
 import ./rules/blueprint { Blueprint }
 import ./rules/samples { box, box_with, eight, tall }
 
@@ -22,11 +24,6 @@ test "a saved circuit is listed after the built-in ones, and is studied as they 
 fn stored_banking(tab: BrowserTab) -> List<Int> {
   text = tab.stored(:local, "circuit/Box") else panic("Box is gone")
   json.decode<Blueprint>(text).points.map(point => point.banking)
-}
-
-fn open_turn(tab: BrowserTab, number: Int) {
-  tab.click("Corners")
-  tab.click("Turn {number} on the map")
 }
 
 test "the slider banks all of a corner's points and saves at once, and there's no Restore" {

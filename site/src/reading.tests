@@ -82,6 +82,11 @@ pub fn open_own(blueprint: Blueprint) -> BrowserTab {
   tab
 }
 
+pub fn open_turn(tab: BrowserTab, number: Int) {
+  tab.click("Corners")
+  tab.click("Turn {number} on the map")
+}
+
 pub fn listed(tab: BrowserTab) -> List<Text> { tab.texts(css("[aria-label=Circuit] option")) }
 
 // The banking of each corner, as the list under Corners gives it.

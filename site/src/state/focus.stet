@@ -89,16 +89,26 @@ pub fn step(by: Int) {
   show_turn(turns[(from - 1 + by).floor_mod(turns.size)])
 }
 
-// Driving lines need a close look. Time needs the braking and the straight that follows as well.
 pub fn show_turn(turn: Turn) {
   @turn_number = turn.number
+  glide_to(span_of(turn))
+}
+
+// Keeps up with a corner whose road has just changed. A glide would first zoom out to the new lap.
+pub fn stay_with(turn: Turn) {
+  (@turn_number, @pointed) = (turn.number, none)
+  show(span_of(turn))
+}
+
+// Driving lines need a close look. Time needs the braking and the straight that follows as well.
+fn span_of(turn: Turn) -> Span {
   (from, to) = if @topic == :corners {
     (turn.corner.start - close_margin, turn.corner.end + close_margin)
   } else {
     (turn.corner.start - run_up, turn.section.to)
   }
 
-  glide_to(Span(F64(from), F64(to), F64(session.track.finish())))
+  Span(F64(from), F64(to), F64(session.track.finish()))
 }
 
 action glide_to(target: Span) {

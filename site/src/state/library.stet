@@ -4,7 +4,9 @@
 import page
 import storage
 import ../rules/blueprint { Blueprint }
-import ../rules/limits { Approved, approve }
+import ../rules/corners { Corner }
+import ../rules/limits { Approved, Fault, approve, review }
+import ../rules/point_radius { with_radius }
 import ../rules/shelf { Saved, saved_text, shelve }
 
 const prefix = "circuit/"
@@ -67,14 +69,31 @@ pub fn discard(saved: Saved) {
   if @shelf.unusable.any(it => it.saved == saved) { delete(saved.key) }
 }
 
+// The circuit that the designer was looking at, as it's saved now. It's none if another tab has
+// changed the road, since a corner may mean other points by now.
+fn latest_of(key: Str, seen: Blueprint) -> Blueprint? {
+  read_again()
+  latest = try @shelf.find(key)
+  if latest.blueprint.sketch() == seen.sketch() { latest.blueprint } else { none }
+}
+
 // Banks a corner of the circuit that the designer was looking at. Returns false if it isn't saved.
 pub fn bank(key: Str, seen: Blueprint, turn: Int, banking: Int) -> Bool {
-  read_again()
-  latest = @shelf.find(key) else return false
-
-  // If another tab has changed the road, the corner's number may mean other points by now.
-  if latest.blueprint.sketch() != seen.sketch() { return false }
-  var blueprint = copy latest.blueprint
+  var blueprint = latest_of(key, seen) else return false
   blueprint.bank(turn, banking)
   keep(key, approve(blueprint, []) else panic("banking a corner broke a limit"))
+}
+
+// `tried` is the circuit as it would have been.
+pub type RadiusRefusal = not_kept | breaks_limit(fault: Fault, tried: Blueprint)
+
+// Gives a radius to a corner of the circuit that the designer was looking at.
+pub fn set_radius(key: Str, seen: Blueprint, corner: Corner, radius: Int) fails RadiusRefusal {
+  latest = latest_of(key, seen) else fail RadiusRefusal.not_kept
+  tried = with_radius(latest, latest.middles(), corner, radius)
+  circuit = approve(tried, []) else {
+    fail RadiusRefusal.breaks_limit(review(tried, []).faults[0], tried)
+  }
+
+  if not keep(key, circuit) { fail RadiusRefusal.not_kept }
 }

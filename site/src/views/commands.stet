@@ -73,7 +73,7 @@ pub view Help() {
           </p>
           <p>
             <strong>"Corners"</strong>
-            " groups the laps by the line they took. A corner that isn’t flat out is a real choice when two of its equally quick lines get at least {choice_meters.to_fixed(0)} m apart. Closer lines are one way through. If a corner has only one right line, try banking it."
+            " groups the laps by the line they took. A corner that isn’t flat out is a real choice when two of its equally quick lines get at least {choice_meters.to_fixed(0)} m apart. Closer lines are one way through. If a corner has only one right line, try banking it. On your own circuit, you can try another radius too."
           </p>
           <p><strong>"Laps"</strong>" has the best times, which leave out shortcuts and resets."</p>
           <p>

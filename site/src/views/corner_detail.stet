@@ -13,6 +13,7 @@ import ../state/session
 import ./banking { BankingSlider }
 import ./corner_list { ToleranceSlider }
 import ./parts { LineChip, TurnNumber }
+import ./radius { RadiusControl }
 
 pub view CornerDetail(turn: Turn) {
   live verdict = turn.verdict(session.tolerance)
@@ -33,6 +34,7 @@ pub view CornerDetail(turn: Turn) {
     <Dots turn={turn}/>
   }
   <Footer turn={turn}/>
+  <RadiusControl turn={turn}/>
   <BankingSlider key={turn.number} turn={turn}/>
   <ToleranceSlider/>
 }

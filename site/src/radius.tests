@@ -1,0 +1,233 @@
+// The Radius slider, under Corners.
+import json
+import test_tabs { BrowserTab, css, open_tab, role, wait }
+import ./reading { numbers_of, open_own, open_turn, real_choices, store_circuit, text_of }
+import ./rules/blueprint { Anchor, Blueprint }
+import ./rules/circuit_text { write }
+import ./rules/samples { box, box_text, box_with, eight, tall }
+
+with test_tabs
+
+const not_saved = "That radius couldn’t be saved, so it isn’t in use."
+
+// The figure, which has to agree with the slider.
+fn radius_shown(tab: BrowserTab) -> Text {
+  expect text_of(tab, ".radius strong") == "{tab.value("Radius")} m"
+  tab.value("Radius")
+}
+
+fn turn_open(tab: BrowserTab) -> Text { text_of(tab, ".title .turn-number") }
+
+fn lap_facts(tab: BrowserTab) -> Text {
+  text_of(tab, ".facts").replace(" · 60 laps from test day 1", "")
+}
+
+// The best lap's number and time.
+fn best_lap(tab: BrowserTab) -> (Text, Text) {
+  tab.click("Laps")
+  row = tab.texts(css(".laps tbody tr"))[0].words().list().map(word => Text(word))
+  tab.click("Corners")
+  (row[1], row[3])
+}
+
+fn text_in_editor(tab: BrowserTab) -> Text {
+  tab.click("Edit")
+  text = tab.value("Circuit as text")
+  tab.click("Cancel")
+  text
+}
+
+fn open_kestrel_copy() -> BrowserTab {
+  tab = open_tab("/")
+  tab.click("Copy")
+  tab.click("Save")
+  tab
+}
+
+test "Kestrel Crossing's kink is tightened until it has one right line" {
+  set_time_limit(120s)
+  tab = open_kestrel_copy()
+  before = text_in_editor(tab)
+  open_turn(tab, 2)
+  expect text_of(tab, ".title .verdict") == "Asks nothing" and radius_shown(tab) == "260"
+  tab.type("Radius", "100")
+  expect turn_open(tab) == "2" and text_of(tab, ".title .verdict") == "One right line"
+  expect lap_facts(tab) == "3,054 m · 11 corners" and real_choices(tab) == ["1", "5", "8"]
+  expect best_lap(tab) == ("60", "1:12.643")
+
+  tab.reload()
+  tab.type("Circuit", "Kestrel Crossing 2")
+  expect text_in_editor(tab) == before.replace("990 215 260 0", "990 215 100 0")
+  expect best_lap(tab) == ("60", "1:12.643")
+}
+
+test "both points of a chicane get the radius, and the built-in circuit has to be copied" {
+  set_time_limit(120s)
+  tab = open_kestrel_copy()
+  before = text_in_editor(tab)
+  open_turn(tab, 4)
+  expect radius_shown(tab) == "30"
+  tab.type("Radius", "45")
+  expect text_in_editor(tab)
+    == before.replace("835 50 30", "835 50 45").replace("800 88 30", "800 88 45")
+  expect lap_facts(tab).starts_with("3,052 m") and best_lap(tab).1 == "1:12.124"
+
+  tab.type("Circuit", "Kestrel Crossing")
+  open_turn(tab, 4)
+  expect not tab.is_visible("Radius") and best_lap(tab).1 == "1:12.461"
+  expect text_of(tab, ".radius") == "Copy this circuit to change a corner's radius."
+}
+
+test "a corner is opened and set back, and no other circuit changes" {
+  set_time_limit(120s)
+  tab = open_own(box())
+  store_circuit(tab, eight())
+  open_turn(tab, 3)
+  tab.type("Radius", "120")
+  expect lap_facts(tab).starts_with("1,570 m") and real_choices(tab) == ["1", "3"]
+  expect best_lap(tab) == ("21", "0:33.854")
+  tab.type("Radius", "60")
+  expect lap_facts(tab).starts_with("1,594 m") and best_lap(tab).1 == "0:35.217"
+  expect tab.stored_keys(:local).sorted() == ["circuit/Box", "circuit/Eight"]
+  expect tab.stored(:local, "circuit/Box") == json.encode(box())
+  expect tab.stored(:local, "circuit/Eight") == json.encode(eight())
+}
+
+test "the test day stays the same" {
+  set_time_limit(120s)
+  tab = open_own(box())
+  tab.click("New laps")
+  open_turn(tab, 3)
+  tab.type("Radius", "120")
+  expect text_of(tab, ".facts") == "1,570 m · 4 corners · 60 laps from test day 2"
+}
+
+test "two corners merge, and the one that they make is open and in view" {
+  set_time_limit(120s)
+  tab = open_own(box())
+  open_turn(tab, 1)
+  tab.type("Radius", "110")
+  expect lap_facts(tab) == "1,574 m · 4 corners"
+  open_turn(tab, 2)
+  tab.type("Radius", "110")
+  expect lap_facts(tab) == "1,552 m · 3 corners" and turn_open(tab) == "1"
+  expect text_of(tab, ".banking strong") == "10°"
+
+  // It's the view that opening the corner gives, and it's there at once.
+  view_box = numbers_of(tab, ".frame svg", "viewBox")
+  tab.press("w")
+  wait(1s)
+  expect numbers_of(tab, ".frame svg", "viewBox") != view_box
+  open_turn(tab, 1)
+  wait(1s)
+  expect numbers_of(tab, ".frame svg", "viewBox") == view_box
+  expect text_in_editor(tab).lines()[3..5] == ["600 0 110 10", "600 250 110 0"]
+}
+
+test "a corner shows its smallest radius, and when it splits, its first point's part is open" {
+  set_time_limit(120s)
+  tab = open_own(box())
+  tab.click("Edit")
+  tab.type("Point 1’s radius", "120")
+  tab.type("Point 2’s radius", "110")
+  tab.click("Save")
+  open_turn(tab, 1)
+  expect lap_facts(tab) == "1,548 m · 3 corners" and radius_shown(tab) == "110"
+  tab.fire_event("Radius", "change")
+  expect text_in_editor(tab) == write(box_with(120, 110))
+  tab.type("Radius", "60")
+  expect lap_facts(tab) == "1,594 m · 4 corners" and turn_open(tab) == "1"
+  expect text_in_editor(tab) == box_text
+}
+
+test "a kink that's opened until it's no corner gives way to the list" {
+  set_time_limit(120s)
+  var kinked = box()
+  kinked.points.insert(2, Anchor { x: 300, y: 284, radius: 20, banking: 0 })
+  tab = open_own(kinked)
+  open_turn(tab, 3)
+  tab.type("Radius", "200")
+  expect tab.count(css(".corners li")) == 4 and tab.count(role(:alert)) == 0
+  expect text_in_editor(tab).lines()[5] == "300 284 200 0"
+}
+
+test "a radius that can't be saved isn't used, and the page says so" {
+  set_time_limit(120s)
+  tab = open_own(box())
+  open_turn(tab, 3)
+  tab.set_storage_full(true)
+  tab.type("Radius", "120")
+  expect tab.texts(role(:alert)) == [not_saved] and radius_shown(tab) == "60"
+  expect lap_facts(tab).starts_with("1,594 m") and text_in_editor(tab) == box_text
+
+  tab.set_storage_full(false)
+  tab.type("Radius", "120")
+  expect tab.count(role(:alert)) == 0 and lap_facts(tab).starts_with("1,570 m")
+}
+
+test "a radius that would break a limit isn't used, and the page names the fault" {
+  set_time_limit(120s)
+  (circuit, radius, fault) = each(
+    (box(), "191", "The bends at points 1 and 2 overlap. Tighten one, or move them apart."),
+    (
+      Blueprint { ..box(), start: 490 },
+      "61",
+      "The start line has to be on its straight, at least 50 m from the bends at points 4 and 1. The start can be 110 to 489 m.",
+    ),
+    (longest(), "20", "The lap is too long, at 6,002 m. It has to be 500 to 6,000 m."),
+  )
+
+  tab = open_own(circuit)
+  open_turn(tab, 1)
+  (facts, shown) = (lap_facts(tab), radius_shown(tab))
+  tab.type("Radius", radius)
+  expect tab.texts(role(:alert)) == ["That radius would break a limit, so it isn’t in use. {fault}"]
+  expect (lap_facts(tab), radius_shown(tab)) == (facts, shown)
+  expect tab.stored(:local, "circuit/{circuit.name}") == json.encode(circuit)
+
+  // The notice is about that one try.
+  tab.click("Next corner")
+  expect tab.count(role(:alert)) == 0
+  tab.click("Previous corner")
+  expect tab.count(role(:alert)) == 0
+}
+
+// It's only short enough with its first hairpin as wide as it can be.
+fn longest() -> Blueprint {
+  var long = tall(2960)
+  for i in 0..2 { long.points[i].radius = 30 }
+  long
+}
+
+test "a radius keeps the banking that another tab saved, even if this one wasn't told" {
+  tab = open_own(box())
+  open_turn(tab, 2)
+  var other = box()
+  other.points[1].banking = 4
+  store_circuit(tab, other, is_heard: false)
+  tab.type("Radius", "45")
+  other.points[1].radius = 45
+  expect tab.stored(:local, "circuit/Box") == json.encode(other)
+}
+
+test "if another tab changed the road unheard, the page says so, even if the corner has gone" {
+  set_time_limit(120s)
+  there: Text? = each(some(json.encode(box_with(110, 110))), some("damaged"), none)
+  tab = open_own(box())
+  open_turn(tab, each(2, 4))
+  tab.store(:local, "circuit/Box", there, is_heard: false)
+  tab.type("Radius", "45")
+  expect tab.texts(css(".panel [role=alert]")) == [not_saved]
+  expect tab.stored(:local, "circuit/Box") == there
+}
+
+test "two tabs take turns at one circuit, and neither loses the other's radius" {
+  set_time_limit(120s)
+  (first, second) = (open_own(box()), open_tab("/"))
+  second.type("Circuit", "Box")
+  open_turn(first, 1)
+  open_turn(second, 2)
+  first.type("Radius", "80")
+  second.type("Radius", "40")
+  expect text_in_editor(first) == write(box_with(80, 40)) and lap_facts(first) == lap_facts(second)
+}
