@@ -11,14 +11,14 @@ with test_tabs
 const not_saved = "That radius couldn’t be saved, so it isn’t in use."
 
 // The figure, which has to agree with the slider.
-fn radius_shown(tab: BrowserTab) -> Text {
+pub fn radius_shown(tab: BrowserTab) -> Text {
   expect text_of(tab, ".radius strong") == "{tab.value("Radius")} m"
   tab.value("Radius")
 }
 
-fn turn_open(tab: BrowserTab) -> Text { text_of(tab, ".title .turn-number") }
+pub fn turn_open(tab: BrowserTab) -> Text { text_of(tab, ".title .turn-number") }
 
-fn lap_facts(tab: BrowserTab) -> Text {
+pub fn lap_facts(tab: BrowserTab) -> Text {
   text_of(tab, ".facts").replace(" · 60 laps from test day 1", "")
 }
 

@@ -27,7 +27,6 @@ task forget_refusal {
 pub fn of(corner: Corner) -> Int? { corner_radius(session.blueprint.points, @middles, corner) }
 
 pub fn set(corner: Corner, meters: Int) {
-  if of(corner) == meters { return }
   (:own(key), some(point)) = (copy session.day.circuit, first_point(@middles, corner)) else return
 
   @refused = none

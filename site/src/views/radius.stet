@@ -14,17 +14,37 @@ pub view RadiusControl(turn: Turn) {
   <RadiusNotice/>
 }
 
-// Driving the laps again takes a moment, so it waits until the slider is let go.
-view RadiusSlider(turn: Turn, meters: Int) {
-  var dragged_to: Int? = none
-  live shown = @dragged_to else meters
+const sliding_keys: List<Text> = [
+  "ArrowLeft", "ArrowRight", "ArrowUp", "ArrowDown", "PageUp", "PageDown", "Home", "End",
+]
 
-  fn finish_at(to: Int) {
-    @dragged_to = none
-    radius.set(turn.corner, to)
+// Where the slider is being held. A shortcut can open another corner before it's let go.
+data Hold { turn: Int, meters: Int }
+
+// Driving the laps again takes a moment, so it waits until the slider is let go. The browser reports
+// a change at every step of a held key, so there it waits for the key. The slider has no `key`, so
+// that it keeps the focus when its corner is renumbered.
+view RadiusSlider(turn: Turn, meters: Int) {
+  var hold: Hold? = none
+  var is_key_down = false
+  live shown = if @hold is some(hold) and hold.turn == turn.number { hold.meters } else { meters }
+
+  // The browser says nothing when it's let go where it was, so that isn't kept as a hold.
+  fn hold_at(to: Int) {
+    @hold = if to == meters { none } else { Hold { turn: turn.number, meters: to } }
   }
 
-  <label class="slider radius">
+  fn let_go() {
+    to = copy @shown
+    (@hold, @is_key_down) = (none, false)
+    if to == meters { return }
+    radius.set(turn.corner, to)
+
+    // The table above it may have grown.
+    Window.scroll_into_view("radius")
+  }
+
+  <label class="slider radius" id="radius">
     <span>"Radius " <strong>"{@shown} m"</strong></span>
     <input
       type="range"
@@ -33,17 +53,29 @@ view RadiusSlider(turn: Turn, meters: Int) {
       min={radius_limit.least}
       max={radius_limit.most}
       value={@shown}
-      on.input={@dragged_to = value}
-      on.change={finish_at(value)}
-      on.blur={@dragged_to = none}
+      on.input={hold_at(value)}
+      on.change={
+        hold_at(value)
+        if not @is_key_down { let_go() }
+      }
+      on.keydown={if sliding_keys.has(event.key) { @is_key_down = true }}
+      on.keyup={if sliding_keys.has(event.key) { let_go() }}
+      on.blur={let_go()}
+      on.pointercancel={@hold = none}
     />
     <small>"Letting go saves it, and the same test day is driven again."</small>
   </label>
 }
 
 pub view RadiusNotice() {
+  task reveal_notice {
+    run while radius.refusal is not none
+
+    Window.scroll_into_view("radius-notice")
+  }
+
   if radius.refusal is some(refusal) {
-    <p class="alert warning" role="alert">
+    <p class="alert warning" role="alert" id="radius-notice">
       match refusal {
         :not_kept => "That radius couldn’t be saved, so it isn’t in use."
         :breaks_limit(fault, tried) =>
