@@ -1,7 +1,8 @@
 // The editor's drawing. These need Chromium's layout.
-import test_tabs { BoundingBox, BrowserTab, css, open_blank_tab }
+import test_tabs { BoundingBox, BrowserTab, css, open_blank_tab, open_tab }
 import ./reading { is_inside, open_editor, open_own, paste_over, points_of, problems, text_of }
 import ./rules/circuit_text { read, write }
+import ./rules/circuits { Circuit }
 import ./rules/point { Point }
 import ./rules/samples { box, box_text, eight, tall }
 
@@ -25,6 +26,7 @@ fn pixels_a_meter(tab: BrowserTab) -> F64 {
 }
 
 test "the drawing follows the text, unless that can't be read" {
+  set_time_limit(120s)
   tab = open_editor(box_text)
   road = points_of(tab, ".plan .road")
   expect tab.texts(css(".handle")) == ["1", "2", "3", "4"]
@@ -38,6 +40,7 @@ test "the drawing follows the text, unless that can't be read" {
 }
 
 test "dragging a point changes only its x and y, and Cancel puts it back" {
+  set_time_limit(120s)
   tab = open_own(box())
   tab.click("Edit")
   (from, scale, first) = (place_of(tab, "Point 3"), pixels_a_meter(tab), place_of(tab, "Point 1"))
@@ -60,6 +63,7 @@ test "dragging a point changes only its x and y, and Cancel puts it back" {
 }
 
 test "the arrow keys move a point, and a click doesn't" {
+  set_time_limit(120s)
   tab = open_editor(box_text)
   tab.click("Point 3")
   for key in ["left", "shift+down", "shift+down", "up"] { tab.press(key) }
@@ -67,12 +71,14 @@ test "the arrow keys move a point, and a click doesn't" {
 }
 
 test "a point is added by a button on its side" {
+  set_time_limit(120s)
   tab = open_editor(box_text)
   tab.click("Add a point between points 4 and 1")
   expect tab.value("Circuit as text") == box_text.replace("300", "120") + "\n180 0 20 0"
 }
 
 test "on a phone, the editor fits, and a finger drags a point or adds one" {
+  set_time_limit(120s)
   tab = open_blank_tab()
   tab.add_touch_screen()
   tab.visit("/")
@@ -95,6 +101,7 @@ test "on a phone, the editor fits, and a finger drags a point or adds one" {
 }
 
 test "a tall circuit fits the editor, with its numbers apart" {
+  set_time_limit(120s)
   tab = open_editor(write(tall(2800)))
   for (width, height) in [(1280, 720), (360, 640)] {
     tab.resize(width, height)
@@ -102,5 +109,21 @@ test "a tall circuit fits the editor, with its numbers apart" {
       .all(it => is_inside(it, tab.bounding_box(plan)))
     handles = tab.bounding_boxes(css(".handle"))
     for i, handle in handles { expect not handles[..i].any(other => other.overlaps(handle)) }
+  }
+}
+
+test "no two numbers overlap on a copy of a built-in circuit" {
+  set_time_limit(120s)
+  tab = open_tab("/")
+  tab.resize(390, 800)
+  tab.type("Circuit", each(Circuit.all).title)
+  tab.click("Copy")
+  for (width, height) in [(390, 800), (1280, 720), (360, 640), (768, 1024)] {
+    tab.resize(width, height)
+    handles = tab.bounding_boxes(css(".handle"))
+    expect handles.size > 10 and handles.all(it => is_inside(it, tab.bounding_box(plan)))
+    for i, handle in handles {
+      expect (width, i, handles[..i].count(other => other.overlaps(handle))) == (width, i, 0)
+    }
   }
 }

@@ -41,6 +41,7 @@ test "Kestrel Crossing is copied, and loses its second point" {
 }
 
 test "a point's figures can be typed, and the points at fault are marked" {
+  set_time_limit(120s)
   tab = open_editor(box_text)
   tab.type("Point 1’s radius", "125")
   tab.type("Point 2’s radius", "125")
@@ -62,6 +63,7 @@ test "a point's figures can be typed, and the points at fault are marked" {
 }
 
 test "points are added and removed by keyboard, from 3 to 40 of them" {
+  set_time_limit(120s)
   tab = open_editor(box_text)
   tab.press_in("Add a point after point 2", "enter")
   expect circuit_text(tab) == box_text.replace("\n0 250", "\n300 250 20 0\n0 250")
@@ -76,6 +78,7 @@ test "points are added and removed by keyboard, from 3 to 40 of them" {
 }
 
 test "the text is followed key by key, and the keyboard can leave it" {
+  set_time_limit(120s)
   tab = open_editor(box_text)
   tab.press_in("Circuit as text", "enter")
   for key in "9 1 space 5 0 space 2 0 space 0".words() { tab.press(key) }

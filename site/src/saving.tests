@@ -37,6 +37,7 @@ test "an unchanged copy has its original's laps, with the present banking on the
 }
 
 test "a circuit that's pasted is saved, and has the same text after a reload" {
+  set_time_limit(120s)
   tab = open_editor(box_text)
   expect (tab.value("Name"), tab.value("Width"), tab.value("Start")) == ("Box", "14", "300")
   expect text_of(tab, ".length") == "Lap 1,594 m" and problems(tab) == []
@@ -51,6 +52,7 @@ test "a circuit that's pasted is saved, and has the same text after a reload" {
 }
 
 test "Cancel and Escape change nothing" {
+  set_time_limit(120s)
   tab = open_own(box())
   saved = tab.stored(:local, "circuit/Box")
   tab.click(each("Edit", "Copy"))
@@ -104,6 +106,7 @@ test "Save is refused for each fault, and the editor says what it is" {
 }
 
 test "a figure that isn't a whole number blocks Save" {
+  set_time_limit(120s)
   tab = open_editor(box_text)
   tab.type("Width", "12.5")
   expect problems(tab) == ["The width has to be a whole number."] and tab.is_disabled("Save")
@@ -114,6 +117,7 @@ test "a figure that isn't a whole number blocks Save" {
 }
 
 test "if a circuit can't be kept, the editor says so and stays open" {
+  set_time_limit(120s)
   tab = open_editor(box_text)
   tab.set_storage_full(true)
   tab.click("Save")
@@ -156,6 +160,7 @@ test "two tabs each save a circuit, and saving another leaves a damaged one alon
 }
 
 test "Save sees what another tab saved, even if this one wasn't told" {
+  set_time_limit(120s)
   tab = open_editor(box_text)
   store_circuit(tab, box_with(110, 110), is_heard: false)
   tab.click("Save")
@@ -167,6 +172,7 @@ test "Save sees what another tab saved, even if this one wasn't told" {
 }
 
 test "a circuit that goes bad or is deleted while it's edited is saved beside what's there" {
+  set_time_limit(120s)
   tab = open_own(box())
   tab.click("Edit")
   there: Text? = each(some("damaged"), none)

@@ -18,6 +18,9 @@ pub fn Point.unit(self) -> Point {
 // The direction that's a quarter turn to the right of this one.
 pub fn Point.right(self) -> Point { Point { x: -@y, y: @x } }
 
+// The same turned to the right.
+pub fn Point.turned(self, radians: F64) -> Point { self * radians.cos() + @right() * radians.sin() }
+
 // The turn from this direction to `other` in radians, which is positive to the right.
 pub fn Point.turn_to(self, other: Point) -> F64 { @cross(other).atan2(@dot(other)) }
 

@@ -91,9 +91,8 @@ pub type RadiusRefusal = not_kept | breaks_limit(fault: Fault, tried: Blueprint)
 pub fn set_radius(key: Str, seen: Blueprint, corner: Corner, radius: Int) fails RadiusRefusal {
   latest = latest_of(key, seen) else fail RadiusRefusal.not_kept
   tried = with_radius(latest, latest.middles(), corner, radius)
-  circuit = approve(tried, []) else {
-    fail RadiusRefusal.breaks_limit(review(tried, []).faults[0], tried)
-  }
+  circuit =
+    approve(tried, []) else fail RadiusRefusal.breaks_limit(review(tried, []).faults[0], tried)
 
   if not keep(key, circuit) { fail RadiusRefusal.not_kept }
 }

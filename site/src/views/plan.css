@@ -25,7 +25,8 @@ polygon { fill: none; stroke-linejoin: round }
 
 .handle, .adder, .start-mark { position: absolute; min-height: 0; padding: 0 }
 
-/* A number is beside its point, so that neighbors' numbers stay apart. Its dot is on the point. */
+/* A number is beside its point, so that neighbors' numbers stay apart. Its dot is on the point.
+   drawing/plan.stet has these sizes too. */
 .handle {
   --away: 1.3rem;
   translate: calc(-50% + var(--out-x) * var(--away)) calc(-50% + var(--out-y) * var(--away));

@@ -3,7 +3,7 @@ import icons { Icon }
 import page
 import ../drawing/frame { Frame }
 import ../drawing/paths { points_of }
-import ../drawing/plan { frame_for, outward_at, road_of }
+import ../drawing/plan { frame_for, number_ways, road_of }
 import ../rules/blueprint { Blueprint }
 import ../rules/draft { Draft, room_on }
 import ../rules/limits { count_limit, width_limit }
@@ -23,6 +23,17 @@ pub view Plan(edit draft: Draft, marked: [Int]) {
   var drag: Drag? = none
   live blueprint = @draft.blueprint
   live frame = @drag?.frame else frame_for(@blueprint)
+
+  // A number's width, as a share of the drawing's. It's a desktop's until it has been measured.
+  var number_share = 0.03
+  live ways = number_ways(@blueprint, @frame.width * @number_share)
+
+  task measure {
+    await page.watch_rect("#plan", found => {
+      (some(sheet), some(number)) = (found, page.rect("#plan .handle")) else return
+      if sheet.width > 0.0 { @number_share = number.width / sheet.width }
+    })
+  }
 
   fn grab(point: Int, event: PointerEvent) {
     if event.button != 0 { return }
@@ -58,7 +69,7 @@ pub view Plan(edit draft: Draft, marked: [Int]) {
         }
       }
       for i, point in @blueprint.points key i {
-        (at, outward) = (@frame.percent_of(point.position()), outward_at(@blueprint, i))
+        (at, outward) = (@frame.percent_of(point.position()), @ways[i])
         <button
           class="plain handle point-number"
           class.at-fault={marked.has(i)}

@@ -21,9 +21,9 @@ const sliding_keys: List<Text> = [
 // Where the slider is being held. A shortcut can open another corner before it's let go.
 data Hold { turn: Int, meters: Int }
 
-// Driving the laps again takes a moment, so it waits until the slider is let go. The browser reports
-// a change at every step of a held key, so there it waits for the key. The slider has no `key`, so
-// that it keeps the focus when its corner is renumbered.
+// Driving the laps again takes a moment, so it waits until the slider is let go. The browser
+// reports a change at every step of a held key, so there it waits for the key. The slider has no
+// `key`, so that it keeps the focus when its corner is renumbered.
 view RadiusSlider(turn: Turn, meters: Int) {
   var hold: Hold? = none
   var is_key_down = false
@@ -78,8 +78,9 @@ pub view RadiusNotice() {
     <p class="alert warning" role="alert" id="radius-notice">
       match refusal {
         :not_kept => "That radius couldn’t be saved, so it isn’t in use."
-        :breaks_limit(fault, tried) =>
-          "That radius would break a limit, so it isn’t in use. {words_for(fault, tried)}"
+        :breaks_limit(
+          fault, tried,
+        ) => "That radius would break a limit, so it isn’t in use. {words_for(fault, tried)}"
       }
     </p>
   }
