@@ -1,8 +1,11 @@
 // Whether the labels on the map and the traces can be read. These need Chromium's layout.
 import test_tabs { BoundingBox, BrowserTab, css, open_tab }
-import ./reading { numbers_of }
+import ./reading { is_inside, numbers_of, open_own }
+import ./rules/blueprint { Anchor, Blueprint }
 import ./rules/circuits { Circuit }
 import ./rules/point { Point }
+import ./rules/samples { circuit_of, tall }
+import ./rules/track { Track }
 
 with test_tabs
 
@@ -21,19 +24,25 @@ fn middle_of(box: BoundingBox) -> Point {
   Point { x: box.x + box.width / 2.0, y: box.y + box.height / 2.0 }
 }
 
-// The corners whose numbers cover some part of the road.
-fn numbers_on_road(tab: BrowserTab, circuit: Circuit) -> List<Int> {
+// The road's center line on the screen, and its width there.
+fn road_on_screen(tab: BrowserTab, track: Track) -> (List<Point>, F64) {
   [left, top, width, _] = numbers_of(tab, ".frame svg", "viewBox") else panic("no viewBox")
   frame = tab.bounding_box(css(".frame svg"))
   pixels_a_meter = frame.width / width
-  road = circuit.track().stations.map(station => {
+  road = track.stations.map(station => {
     Point { x: frame.x, y: frame.y }
       + (station.position - Point { x: left, y: top }) * pixels_a_meter
   })
 
+  (road, track.half_width * 2.0 * pixels_a_meter)
+}
+
+// The corners whose numbers cover some part of the road.
+fn numbers_on_road(tab: BrowserTab, circuit: Circuit) -> List<Int> {
+  (road, road_width) = road_on_screen(tab, circuit.track())
   var numbers = List<Int>()
   for i, pin in tab.bounding_boxes(css(".pin")) {
-    touching = (pin.width + F64(circuit.width) * pixels_a_meter) / 2.0
+    touching = (pin.width + road_width) / 2.0
     if road.any(point => point.distance_to(middle_of(pin)) < touching) { numbers.push(i + 1) }
   }
 
@@ -70,6 +79,58 @@ test "the numbers are clear of the road when the map's pane is at its smallest" 
   tab = open_circuit(circuit, 1280, 720)
   tab.press_in(css("[role=separator]"), "home")
   expect tab.bounding_box(css(".map")).height < 165.0 and numbers_on_road(tab, circuit) == []
+}
+
+// Whether "Start" and its arrow are on the map and off the road, which is drawn at least 3 px wide.
+fn start_is_clear(tab: BrowserTab, track: Track) -> Bool {
+  (road, road_width) = road_on_screen(tab, track)
+  (label, width) = (tab.bounding_box(css(".map .start")), max(road_width, 3.0))
+  is_inside(label, tab.bounding_box(css(".map"))) and not road.any(point => {
+    label.overlaps(BoundingBox {
+      x: point.x - width / 2.0,
+      y: point.y - width / 2.0,
+      width,
+      height: width,
+    })
+  })
+}
+
+// Tall, with its points moved.
+fn tall_with(move: fn(Int, Int) -> (Int, Int)) -> Blueprint {
+  points = tall(2800).points.map(point => {
+    (x, y) = move(point.x, point.y)
+    Anchor { ..point, x, y }
+  })
+
+  Blueprint { ..tall(2800), points }
+}
+
+test "“Start” is clear of the road, whichever way its straight runs and the lap turns" {
+  set_time_limit(120s)
+  circuit = each(
+    tall(2800),
+    tall_with((x, y) => (-x, y)),
+    tall_with((x, y) => (x, -y)),
+    tall_with((x, y) => (y, x)),
+    // This one is wide, and starts at the map's left edge.
+    circuit_of(14, 150, [(0, 300, 40), (1500, 300, 40), (1500, 0, 40), (0, 0, 40)]),
+  )
+
+  tab = open_own(circuit)
+  for (width, height) in windows {
+    tab.resize(width, height)
+    expect (width, start_is_clear(tab, circuit.track())) == (width, true)
+  }
+}
+
+test "“Start” is clear of the built-in circuits' roads" {
+  set_time_limit(120s)
+  circuit = each(Circuit.all)
+  tab = open_circuit(circuit, 1280, 720)
+  for (width, height) in windows {
+    tab.resize(width, height)
+    expect (width, start_is_clear(tab, circuit.track())) == (width, true)
+  }
 }
 
 // The labels beside the traces that are closer to the next one than their type is tall.

@@ -1,7 +1,8 @@
-// Where the corners' numbers go on the map.
+// Where the corners' numbers and the start's label go on the map.
 import ../rules/corners { Corner }
 import ../rules/point { Point }
 import ../rules/track { Track }
+import ./frame { frame_around }
 
 // A number has a size in pixels, so the smaller the map, the more ground it covers. These are the
 // meters from the road's edge to its middle, from close up to the whole lap in the smallest pane.
@@ -13,7 +14,13 @@ const radius_share = 0.63
 // Where a road runs along itself, two corners' numbers are kept this many meters apart.
 const least_apart = 40.0
 
-// A point on the road's edge, and the way from there to the number.
+// The start's label reaches this many pixels each way along the road, and this many from its edge.
+const label_reach = Point { x: 26.0, y: 22.0 }
+
+// The pixels that the whole lap gets on a small map.
+const small_map = Point { x: 280.0, y: 120.0 }
+
+// A point on the road's edge, and the way from there to the number or label.
 pub data Spot { edge: Point, outward: Point }
 
 pub fn number_spots(track: Track, corners: [Corner]) -> List<Spot> {
@@ -48,4 +55,40 @@ fn Spot.is_clear(self, track: Track) -> Bool {
     touching = distance * radius_share + track.half_width
     track.stations.all(station => station.position.distance_to(middle) > touching)
   })
+}
+
+// The way that the start's label reads, which is along the road but never upside down.
+pub fn reading_way(track: Track) -> Point {
+  heading = track.stations[0].heading
+  if heading.x < -1e-6 { heading * -1.0 } else { heading }
+}
+
+// The label is under the road as it's read, unless that's cramped and the other side is less so.
+pub fn start_spot(track: Track) -> Spot {
+  down = reading_way(track).right()
+  [under, over] = [down, down * -1.0].map(outward => Spot {
+    edge: track.stations[0].position + outward * track.half_width,
+    outward,
+  }) else panic("a road has two sides")
+
+  needed = 1.0 / frame_around(track, 0.0, F64(track.finish())).pixels_a_meter(small_map)
+  if under.room(track) >= min(needed, over.room(track)) { under } else { over }
+}
+
+// How many meters a pixel can be before the start's label touches a road.
+fn Spot.room(self, track: Track) -> F64 {
+  var room = F64.infinity()
+  for station in track.stations {
+    offset = station.position - @edge
+    (along, out) = (offset.cross(@outward).abs(), offset.dot(@outward))
+
+    // The label's own straight is behind it.
+    if out <= 0.0 { continue }
+    room = min(
+      room,
+      max((along - track.half_width) / label_reach.x, (out - track.half_width) / label_reach.y),
+    )
+  }
+
+  room
 }

@@ -54,12 +54,17 @@ polyline { fill: none; stroke-linejoin: round }
 .start-line { stroke: white; stroke-width: 2.5; stroke-dasharray: 1.75 1.1 }
 
 .start, .pin { position: absolute; white-space: nowrap }
-.start { translate: -50% 0.9rem; font-size: 0.72rem; color: var(--muted-foreground) }
+.start {
+  --away: 0.75rem;
+  translate: calc(-50% + var(--out-x) * var(--away)) calc(-50% + var(--out-y) * var(--away));
+  font-size: 0.72rem;
+  color: var(--muted-foreground);
+}
 .start span { display: inline-block }
+.start.backward span { rotate: 180deg }
 .pin { translate: calc(-50% + var(--out-x) * 1.15rem) calc(-50% + var(--out-y) * 1.15rem) }
 
 @media (max-width: 600px) {
   .viewport { margin-inline: 0.6rem }
   .pin { scale: 0.85; translate: calc(-50% + var(--out-x) * 0.9rem) calc(-50% + var(--out-y) * 0.9rem) }
-  .start { translate: -50% 0.3rem }
 }

@@ -3,7 +3,7 @@ import icons { Icon }
 import extra/gestures
 import extra/zoomable/buttons
 import ../drawing/paths { across, center_line }
-import ../drawing/spots { number_spots }
+import ../drawing/spots { number_spots, reading_way, start_spot }
 import ../rules/study { Turn }
 import ../rules/verdict { Verdict }
 import ../state/focus
@@ -144,13 +144,22 @@ view Road() {
   <polyline class="start-line" points={across(session.track, 0.0)}/>
 }
 
+// It lies along the road, so it needs as little room beside an upright straight as a level one.
 view StartLabel() {
-  live at = steering.frame.percent_of(session.track.beside(0, 0.0))
-  live degrees =
-    session.track.stations[0].heading.y.atan2(session.track.stations[0].heading.x).to_degrees()
+  live spot = start_spot(session.track)
+  live at = steering.frame.percent_of(@spot.edge)
+  live way = reading_way(session.track)
 
-  <span class="start" style.left="{@at.x}%" style.top="{@at.y}%">
-    "Start " <span style.rotate="{@degrees}deg">"→"</span>
+  <span
+    class="start"
+    class.backward={@way.dot(session.track.stations[0].heading) < 0.0}
+    style.left="{@at.x}%"
+    style.top="{@at.y}%"
+    style.rotate="{@way.y.atan2(@way.x).to_degrees()}deg"
+    style.--out-x={@spot.outward.x}
+    style.--out-y={@spot.outward.y}
+  >
+    "Start " <span>"→"</span>
   </span>
 }
 
