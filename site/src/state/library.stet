@@ -89,6 +89,18 @@ pub type RadiusRefusal = not_kept | breaks_limit(fault: Fault, tried: Blueprint)
 
 // Gives a radius to a corner of the circuit that the designer was looking at.
 pub fn set_radius(key: Str, seen: Blueprint, corner: Corner, radius: Int) fails RadiusRefusal {
+  // All that it writes is that circuit as it's saved now, with that radius at that corner.
+  claim never uses Storage.set except [keep]
+  claim before with_radius(changed, middles, at, to) {
+    latest_of(key: key, seen: seen) returned some(changed)
+      and middles == changed.middles()
+      and identical(at, corner)
+      and to == radius
+  }
+
+  claim before keep(written, kept) { written == key and with_radius returned kept.blueprint }
+  claim if succeeds { keep returned true }
+
   latest = latest_of(key, seen) else fail RadiusRefusal.not_kept
   tried = with_radius(latest, latest.middles(), corner, radius)
   circuit =
