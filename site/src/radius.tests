@@ -4,7 +4,7 @@ import test_tabs { BrowserTab, css, open_tab, role, wait }
 import ./reading { numbers_of, open_own, open_turn, real_choices, store_circuit, text_of }
 import ./rules/blueprint { Anchor, Blueprint }
 import ./rules/circuit_text { write }
-import ./rules/samples { box, box_text, box_with, eight, tall }
+import ./rules/samples { box, box_text, box_with, eight, tall, zigzag }
 
 with test_tabs
 
@@ -219,6 +219,17 @@ test "if another tab changed the road unheard, the page says so, even if the cor
   tab.type("Radius", "45")
   expect tab.texts(css(".panel [role=alert]")) == [not_saved]
   expect tab.stored(:local, "circuit/Box") == there
+}
+
+test "the last of 40 corners on the longest lap gets a radius" {
+  set_time_limit(120s)
+  var changed = zigzag()
+  tab = open_own(changed)
+  tab.click("Corners")
+  tab.press("p")
+  tab.type("Radius", "50")
+  changed.points[39].radius = 50
+  expect turn_open(tab) == "40" and tab.stored(:local, "circuit/Zigzag") == json.encode(changed)
 }
 
 test "two tabs take turns at one circuit, and neither loses the other's radius" {

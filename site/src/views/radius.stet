@@ -2,6 +2,7 @@
 import ../drawing/faults { words_for }
 import ../rules/limits { radius_limit }
 import ../rules/study { Turn }
+import ../state/library { RadiusRefusal }
 import ../state/radius
 import ../state/session
 
@@ -75,13 +76,14 @@ pub view RadiusNotice() {
   }
 
   if radius.refusal is some(refusal) {
-    <p class="alert warning" role="alert" id="radius-notice">
-      match refusal {
-        :not_kept => "That radius couldn’t be saved, so it isn’t in use."
-        :breaks_limit(
-          fault, tried,
-        ) => "That radius would break a limit, so it isn’t in use. {words_for(fault, tried)}"
-      }
-    </p>
+    <p class="alert warning" role="alert" id="radius-notice">{words_for_refusal(refusal)}</p>
   }
+}
+
+fn words_for_refusal(refusal: RadiusRefusal) -> Text {
+  :breaks_limit(fault, tried) = refusal else {
+    return "That radius couldn’t be saved, so it isn’t in use."
+  }
+
+  "That radius would break a limit, so it isn’t in use. {words_for(fault, tried)}"
 }
