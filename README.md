@@ -80,6 +80,7 @@ These were decided along the way:
 - The page follows what another tab does to the circuit that it's showing, and goes to Kestrel
   Crossing if that's gone. Banking that can't be saved isn't used, and the page says so. That's also
   so if another tab has changed the road without this one hearing of it. Both go for a radius too.
+  Another tab's name, width or banking doesn't move the road, so it's kept along with your change.
 - The limits hold for the Radius slider as they do for Save. A radius that would break one, as when
   two bends would overlap, isn't used. The slider goes back, and the page names the fault.
 - By keyboard, letting go of the Radius slider is letting go of the key. So holding an arrow key is
@@ -140,13 +141,22 @@ corner sets all of those and no other. Finding the middles, picking the corner b
 typing a figure are only tested. So is that a circuit comes back unchanged from its text or a
 reload, that a copy has its original's laps, and all that happens between tabs.
 
+**The Radius slider changes its corner's radii, and nothing else.** Given where the bends' middles
+are, it's proved that a corner's radius is the smallest of its points', and that setting it gives all
+of those the new radius and leaves the rest of the circuit as it was. It's proved that this is all
+that's written, under that circuit's key, and that it only counts as saved if the browser kept it.
+Reading the circuit back from the browser, noticing another tab's change, and which corner the slider
+passes on are only tested. So are what counts as letting go, which corner is open afterward, and
+that the laps are driven with the radius that Edit shows. Both come from the one saved circuit.
+
 The proofs are about calls that return, so they don't rule out a panic. A track with no corner would
 cause one, and so would a recording with under two samples, but the page drives neither.
 
 The generator, the saved banking with its notice, and all that's drawn are only tested. That
 includes keeping the corners' numbers off the road and the labels beside the traces apart, which is
-tried at every corner of the built-in circuits, in six windows from a phone's to a desktop's. On a
-crowded circuit of your own, a number may have nowhere to go that's clear.
+tried at every corner of the built-in circuits, in six windows from a phone's to a desktop's. So is
+keeping "Start" off the road, and the editor's numbers apart. On a crowded circuit of your own, a
+number or "Start" may have nowhere to go that's clear.
 
 ## What was decided
 
@@ -203,9 +213,9 @@ crowded circuit of your own, a number may have nowhere to go that's clear.
   about these laps, and a close one can change with the next day's.
 - A corner's number is outside the middle of its bend. If it would cover a road there, even on a
   small map, it moves along the bend, or else to the inside.
-- "Start" is written along the road, beside the line. It's on the lower side, unless another road
-  leaves more room on the other. In the editor, a point's number is outside its bend, and moves round
-  the point if it would cover another number there.
+- "Start" is written along the road, beside the line. It's under the road as it reads, unless that
+  side is cramped and the other has more room. In the editor, a point's number is outside its bend,
+  and moves round the point if it would cover another number or point there.
 
 ## Limits
 
