@@ -108,7 +108,7 @@ test "two corners merge, and the one that they make is open and in view" {
   open_turn(tab, 1)
   tab.type("Radius", "110")
   expect lap_facts(tab) == "1,574 m · 4 corners"
-  open_turn(tab, 2)
+  tab.click("Next corner")
   tab.type("Radius", "110")
   expect lap_facts(tab) == "1,552 m · 3 corners" and turn_open(tab) == "1"
   expect text_of(tab, ".banking strong") == "10°"
