@@ -81,9 +81,8 @@ pub view RadiusNotice() {
 }
 
 fn words_for_refusal(refusal: RadiusRefusal) -> Text {
-  :breaks_limit(fault, tried) = refusal else {
-    return "That radius couldn’t be saved, so it isn’t in use."
-  }
+  :breaks_limit(fault, tried) =
+    refusal else return "That radius couldn’t be saved, so it isn’t in use."
 
   "That radius would break a limit, so it isn’t in use. {words_for(fault, tried)}"
 }
