@@ -88,75 +88,93 @@ These were decided along the way:
 
 ## The rules that it keeps
 
-**Gains and losses add up exactly.** It's proved that the sections cover the lap with no gap or
-overlap, and that for any two laps their gains and losses add up to the difference in their recorded
-times, in whole milliseconds. Each turn's entry, exit and straight is proved to be the difference
-between the two laps' times over just that stretch. Working out those times from the samples, with
-where a reset's time is lost, is only tested. So is showing them on the screen.
+Each rule has a part that's proved and a part that's only tested. REVIEWS.md has the known bugs.
 
-**A slow exit is charged for the straight that follows.** It's proved that the corners that are
-found are in order along the lap. It's proved that a corner's section runs to where the first clean
-lap that kept to the road brakes for the next, whatever another lap did off the road there, and that
-the last corner's runs to the finish line. It's also proved that the time lost on that straight is
-counted in it. Which bends are corners, reading the brakes from the samples and telling whether a
-lap kept to the road there are only tested.
+**Gains and losses add up exactly.**
 
-**A lap never jumps to the wrong part of the track.** It's proved that a car that's still on the
-road within 16 m of where it just was is never moved to another road, however close that is. It's
-proved that a car is only found on another part if it goes on to drive 50 m along it, and that such
-a lap is never clean. It's also proved that a clean lap is followed from the start to the finish in
-steps of at most 16 m. That a car which does drive those 50 m is found there is only tested. So is
-measuring how far a car is from the center line, and that the place found is the true one, which is
-tried on the bridge, beside a neighboring straight, on roads that lie on one another and on generated
-laps. So is turning those places into times.
+- Proved: the sections cover the lap with no gap or overlap. For any two laps, the gains and losses
+  add up to the difference in their recorded times, in whole milliseconds. Each turn's entry, exit
+  and straight is the difference between the two laps' times over just that stretch.
+- Only tested: where a reset's time is lost.
 
-**Shortcuts and resets stay out of the best times.** Given the places found for its samples, it's
-proved that a lap is clean just when it has no shortcut or reset, as they're defined below. It's
-proved that the ranking has every clean lap once and no other, quickest first, and that a corner's
-best lap is the quickest of those through its section. The "best of every corner" is proved to be
-the sum of those best times, and never slower than a clean lap. Where an incident is said to be is
-only tested. The tests also compare the incidents with what the generator planned, which the
-analysis never sees.
+**A slow exit is charged for the straight that follows.**
 
-**A verdict is about the clean laps.** It's proved that a corner asks nothing just when most of them
-take it flat out, and that otherwise it's a real choice just when two of its equally quick lines are
-at least 2 m apart. It's proved that a line has at least four laps, all clean, that its path is
-their average, and that it's timed as described below, with the straight that follows. It's also
-proved that the pair which is found for the words is equally quick, is as far apart as it's said to
-be, and that no such pair is farther. Which laps are grouped into a line, that none is counted
-twice, and the lines' names are only tested. So are reading the throttle and the position across the
-road from the samples, which pair wins a tie, and the words themselves, with their rounding.
+- Proved: the corners are in order along the lap, and the time lost on a straight counts toward the
+  corner before it. That straight ends where the first clean lap brakes for the next corner, leaving
+  out any lap that was off the road there. The last corner's ends at the finish line.
 
-**A circuit that breaks a limit is never saved or driven.** It's proved that a circuit is approved
-just when it keeps the limits above, and that the editor's review finds a fault just when it doesn't.
-Only an approved circuit can be listed. It's also proved that the page only deletes or discards one
-after you've agreed. Working out where a bend ends and how long the lap is, gathering the other
-circuits' names, and which fault is named and marked are only tested. So is that every approved
-circuit can be driven and studied, which is tried on generated circuits and on the oddest by hand.
+**A lap never jumps to the wrong part of the track.**
 
-**Banking stays with its point.** It's proved that moving, adding or removing a point leaves the
-others as they were, and that a point which is moved keeps its banking. Given where the bends'
-middles are, it's proved that a corner's banking is the steepest of its points', and that banking a
-corner sets all of those and no other. Finding the middles, picking the corner by its number and
-typing a figure are only tested. So is that a circuit comes back unchanged from its text or a
-reload, that a copy has its original's laps, and all that happens between tabs.
+- Proved: a car that's still on the road within 16 m of where it just was is never moved to another
+  road, however close that is. A car's place only jumps by more than 16 m if it goes on to drive 50 m
+  along the road that it jumps to, and then its lap is never clean. A clean lap is followed from the
+  start to the finish in steps of at most 16 m.
+- Only tested: that the place found is the true one, and that a car which does change roads is found
+  on the new one. After a shortcut or a reset the place can be far out, and then that lap's traces
+  and its gains at each corner are wrong, though they still add up.
 
-**The Radius slider changes its corner's radii, and nothing else.** Given where the bends' middles
-are, it's proved that a corner's radius is the smallest of its points', and that setting it gives all
-of those the new radius and leaves the rest of the circuit as it was. It's proved that this is all
-that's written, under that circuit's key, and that it only counts as saved if the browser kept it.
-Reading the circuit back from the browser, noticing another tab's change, and which corner the slider
-passes on are only tested. So are what counts as letting go, which corner is open afterward, and
-that the laps are driven with the radius that Edit shows. Both come from the one saved circuit.
+**Shortcuts and resets stay out of the best times.**
 
-The proofs are about calls that return, so they don't rule out a panic. A track with no corner would
-cause one, and so would a recording with under two samples, but the page drives neither.
+- Proved: a lap is clean just when it has no shortcut or reset, as they're defined below. A cut that
+  saves no distance is neither (see Limits). The ranking has every clean lap once and no other,
+  quickest first. A corner's best lap is the quickest clean one through its section. The "best of
+  every corner" is the sum of those times, and is never slower than a clean lap.
+- Only tested: which turn a shortcut or reset is said to be at, and that the ones that are found are
+  the ones that the generator planned.
 
-The generator, the saved banking with its notice, and all that's drawn are only tested. That
-includes keeping the corners' numbers off the road and the labels beside the traces apart, which is
-tried at every corner of the built-in circuits, in six windows from a phone's to a desktop's. So is
-keeping "Start" off the road, and the editor's numbers apart. On a crowded circuit of your own, a
-number or "Start" may have nowhere to go that's clear.
+**A verdict is about the clean laps.**
+
+- Proved: a corner asks nothing just when most clean laps take it flat out. Otherwise it's a real
+  choice just when two of its equally quick lines are at least 2 m apart. A line has at least four
+  laps, all clean, and its path is their average. It's timed as described below, with the straight
+  that follows. The two lines that are picked as the farthest apart are equally quick, their distance
+  is right, and no such pair is farther.
+- Only tested: which laps are grouped into a line, that none is counted twice, the lines' names, and
+  which pair wins a tie.
+
+**A circuit that breaks a limit is never saved or driven.**
+
+- Proved: a circuit is accepted just when it keeps the limits above, and the editor finds a fault in
+  any other. Only an accepted circuit can be listed.
+- Only tested: gathering the other circuits' names, which fault is named and marked, and that every
+  accepted circuit can be driven and studied.
+
+**A saved circuit is only removed if you agree.**
+
+- Proved: Delete and Discard remove nothing until you've said yes.
+- Only tested: that they remove the circuit that you were asked about, and that saving one circuit
+  leaves the others alone.
+
+**Banking stays with its point.**
+
+- Proved: moving, adding or removing a point leaves the others as they were, and a point that's moved
+  keeps its banking. A corner's banking is the steepest of its points', and banking a corner sets all
+  of those and no other.
+- Only tested: typing a figure, and that a copy has its original's laps.
+
+**The Radius slider changes its corner's radii, and nothing else.**
+
+- Proved: a corner's radius is the smallest of its points'. Setting it gives all of those the new
+  radius, and leaves the rest of the circuit as it was. No other circuit is written to, and the
+  change only counts as saved if the browser took the write.
+- Only tested: that what's written is that changed circuit, that a radius within the limits is
+  accepted, which corner is open afterward, and that the laps are driven with the radius that Edit
+  shows.
+
+These are only tested too, and the rules above rely on them:
+
+- **The road:** the lap's length, where each bend ends, where its middle is, and which bends are
+  corners.
+- **The laps:** generating them, measuring how far a car is from the center line, and working out
+  its times, pedals and position across the road from its samples.
+- **The sliders:** what counts as letting go, and which circuit, corner and figure they pass on.
+- **The browser's storage:** that a circuit comes back unchanged from its text or a reload, the saved
+  banking with its notice, and all that happens between tabs.
+- **The screen:** all the words, rounding and drawings, and keeping the labels clear of the road and
+  each other. On a crowded circuit of your own, a number or "Start" may have nowhere clear to go.
+
+The proofs don't rule out a panic. A track with no corner would cause one, and so would a recording
+with under two samples, but the page drives neither.
 
 ## What was decided
 
