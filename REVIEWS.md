@@ -85,3 +85,74 @@ These are known gaps or deliberate choices, and each could hurt a designer.
 - **Escape closes the editor and drops all the work in it,** without asking.
 - **On a phone, the map is over a screen above the Radius slider,** so you can't look at the corner
   while you change it. Scrolling between the two is also what sets off bug 1.
+
+## 2027-01-09, a second review, of commit 6cf9e59
+
+The code is the same as above, so I looked elsewhere, and didn't try those bugs again. In Chromium I
+tried banking on the built-in circuits with full, blocked and cleared storage, double clicks, the
+keys, the editor's fields and text, 200 saved circuits, ten laps of one road, pinching, and windows
+from 320 to 1920 px wide. About 6,500 random clicks, keys and drags, in pairs of tabs, gave no panic,
+and the Time table always added up. I also ran 2,400 generated circuits through a copy of the rules.
+On 871 of them, moving or mirroring the circuit changed no lap time or verdict, and every reset's
+time was lost at its own corner. No real phone was tried.
+
+Everything below was seen on the page, on test day 1 unless it says otherwise.
+
+### Bugs, worst first
+
+**7. Banking on a built-in circuit is used when it isn't saved, and can be lost with no notice.**
+
+- Input: fill the browser's storage, and bank Kestrel Crossing's turn 9 by 12°. Dismiss "Your changes
+  couldn't be saved on this device", and free the storage. In a second tab, bank turn 6 by 7°. Back
+  in the first, bank turns 10 and 11 by 16°, and reload.
+- Right: turn 9 stays at 0°, and the other three are kept, since there's room for them. README.md
+  says "Banking that can't be saved isn't used, and the page says so", and TICKET.md relies on that.
+  README.md also lets a tab keep unsaved banking, but only with a notice that it's in use.
+- Seen: turn 9 is driven at 12°. The first tab never shows turn 6's banking, and saves nothing more.
+  Turns 10 and 11 show 16° with no notice, and after the reload all three of its changes are gone.
+  One tab is enough to lose some: while the storage is still full, banking that's set after Dismiss
+  is used, and gets no notice.
+
+**8. A double click under Corners saves a change with a slider that the designer never pointed at.**
+
+- Input: at 1400x900, save an unchanged copy of Kestrel Crossing, and open turn 9. Double-click the
+  Radius slider, a quarter of the way along, with 150 ms between the clicks.
+- Right: point 11 gets a radius of 99. "The slider changes the radii of its corner's points, and
+  nothing else in any circuit."
+- Seen: points 11 and 12 are also saved with 4° of banking, where they had none. The sliders jump up
+  109 px after the first click, so the second is on Banking.
+- Likewise, on a new copy at 1280x720, scroll the list of corners to its end, and double-click turn
+  11's "Left-hander". That should only open it, but point 13's radius of 48 is saved as 76. Neither
+  change can be undone. Most of the rows and places that I tried have no slider under them.
+
+**9. A long, open bend is said to be much tighter than it is.**
+
+- Input: `name Pear / width 14 / start 150 / 2400 0 350 0 / 0 800 60 0 / 0 0 60 0`. Open turn 1 under
+  Corners.
+- Right: "down to a radius of" about 350 m. The corner is one bend, and that's its radius.
+- Seen: "down to a radius of 245 m", above a slider that says "Radius 350 m". Set to 300, it says
+  243 m, and set to 250, it says 229 m. So opening it by 100 m seems to open it by 16.
+
+**10. After a circuit is picked, the page's keys do nothing, or open another circuit.**
+
+- Input: click the Circuit list, and choose Long Meadow. Press `n`, and then `p`.
+- Right: the next corner and the previous one, as `?` lists them.
+- Seen: `n` does nothing, and `p` opens Paperclip Quay. After picking Box, `r` and `?` do nothing,
+  and `k`, which should move the cursor, opens Kestrel Crossing. It's the usual way for a list that
+  has the focus, but picking a circuit is how most visits begin. Nothing that's saved is lost.
+
+### For the owner to decide
+
+- **Adding a point on the last side and removing it again moves the start line.** On Box, add a point
+  after point 4, and remove it. The start goes from 300 to 120, with no warning. Adding keeps the
+  line in place, and removing doesn't.
+- **Where the start line is can decide the last corner's verdict,** since its straight ends there.
+  With Box's point 4 banked 8°, turn 4 has one right line at a start of 300, and is a real choice at
+  120. So the two clicks above change a verdict.
+- **One of the first day's real choices is close to a toss-up, and nothing shows it.** Kestrel
+  Crossing's turn 3 is a real choice on 38 of the first 60 days, and has one right line on 22. A
+  reload always opens day 1, so a designer can keep getting the same answer.
+- **A half-deleted figure can be saved.** In Edit on Box, backspace over point 1's banking of 10.
+  Save is blocked, until you move point 3. Then the empty field becomes 1, and Save keeps that.
+- **Pasted text with one slip is dropped if you type in a field before mending it.** README.md says
+  so, but Ctrl+Z in the text doesn't bring it back. It left two copies of the old circuit there.
