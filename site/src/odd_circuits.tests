@@ -1,7 +1,7 @@
 // The page, on circuits that are unlike the built-in ones.
 import test_tabs { BrowserTab, css }
 import ./reading { is_inside, ms_in, open_own, pick, real_choices, store_circuit, text_of }
-import ./rules/samples { eight, one_corner, ring, tall, twice_round, zigzag }
+import ./rules/samples { beside_itself, eight, one_corner, ring, tall, twice_round, zigzag }
 
 with test_tabs
 
@@ -29,6 +29,21 @@ test "a figure of eight has its shortcuts and resets, and its gains and losses a
   tab.click("Laps")
   expect tab.texts(css(".records dd"))[2] == "54 of 60"
   expect ["shortcut", "reset"].map(it => tab.count(css(".left-out button"), showing: it)) == [3, 3]
+}
+
+test "a lap that cuts over the road beside it has its shortcut there, and its own times after it" {
+  set_time_limit(120s)
+  tab = open_own(beside_itself(22, 22))
+  tab.click("Laps")
+  expect tab.texts(css(".left-out button", showing: "shortcut"))
+    == ["Lap 4: shortcut, T4", "Lap 40: shortcut, T8", "Lap 55: shortcut, T4"]
+  expect tab.texts(css(".records dd"))[0] == "1:01.082" and tab.value("Lap A") == "56"
+
+  tab.click("Time")
+  pick(tab, "B", 4)
+  totals = tab.texts(css(".gains tbody td:last-child")).map(ms_in)
+  for i, ms in [-2122, 151, 321, 174, -360] { expect (totals[3 + i] - ms).abs() <= 5 }
+  expect text_of(tab, ".sum strong") == "−1.205 s"
 }
 
 test "all of a tall circuit fits the map, with its numbers" {

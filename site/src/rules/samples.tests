@@ -56,6 +56,13 @@ pub fn overlapping() -> Blueprint {
   Blueprint { ..box(), name: "Overlapping", points: box().points + beside + box().points }
 }
 
+// Twice round a box, with the second round this far to the right of the first, and this far down.
+pub fn beside_itself(right: Int, down: Int) -> Blueprint {
+  first = [(400, 0, 30), (400, 200, 30), (0, 200, 30), (0, 0, 30)]
+  second = first.map(((x, y, radius)) => (x + right, y + down, radius))
+  Blueprint { ..circuit_of(12, 200, first[..] + second), name: "Twice" }
+}
+
 // Its one corner is all of the lap but the start straight.
 pub fn one_corner() -> Blueprint {
   points = [(700, 0, 100), (700, 450, 350), (0, 450, 350), (0, 0, 100)]
