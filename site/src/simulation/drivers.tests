@@ -5,7 +5,9 @@ import ../rules/incidents { Offense }
 import ../rules/lap { align }
 import ../rules/projection { project }
 import ../rules/limits { approve }
-import ../rules/samples { circuit_of, one_corner, overlapping, random_circuit, tall, twice_round }
+import ../rules/samples {
+  beside_itself, circuit_of, one_corner, overlapping, random_circuit, tall, twice_round,
+}
 import ../rules/study { Study }
 import ./banking { steepest_banking }
 
@@ -139,4 +141,36 @@ test "the oddest circuits can be driven and studied" {
 test "any circuit that keeps the limits can be driven and studied" (seed: u32, day: u8) {
   set_time_limit(120s)
   expect_good_day(random_circuit(seed), day)
+}
+
+// Has a lap cut each corner in turn. Away from the cut, the car has to be at each station at the
+// time that the lap gives for it. A corner that loops round is left out, since README.md gives that
+// as a limit.
+fn expect_cuts_followed(blueprint: Blueprint) {
+  track = blueprint.track()
+  corners = find_corners(track)
+  plans = plan_day(corners, 1)
+  for n, corner in corners {
+    if not (70.0 < corner.degrees() <= 185.0) { continue }
+    plan = Plan { ..plans[n], mishap: (:cuts, corner) }
+    route = route_for(plan, track, corners, List.filled(corners.size, 0))
+    lap = align(track, 1, record_level(plan, track, corners))
+    (from, to) = (corner.start - 44, min(corner.end + 44, track.finish() - 1))
+    for station, ms in lap.timing.ms {
+      if from <= station <= to { continue }
+      expect lap.position_at(F64(ms)).distance_to(route[station].position) < 1.0
+    }
+
+    if lap.incident is some(incident) { expect corner.start <= incident.station <= corner.end }
+  }
+}
+
+test "after a cut, a lap is followed along its own road, on any circuit" (seed: u32) {
+  set_time_limit(120s)
+  expect_cuts_followed(random_circuit(seed))
+}
+
+test "after a cut, a lap is followed along its own road, wherever another runs beside it" {
+  set_time_limit(120s)
+  expect_cuts_followed(beside_itself(each(-24, -8, 0, 14, 22), each(-22, -6, 0, 10, 26)))
 }
