@@ -109,9 +109,8 @@ Each rule has a part that's proved and a part that's only tested. REVIEWS.md has
   road, however close that is. A car's place only jumps by more than 16 m if it goes on to drive 50 m
   along the road that it jumps to, and then its lap is never clean. A clean lap is followed from the
   start to the finish in steps of at most 16 m.
-- Only tested: that the place found is the true one, and that a car which does change roads is found
-  on the new one. After a shortcut or a reset the place can be far out, and then that lap's traces
-  and its gains at each corner are wrong, though they still add up.
+- Only tested: that the place found is the true one, and that after a cut a lap is followed along the
+  road that it really drives. Limits has the exception.
 
 **Shortcuts and resets stay out of the best times.**
 
@@ -188,6 +187,10 @@ with under two samples, but the page drives neither.
   back on its own before it leaves the other, and its own fits the rest of the lap better. A car that
   does change roads is found on the one that fits best. That's one on which it gets to the finish
   line, and then the one on which it's off the road least.
+- A car that cuts a corner may cross other roads, or drive along them. Where it lands for good is
+  found by following it backward from the finish line. Until then it's never moved past that place,
+  or onto a road that it has already driven. If the nearest place would lead it there, or leave it
+  stranded, it's moved toward its landing at an even pace.
 - After a reset, the time spent driving some road again is shown as lost at the far end of that
   road, and not beyond it.
 - A *corner* is a bend with a radius of 400 m or less that turns by at least 12°. Bends with less
@@ -239,6 +242,10 @@ with under two samples, but the page drives neither.
 
 - A cut that saves no distance isn't a shortcut. It counts as running wide, so that lap is clean, even
   if it's the best. Drivers make such cuts on some circuits of your own.
+- A corner that turns by well over 180° can bring its way out onto its way in, or close by. A car that
+  cuts it may never leave the road, or land too soon to be followed there in steps of 16 m. It's then
+  found late, when the roads part, or not at all if the lap ends first. It still has its shortcut,
+  but that can be put at another turn, and its traces and gains are wrong until it's found.
 
 ## The code
 

@@ -1,5 +1,5 @@
 // The page, on circuits that are unlike the built-in ones.
-import test_tabs { BrowserTab, css }
+import test_tabs { BrowserTab, css, role }
 import ./reading { is_inside, ms_in, open_own, pick, real_choices, store_circuit, text_of }
 import ./rules/samples { beside_itself, eight, one_corner, ring, tall, twice_round, zigzag }
 
@@ -39,7 +39,7 @@ test "a lap that cuts over the road beside it has its shortcut there, and its ow
     == ["Lap 4: shortcut, T4", "Lap 40: shortcut, T8", "Lap 55: shortcut, T4"]
   expect tab.texts(css(".records dd"))[0] == "1:01.082" and tab.value("Lap A") == "56"
 
-  tab.click("Time")
+  tab.click(role(:tab, "Time"))
   pick(tab, "B", 4)
   totals = tab.texts(css(".gains tbody td:last-child")).map(ms_in)
   for i, ms in [-2122, 151, 321, 174, -360] { expect (totals[3 + i] - ms).abs() <= 5 }

@@ -1,7 +1,9 @@
 // Finds where on the center line each of a lap's samples is.
 //
 // The nearest point of the whole track is the wrong one on a bridge, or beside a neighboring
-// straight. So a car is only looked for close to where it just was.
+// straight. So a car is only looked for close to where it just was. Off the road that can mislead
+// too, so there it's kept on the way to where it lands.
+import ./incidents { is_leap }
 import ./point { Point }
 import ./telemetry { Sample }
 import ./track { Track, spacing, station_meters }
@@ -52,11 +54,11 @@ pub fn project(track: Track, samples: [Sample]) -> List<Fix> {
     if fix.has_changed_road { drives_50_meters(track, samples[i..], fix.segment) }
   }
 
-  var fixes = List<Fix>(), segment = 0
+  var fixes = List<Fix>(), segment = 0, landing: Landing? = none
   for i in 0..samples.size {
     invariant fixes.size == i and segment == segment_before(fixes, i)
 
-    fix = next_fix(track, samples[i..], segment)
+    fix = next_fix(track, samples[i..], segment, edit landing)
     segment = fix.segment
     fixes.push(fix)
   }
@@ -96,8 +98,9 @@ spec fn keeps_to_road_until(track: Track, coming: [Sample], segment: Int, meters
     })
 }
 
-// The fix for the first of the samples that are still to come.
-fn next_fix(track: Track, coming: [Sample], segment: Int) -> Fix {
+// The fix for the first of the samples that are still to come. Most laps keep to the road, so the
+// landing isn't looked for until it's needed.
+fn next_fix(track: Track, coming: [Sample], segment: Int, edit known: Landing?) -> Fix {
   require 0 <= segment < track.finish()
   claim 0 <= result.segment < track.finish()
   claim result.has_changed_road or (result.segment - segment).abs() <= reach
@@ -110,9 +113,60 @@ fn next_fix(track: Track, coming: [Sample], segment: Int) -> Fix {
 
   nearby = follow(track, coming[0].position, segment)
   if nearby.is_on_road { return nearby }
-  other = other_road(track, coming) else return nearby
-  if only_runs_wide(track, coming, nearby.segment, other) { return nearby }
-  Fix { ..nearest(track, coming[0].position, other, other), has_changed_road: true }
+  landing = known else last_landing(track, coming)
+  known = landing
+
+  if other_road(track, coming) is some(other)
+      and is_on_the_way(track, coming, segment, other, landing)
+      and not only_runs_wide(track, coming, nearby.segment, other) {
+    return Fix { ..nearest(track, coming[0].position, other, other), has_changed_road: true }
+  }
+
+  // A car that's put back doesn't drive to its landing, and may well pass it first.
+  if landing.is_reset or is_on_the_way(track, coming, segment, segment, landing) { return nearby }
+
+  // The nearest place would lead it astray, so it's moved toward its landing at an even pace.
+  pace = (landing.segment - segment).ceil_div(coming.size - landing.samples_left)
+  next = segment + min(pace, reach)
+  nearest(track, coming[0].position, next, next)
+}
+
+// Where a car gets back to the road for good. It keeps to it for the lap's last `samples_left`.
+data Landing { segment: Int, samples_left: Int, is_reset: Bool }
+
+// The car is followed backward from the finish line, where there's no doubt which road it's on.
+fn last_landing(track: Track, coming: [Sample]) -> Landing {
+  backward = coming.reversed()
+  fixes = trail(track, backward, track.finish() - 1)
+
+  // If it isn't on the road there, or always is, then there's no landing ahead to go by.
+  left = fixes.find_where(fix => not fix.is_on_road) else 0
+  if left == 0 {
+    return Landing { segment: 0, samples_left: coming.size, is_reset: false }
+  }
+
+  Landing {
+    segment: fixes[left - 1].segment,
+    samples_left: left,
+    is_reset: is_leap(backward[left], backward[left - 1]),
+  }
+}
+
+// Whether a car that was at `own` can be followed from `from`, and then be found at its landing. It
+// mustn't get past that first, or be taken for driving a part of the lap that it has already done.
+fn is_on_the_way(track: Track, coming: [Sample], own: Int, from: Int, landing: Landing) -> Bool {
+  // A landing is no guide once the car has made it, or if the car turns back to get there.
+  count = coming.size - landing.samples_left
+  if count <= 0 or (landing.segment <= own and not landing.is_reset) { return true }
+
+  way = trail(track, coming[..count + 1], from)
+  (first, last) = (min(own, landing.segment), max(own, landing.segment))
+  if way.any(fix => fix.segment > last + 1 or (fix.is_on_road and fix.segment < first)) {
+    return false
+  }
+
+  if way[count].is_on_road { return (way[count].segment - landing.segment).abs() <= 1 }
+  drives_along(track, coming[count..], landing.segment)
 }
 
 // The segment that the car is on and drives along from, anywhere on the track. Where roads lie on
