@@ -4,7 +4,7 @@ import test_tabs { BrowserTab, css, open_tab, role, wait }
 import ./reading { numbers_of, open_own, open_turn, real_choices, store_circuit, text_of }
 import ./rules/blueprint { Anchor, Blueprint }
 import ./rules/circuit_text { write }
-import ./rules/samples { box, box_text, box_with, eight, tall, zigzag }
+import ./rules/samples { box, box_text, box_with, eight, pear, tall, zigzag }
 
 with test_tabs
 
@@ -91,6 +91,23 @@ test "a corner is opened and set back, and no other circuit changes" {
   expect tab.stored_keys(:local).sorted() == ["circuit/Box", "circuit/Eight"]
   expect tab.stored(:local, "circuit/Box") == json.encode(box())
   expect tab.stored(:local, "circuit/Eight") == json.encode(eight())
+}
+
+// The radius in the words under the corner's title.
+fn radius_described(tab: BrowserTab) -> Text {
+  (_, some(rest)) = text_of(tab, ".title .note").cut_text("a radius of ") else panic("no radius")
+  rest.cut(' ').0
+}
+
+test "a long bend reads the radius that it was given" {
+  set_time_limit(120s)
+  tab = open_own(pear())
+  open_turn(tab, 1)
+  expect radius_described(tab) == "350"
+  for meters in ["300", "250"] {
+    tab.type("Radius", meters)
+    expect radius_described(tab) == meters
+  }
 }
 
 test "the test day stays the same" {

@@ -25,6 +25,11 @@ pub fn box_with(first: Int, second: Int) -> Blueprint {
   changed
 }
 
+// Its first bend is nearly a kilometer long.
+pub fn pear() -> Blueprint {
+  Blueprint { ..circuit_of(14, 150, [(2400, 0, 350), (0, 800, 60), (0, 0, 60)]), name: "Pear" }
+}
+
 pub fn eight() -> Blueprint {
   points = [(500, 0, 40), (0, 300, 40), (500, 300, 40), (0, 0, 40)]
   Blueprint { ..circuit_of(14, 250, points), name: "Eight" }
