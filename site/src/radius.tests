@@ -4,7 +4,7 @@ import test_tabs { BrowserTab, css, open_tab, role, wait }
 import ./reading { numbers_of, open_own, open_turn, real_choices, store_circuit, text_of }
 import ./rules/blueprint { Anchor, Blueprint }
 import ./rules/circuit_text { write }
-import ./rules/samples { box, box_text, box_with, eight, pear, tall, zigzag }
+import ./rules/samples { box, box_text, box_with, eight, one_corner, pear, tall, zigzag }
 
 with test_tabs
 
@@ -107,6 +107,25 @@ test "a long bend reads the radius that it was given" {
   for meters in ["300", "250"] {
     tab.type("Radius", meters)
     expect radius_described(tab) == meters
+  }
+}
+
+test "a corner's words and its slider give the same radius, however long or short it is" {
+  set_time_limit(120s)
+  var kinked = box_with(120, 110)
+  kinked.points.insert(2, Anchor { x: 300, y: 300, radius: 20, banking: 0 })
+  (circuit, radii) = each(
+    (kinked, ["110", "20", "60", "60"][..]),
+    (pear(), ["350", "60", "60"][..]),
+    (one_corner(), ["100"][..]),
+    (tall(2800), ["20", "20"][..]),
+  )
+
+  tab = open_own(circuit)
+  tab.click("Corners")
+  for meters in radii {
+    tab.press("n")
+    expect (radius_described(tab), radius_shown(tab)) == (meters, meters)
   }
 }
 
