@@ -195,6 +195,8 @@ with under two samples, but the page drives neither.
   road, and not beyond it.
 - A *corner* is a bend with a radius of 400 m or less that turns by at least 12°. Bends with less
   than 40 m between them are one corner.
+- A corner's *radius* is the smallest among its points, in its description as on its slider. The road
+  is eased into each bend, so a very short one is driven wider than that.
 - A lap is *braking* when that pedal is over 10%, and takes a corner *flat out* if it stays above
   90% throttle all the way through the corner. *Most* is more than half.
 - A section begins where the first clean lap brakes for its corner, or where the corner starts if

@@ -15,6 +15,7 @@ pub data Corner {
   end: Int,
   left_degrees: F64,
   right_degrees: F64,
+  // This is at the sharpest station, so it can be well off the radius that the designer gave.
   tightest_radius: F64,
 }
 

@@ -9,6 +9,7 @@ import ../rules/study { Turn }
 import ../rules/track { station_meters }
 import ../state/focus
 import ../state/pair
+import ../state/radius as radii
 import ../state/session
 import ./banking { BankingSlider }
 import ./corner_list { ToleranceSlider }
@@ -18,6 +19,7 @@ import ./radius { RadiusControl }
 pub view CornerDetail(turn: Turn) {
   live verdict = turn.verdict(session.tolerance)
   live straight_meters = (turn.section.to - turn.section.end) * station_meters
+  live tightness = radii.of(turn.corner).map(meters => " down to a radius of {meters} m,") else ""
 
   <Stepper/>
   <div class="title is-{@verdict.name}">
@@ -25,7 +27,7 @@ pub view CornerDetail(turn: Turn) {
       <TurnNumber turn={turn}/>{turn.corner.shape()}<span class="verdict">{@verdict.title}</span>
     </h2>
     <p class="note">
-      "{turn.corner.degrees().to_fixed(0)}°, down to a radius of {turn.corner.tightest_radius.to_fixed(0)} m, and charged for the next {@straight_meters} m"
+      "{turn.corner.degrees().to_fixed(0)}°,{@tightness} and charged for the next {@straight_meters} m"
     </p>
   </div>
   <p class="reason">{reason_for(@verdict, turn.lines, session.tolerance)}</p>
