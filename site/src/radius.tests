@@ -4,7 +4,9 @@ import test_tabs { BrowserTab, css, open_tab, role, wait }
 import ./reading { numbers_of, open_own, open_turn, real_choices, store_circuit, text_of }
 import ./rules/blueprint { Anchor, Blueprint }
 import ./rules/circuit_text { write }
-import ./rules/samples { box, box_text, box_with, eight, one_corner, pear, tall, zigzag }
+import ./rules/samples {
+  box, box_text, box_with, eight, kinked_box, one_corner, pear, tall, zigzag,
+}
 
 with test_tabs
 
@@ -185,6 +187,17 @@ test "a kink that's opened until it's no corner gives way to the list" {
   tab.type("Radius", "200")
   expect tab.count(css(".corners li")) == 4 and tab.count(role(:alert)) == 0
   expect text_in_editor(tab).lines()[5] == "300 284 200 0"
+}
+
+test "a bend of 14.1° or 12.2° is a corner with a slider, and one of 9.5° isn't" {
+  set_time_limit(120s)
+  (y, radius, degrees) = each((287, 350, "14°"), (282, 60, "12°"))
+  tab = open_own(kinked_box(y, radius))
+  expect lap_facts(tab).ends_with("5 corners")
+  open_turn(tab, 3)
+  expect radius_shown(tab) == "{radius}" and text_of(tab, ".title .note").starts_with(degrees)
+  store_circuit(tab, kinked_box(275, 60))
+  expect lap_facts(tab).ends_with("4 corners")
 }
 
 test "a radius that can't be saved isn't used, and the page says so" {

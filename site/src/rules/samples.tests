@@ -25,6 +25,13 @@ pub fn box_with(first: Int, second: Int) -> Blueprint {
   changed
 }
 
+// Box, with a bend in the middle of its far side, which is at a y of 250.
+pub fn kinked_box(y: Int, radius: Int) -> Blueprint {
+  var kinked = box()
+  kinked.points.insert(2, Anchor { x: 300, y, radius, banking: 0 })
+  kinked
+}
+
 // Its first bend is nearly a kilometer long.
 pub fn pear() -> Blueprint {
   Blueprint { ..circuit_of(14, 150, [(2400, 0, 350), (0, 800, 60), (0, 0, 60)]), name: "Pear" }
