@@ -2,7 +2,7 @@
 import json { Json }
 import unicode
 import ./corners { find_corners }
-import ./layout { Vertex, bend_middles, lay_out }
+import ./layout { Vertex, lay_out }
 import ./point { Point }
 import ./point_banking { bank_corner, corner_banking }
 import ./track { Track }
@@ -59,7 +59,7 @@ pub fn Blueprint.track(self) -> Track { lay_out(@sketch(), F64(@width)) }
 pub fn Blueprint.middles(self) -> List<Int> {
   claim result.size == @points.size
 
-  bend_middles(@sketch())[1..]
+  @track().bends[1..].map(bend => bend.middle)
 }
 
 // The banking that each corner is driven with.

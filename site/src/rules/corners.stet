@@ -30,6 +30,13 @@ pub spec fn are_in_order(corners: [Corner], finish: Int) -> Bool {
 pub fn find_corners(track: Track) -> List<Corner> {
   claim are_in_order(result, track.finish())
 
+  // A bend whose sides differ in direction by 12° or more is in a corner, whatever its radius.
+  claim every bend in track.bends {
+    if 0 <= bend.middle <= track.finish() and bend.degrees.abs() >= 12.0 {
+      any corner in result { corner.start <= bend.middle <= corner.end }
+    }
+  }
+
   bends(track)
     .map(((start, end)) => measure(track, start, end))
     .filter(corner => corner.degrees() >= least_degrees)

@@ -1,6 +1,7 @@
 import ./circuits { Circuit }
 import ./layout { Vertex, lay_out }
 import ./point { Point }
+import ./samples { random_circuit, wiggly_box }
 
 fn sketch(vertices: [(F64, F64, F64)]) -> Track {
   lay_out(vertices.map(((x, y, radius)) => Vertex { x, y, radius }), 12.0)
@@ -79,6 +80,17 @@ test "a bend is a corner if it turns by 12.1°, and not if it turns by 11.9°" {
   side = each(-1.0, 1.0)
   expect corners_of(i => if 200 <= i <= 209 { 1.21 * side } else { 0.0 }) == [(200, 209)]
   expect corners_of(i => if 200 <= i <= 209 { 1.19 * side } else { 0.0 }).is_empty()
+}
+
+test "a bend whose sides differ by 12° or more is in a corner that turns by as much" (seed: u32) {
+  blueprint = each(wiggly_box(seed), random_circuit(seed))
+  corners = find_corners(blueprint.track())
+  for i, middle in blueprint.middles() {
+    degrees = blueprint.side(blueprint.previous(i)).turn_to(blueprint.side(i)).to_degrees()
+    if degrees.abs() >= 12.0 { expect corners.any(corner => corner.holds(middle)) }
+  }
+
+  expect corners.all(corner => corner.degrees() >= 12.0 and corner.start < corner.end)
 }
 
 test "a long bend is a corner on a radius of 395 m, and not on one of 405 m" {

@@ -1,6 +1,6 @@
 // Turns a designer's sketch, which is a polygon with a radius at each vertex, into a track.
 import ./point { Point, mix }
-import ./track { Track, spacing }
+import ./track { Bend, Track, spacing }
 
 // A sketch begins at the start line, which is on a straight and so has no radius.
 pub data Vertex { x: F64, y: F64, radius: F64 = 0.0 }
@@ -12,19 +12,25 @@ const smoothing_passes = 12
 const most_stations = 300_000
 
 pub fn lay_out(sketch: [Vertex], width: F64) -> Track {
-  Track(spread_evenly(eased(outline(sketch))), width)
-}
-
-// The station at the middle of each vertex's bend. It's found by distance along the lap, since the
-// nearest station could be on another road that passes the same place.
-pub fn bend_middles(sketch: [Vertex]) -> List<Int> {
-  claim result.size == sketch.size
+  claim result.bends.size == sketch.size
 
   arcs = outline(sketch)
   ring = eased(arcs)
+  middles = middles_on(ring, arcs, sketch.size)
+  bends = List.filled_by(sketch.size, i => {
+    (arriving, leaving) = sides_of(sketch, i)
+    Bend { middle: middles[i], degrees: arriving.turn_to(leaving).to_degrees() }
+  })
+
+  Track(spread_evenly(ring), width, bends: bends)
+}
+
+// The station at the middle of each arc. It's found by distance along the lap, since the nearest
+// station could be on another road that passes the same place.
+fn middles_on(ring: [Point], arcs: [Point], count: Size) -> List<Int> {
   (along_arcs, along_ring) = (distances_along(arcs), distances_along(ring))
   station_count = F64(stations_in(along_ring[ring.size]))
-  List.filled_by(sketch.size, i => {
+  List.filled_by(count, i => {
     // Easing moves the evenly spread points, and shortens the bends, but keeps each point's number.
     middle = along_arcs[i * (arc_steps + 1) + arc_steps / 2]
     place = middle / along_arcs[arcs.size] * F64(ring.size)
@@ -48,11 +54,18 @@ fn eased(arcs: [Point]) -> List<Point> {
 
 fn Vertex.point(self) -> Point { Point { x: @x, y: @y } }
 
-// The arc that takes the place of a vertex.
-fn rounded(sketch: [Vertex], i: Int) -> List<Point> {
+// The directions in which the road arrives at a vertex, and leaves it.
+fn sides_of(sketch: [Vertex], i: Int) -> (Point, Point) {
   tip = sketch[i].point()
   arriving = (tip - sketch[(i - 1).floor_mod(sketch.size)].point()).unit()
   leaving = (sketch[(i + 1) % sketch.size].point() - tip).unit()
+  (arriving, leaving)
+}
+
+// The arc that takes the place of a vertex.
+fn rounded(sketch: [Vertex], i: Int) -> List<Point> {
+  tip = sketch[i].point()
+  (arriving, leaving) = sides_of(sketch, i)
   turn = arriving.turn_to(leaving)
   radius = sketch[i].radius
   start = tip - arriving * (radius * (turn.abs() / 2.0).tan())

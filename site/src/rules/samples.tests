@@ -117,6 +117,23 @@ pub fn random_circuit(seed: Int) -> Blueprint {
   }
 }
 
+// Box, with a few slight bends along its far side. Some touch, and many turn opposite ways.
+pub fn wiggly_box(seed: Int) -> Blueprint {
+  var rng = random.new(seed)
+  loop {
+    var blueprint = box(), x = 480, y = 250
+    for i in 2..3 + rng.below(4) {
+      step = 3 + rng.below([4, 20, 90][rng.below(3)])
+      x -= step
+      y += rng.below(step / 2 + 2) - step / 4
+      radius = 20 + rng.below([1, 60, 331][rng.below(3)])
+      blueprint.points.insert(i, Anchor { x, y, radius, banking: 0 })
+    }
+
+    if approve(blueprint, []) is not none { return blueprint }
+  }
+}
+
 fn random_points(edit rng: Rng) -> List<(Int, Int, Int)> {
   count = 3 + rng.below([3, 10, 38][rng.below(3)])
   size = 40.0 + rng.float() * [120.0, 600.0][rng.below(2)]

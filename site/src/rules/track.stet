@@ -7,15 +7,23 @@ pub const spacing = F64(station_meters)
 
 pub data Station { position: Point, heading: Point, curvature: F64 }
 
-pub type Track { pub readonly stations: List<Station>, pub readonly half_width: F64 }
+// A bend as it was drawn, before easing blurred it. It has its middle at a station, and `degrees`
+// is how much its two sides differ in direction, which is positive to the right.
+pub data Bend { middle: Int, degrees: F64 }
+
+pub type Track {
+  pub readonly stations: List<Station>,
+  pub readonly half_width: F64,
+  pub readonly bends: List<Bend>,
+}
   claim @stations.size >= 2
 
 // `ring` has evenly spaced points, and doesn't repeat the first at its end.
-pub fn Track.new(ring: [Point], width: F64) -> Track {
+pub fn Track.new(ring: [Point], width: F64, bends: [Bend] = []) -> Track {
   require ring.size >= 3
 
   stations = List.filled_by(ring.size + 1, i => station_of(ring, i))
-  Track { stations, half_width: width / 2.0 }
+  Track { stations, half_width: width / 2.0, bends }
 }
 
 fn station_of(ring: [Point], i: Int) -> Station {
