@@ -121,6 +121,12 @@ Each rule has a part that's proved and a part that's only tested. REVIEWS.md has
 - Only tested: which turn a shortcut or reset is said to be at, and that the ones that are found are
   the ones that the generator planned.
 
+**A bend of 12° or more is in a corner.**
+
+- Proved: if a bend turns by that much and has its middle on the lap, some corner holds that middle.
+- Only tested: working out each bend's angle and middle from the points, and which other bends are
+  corners or are joined.
+
 **A verdict is about the clean laps.**
 
 - Proved: a corner asks nothing just when most clean laps take it flat out. Otherwise it's a real
@@ -162,8 +168,7 @@ Each rule has a part that's proved and a part that's only tested. REVIEWS.md has
 
 These are only tested too, and the rules above rely on them:
 
-- **The road:** the lap's length, where each bend ends, where its middle is, and which bends are
-  corners.
+- **The road:** the lap's length, where each bend ends, and where its middle is.
 - **The laps:** generating them, measuring how far a car is from the center line, and working out
   its times, pedals and position across the road from its samples.
 - **The sliders:** what counts as letting go, and which circuit, corner and figure they pass on.
@@ -193,8 +198,13 @@ with under two samples, but the page drives neither.
   stranded, it's moved toward its landing at an even pace.
 - After a reset, the time spent driving some road again is shown as lost at the far end of that
   road, and not beyond it.
-- A *corner* is a bend with a radius of 400 m or less that turns by at least 12°. Bends with less
-  than 40 m between them are one corner.
+- Any bend whose two sides differ in direction by 12° or more is in a *corner*. Slighter bends make
+  one if they're joined, and together turn the road by that much. A corner reaches as far as the road
+  has a radius of 400 m or less, and the degrees that it reads can leave out its gentle ends.
+- Bends with less than 40 m between them are joined into one corner. That's measured on the road as
+  it's driven, which is eased into each bend, from where its radius rises above 400 m to where it's
+  back down to that. Easing lengthens a tight bend and shortens an open one. So two right angles are
+  joined across a straight of up to about 57 m at a radius of 20, 48 m at 60, and 19 m at 350.
 - A corner's *radius* is the smallest among its points, in its description as on its slider. The road
   is eased into each bend, so a very short one is driven wider than that.
 - A lap is *braking* when that pedal is over 10%, and takes a corner *flat out* if it stays above

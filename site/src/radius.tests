@@ -178,15 +178,21 @@ test "a corner shows its smallest radius, and when it splits, its first point's 
   expect text_in_editor(tab) == box_text
 }
 
-test "a kink that's opened until it's no corner gives way to the list" {
+test "a corner that splits into two slight bends gives way to the list" {
   set_time_limit(120s)
+
+  // Each of these turns by 8.5°.
   var kinked = box()
-  kinked.points.insert(2, Anchor { x: 300, y: 284, radius: 20, banking: 0 })
+  for x in [268, 332] {
+    kinked.points.insert(2, Anchor { x, y: 290, radius: 200, banking: 0 })
+  }
+
   tab = open_own(kinked)
+  expect lap_facts(tab).ends_with("5 corners")
   open_turn(tab, 3)
-  tab.type("Radius", "200")
+  tab.type("Radius", "20")
   expect tab.count(css(".corners li")) == 4 and tab.count(role(:alert)) == 0
-  expect text_in_editor(tab).lines()[5] == "300 284 200 0"
+  expect text_in_editor(tab).lines()[5..7] == ["332 290 20 0", "268 290 20 0"]
 }
 
 test "a bend of 14.1° or 12.2° is a corner with a slider, and one of 9.5° isn't" {

@@ -1,5 +1,5 @@
-// Finds a track's corners from the curvature of its center line.
-import ./track { Track, spacing }
+// Finds a track's corners from the curvature of its center line, and the bends that were drawn.
+import ./track { Bend, Track, spacing }
 
 // Anything gentler than a radius of 400 m counts as straight.
 const least_curvature = 1.0 / 400.0
@@ -37,21 +37,29 @@ pub fn find_corners(track: Track) -> List<Corner> {
     }
   }
 
-  bends(track)
-    .map(((start, end)) => measure(track, start, end))
-    .filter(corner => corner.degrees() >= least_degrees)
+  stretches(track).filter_map(((start, end)) => corner_over(track, start, end))
 }
 
+fn is_sharp(bend: Bend) -> Bool { bend.degrees.abs() >= least_degrees }
+
 // The first and last station of each stretch that isn't straight.
-fn bends(track: Track) -> List<(Int, Int)> {
-  claim every bend in result { 0 <= bend.0 <= bend.1 <= track.finish() }
+fn stretches(track: Track) -> List<(Int, Int)> {
+  claim every stretch in result { 0 <= stretch.0 <= stretch.1 <= track.finish() }
   claim every later in 0..result.size {
     every earlier in 0..later { result[earlier].1 < result[later].0 }
   }
 
+  claim every bend in track.bends {
+    if is_sharp(bend) and 0 <= bend.middle <= track.finish() {
+      any stretch in result { stretch.0 <= bend.middle <= stretch.1 }
+    }
+  }
+
   var found = List<(Int, Int)>()
   for i, station in track.stations {
-    if station.curvature.abs() < least_curvature { continue }
+    // Easing can flatten a short bend, between two that turn the other way.
+    is_sharp_bend = track.bends.any(bend => is_sharp(bend) and i - 1 <= bend.middle <= i + 1)
+    if station.curvature.abs() < least_curvature and not is_sharp_bend { continue }
     if found.last() is some((start, end)) and i - end < least_straight {
       found[found.size - 1] = (start, i)
     } else {
@@ -60,6 +68,29 @@ fn bends(track: Track) -> List<(Int, Int)> {
   }
 
   found
+}
+
+fn corner_over(track: Track, start: Int, end: Int) -> Corner? {
+  require 0 <= start <= end <= track.finish()
+  claim if result is some(corner) {
+    corner.start == start and start <= corner.middle <= end and corner.end == end
+  }
+
+  claim every bend in track.bends {
+    if is_sharp(bend) and start <= bend.middle <= end { result is not none }
+  }
+
+  corner = measure(track, start, end)
+  if corner.degrees() >= least_degrees { return corner }
+
+  // Some of a bend's turning is in its gentle ends, which aren't measured.
+  drawn = track.bends.filter(bend => corner.holds(bend.middle))
+  if not drawn.any(is_sharp) { return none }
+  Corner {
+    ..corner,
+    left_degrees: drawn.sum(bend => max(-bend.degrees, 0.0)),
+    right_degrees: drawn.sum(bend => max(bend.degrees, 0.0)),
+  }
 }
 
 fn measure(track: Track, start: Int, end: Int) -> Corner {

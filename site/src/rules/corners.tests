@@ -1,7 +1,7 @@
 import ./circuits { Circuit }
 import ./layout { Vertex, lay_out }
 import ./point { Point }
-import ./samples { random_circuit, wiggly_box }
+import ./samples { circuit_of, notched, random_circuit, wiggly_box }
 
 fn sketch(vertices: [(F64, F64, F64)]) -> Track {
   lay_out(vertices.map(((x, y, radius)) => Vertex { x, y, radius }), 12.0)
@@ -37,7 +37,7 @@ test "bends that follow closely are one corner, and a very gentle one is none" {
     (700.0, 40.0, 30.0),
     (700.0, 110.0, 30.0),
     (400.0, 110.0, 600.0),
-    (0.0, 220.0, 70.0),
+    (0.0, 188.0, 70.0),
     (0.0, 0.0, 30.0),
   ])
 
@@ -93,6 +93,12 @@ test "a bend whose sides differ by 12° or more is in a corner that turns by as 
   expect corners.all(corner => corner.degrees() >= 12.0 and corner.start < corner.end)
 }
 
+test "a bend of 14° is in a corner even if easing flattens it" {
+  corners = find_corners(notched().track())
+  expect corners.size == 5 and corners[2].holds(notched().middles()[3])
+  expect corners[2].tightest_radius > 200.0
+}
+
 test "a long bend is a corner on a radius of 395 m, and not on one of 405 m" {
   radius = each(395.0, 405.0)
   corners = corners_of(i => if 200 <= i <= 299 { (spacing / radius).to_degrees() } else { 0.0 })
@@ -103,4 +109,13 @@ test "bends that are 38 m apart are one corner, and bends that are 40 m apart ar
   expect corners_of(i => if i is 200..=209 | 228..=237 { 2.0 } else { 0.0 }) == [(200, 237)]
   expect corners_of(i => if i is 200..=209 | 229..=238 { 2.0 } else { 0.0 })
     == [(200, 209), (229, 238)]
+}
+
+test "the 40 m is measured on the eased road, so it's a longer straight between tighter bends" {
+  (radius, joined, apart) = each((20, 56, 60), (60, 47, 51), (350, 16, 22))
+  for (straight, count) in [(joined, 2), (apart, 4)] {
+    (x, y) = (1000, 2 * radius + straight)
+    points = [(x, 0, radius), (x, y, radius), (0, y, radius), (0, 0, radius)]
+    expect find_corners(circuit_of(12, 500, points).track()).size == count
+  }
 }

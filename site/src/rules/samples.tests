@@ -32,6 +32,12 @@ pub fn kinked_box(y: Int, radius: Int) -> Blueprint {
   kinked
 }
 
+// Its far side has a bend of 14°, which two of 7° cancel within 4 m.
+pub fn notched() -> Blueprint {
+  notch = [(300, 287, 20), (296, 287, 20), (292, 288, 20)]
+  circuit_of(14, 300, [(600, 0, 60), (600, 250, 60)][..] + notch + [(0, 324, 60), (0, 0, 60)])
+}
+
 // Its first bend is nearly a kilometer long.
 pub fn pear() -> Blueprint {
   Blueprint { ..circuit_of(14, 150, [(2400, 0, 350), (0, 800, 60), (0, 0, 60)]), name: "Pear" }

@@ -6,7 +6,7 @@ import ../rules/lap { align }
 import ../rules/projection { project }
 import ../rules/limits { approve }
 import ../rules/samples {
-  beside_itself, circuit_of, one_corner, overlapping, random_circuit, tall, twice_round,
+  beside_itself, circuit_of, notched, one_corner, overlapping, random_circuit, tall, twice_round,
 }
 import ../rules/study { Study }
 import ./banking { steepest_banking }
@@ -133,7 +133,7 @@ test "the oddest circuits can be driven and studied" {
   way_home = [(260, 0, 20), (260, 200, 20), (-100, 200, 20), (-100, 0, 20)]
   spiral = circuit_of(16, 100, circle[..] + circle + way_home)
   expect_good_day(
-    each(twice_round(), overlapping(), one_corner(), tall(2959), out_and_back, spiral),
+    each(twice_round(), overlapping(), one_corner(), tall(2959), out_and_back, spiral, notched()),
     1,
   )
 }
