@@ -1,5 +1,5 @@
 import test_tabs { BrowserTab, css, open_blank_tab, open_tab, role }
-import ./reading { ms_in, text_of }
+import ./reading { banking_shown, ms_in, text_of }
 import ./rules/circuits { Circuit }
 
 with test_tabs
@@ -67,6 +67,38 @@ test "banking or restoring one circuit leaves every other change as it was" {
 
   tab.type("Circuit", "Kestrel Crossing")
   expect first_shapes(tab) == ["Left-hander, banked 2°", "Right kink, banked 3°"]
+}
+
+const not_saved = "That banking couldn’t be saved, so it isn’t in use."
+
+test "banking that the storage has no room for isn't used, and later banking is saved" {
+  set_time_limit(120s)
+  tab = open_tab("/")
+  tab.set_storage_full(true)
+  open_corner(tab, 9)
+  for _ in 0..2 {
+    tab.type("Banking", "12")
+    expect tab.value("Banking") == "0" and text_of(tab, ".banking strong") == "0°"
+    expect tab.texts(role(:alert)) == [not_saved]
+  }
+
+  tab.click("Laps")
+  expect tab.texts(css(".records dd"))[0] == "1:12.461"
+
+  tab.set_storage_full(false)
+  other = open_tab("/")
+  open_corner(other, 6)
+  other.type("Banking", "7")
+  for number in [10, 11] {
+    open_corner(tab, number)
+    tab.type("Banking", "16")
+  }
+
+  tab.click("All corners")
+  expect banking_shown(tab) == [8, 0, 0, 0, 8, 7, 0, 0, 0, 16, 16] and tab.count(role(:alert)) == 0
+  tab.reload()
+  tab.click("Corners")
+  expect banking_shown(tab) == [8, 0, 0, 0, 8, 7, 0, 0, 0, 16, 16]
 }
 
 const notice = "Your saved banking couldn’t be read, so the original banking is in use. Banking a corner will replace what was saved."

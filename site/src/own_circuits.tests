@@ -59,6 +59,16 @@ test "banking keeps another tab's, and never goes to points that the corner no l
   expect stored_banking(tab) == [10, 0, 0, 0] and tab.count(css(".pin")) == 3
 }
 
+test "if another tab merged two corners unheard, banking the last one says that it isn't saved" {
+  tab = open_own(box())
+  open_turn(tab, 4)
+  store_circuit(tab, box_with(110, 110), is_heard: false)
+  tab.type("Banking", "7")
+  expect tab.count(css(".corners li")) == 3
+  expect tab.texts(role(:alert)) == ["That banking couldn’t be saved, so it isn’t in use."]
+  expect tab.stored(:local, "circuit/Box") == json.encode(box_with(110, 110))
+}
+
 test "the page follows a circuit that another tab shortens or deletes" {
   set_time_limit(120s)
   tab = open_own(Blueprint { ..tall(2800), name: "Box" })
