@@ -17,7 +17,8 @@ It's written in Stet, whose pages are experimental. This one has only been tried
 - **Corners** groups the laps by their driving line. A corner is a *real choice* if two of its
   equally quick lines are at least 2 m apart, has *one right line* if not, and *asks nothing* if
   most clean laps take it flat out. Bank a corner, and the same laps are driven again. Your banking
-  is kept in the browser. On your own circuits, you can change a corner's radius there too.
+  is kept in the browser. Banking or a Restore that can't be saved isn't used, and the page says so
+  each time. On your own circuits, you can change a corner's radius there too.
 - **Laps** has the best times, and shows why a lap was left out of them.
 - **Copy** opens an editor on a copy of the circuit, to lay out your own. **Edit** and **Delete** are
   only for those. Drag a point or move it with the arrow keys, add one on a side, remove one, type
@@ -78,8 +79,8 @@ These were decided along the way:
 - If two tabs edit the same circuit, the later Save wins. If it was deleted or went bad meanwhile, it's
   saved as a new one. If two saved circuits have one name, one of them gets the notice.
 - The page follows what another tab does to the circuit that it's showing, and goes to Kestrel
-  Crossing if that's gone. Banking that can't be saved isn't used, and the page says so. That's also
-  so if another tab has changed the road without this one hearing of it. Both go for a radius too.
+  Crossing if that's gone. If another tab has changed the road without this one hearing of it, new
+  banking or a new radius can't be saved. It isn't used, and the page says so.
   Another tab's name, width or banking doesn't move the road, so it's kept along with your change.
 - The limits hold for the Radius slider as they do for Save. A radius that would break one, as when
   two bends would overlap, isn't used. The slider goes back, and the page names the fault.
@@ -157,6 +158,13 @@ Each rule has a part that's proved and a part that's only tested. REVIEWS.md has
   of those and no other.
 - Only tested: typing a figure, and that a copy has its original's laps.
 
+**The banking that you see is saved, or the page says otherwise.**
+
+- Proved: after banking a corner or a Restore, either the browser took a write or a refusal was
+  reported.
+- Only tested: that what's written is that change, that a refused one isn't used, and that the refusal
+  is shown.
+
 **The Radius slider changes its corner's radii, and nothing else.**
 
 - Proved: a corner's radius is the smallest of its points'. Setting it gives all of those the new
@@ -172,8 +180,8 @@ These are only tested too, and the rules above rely on them:
 - **The laps:** generating them, measuring how far a car is from the center line, and working out
   its times, pedals and position across the road from its samples.
 - **The sliders:** what counts as letting go, and which circuit, corner and figure they pass on.
-- **The browser's storage:** that a circuit comes back unchanged from its text or a reload, the saved
-  banking with its notice, and all that happens between tabs.
+- **The browser's storage:** that a circuit comes back unchanged from its text or a reload, saved
+  banking that can't be read, and all that happens between tabs.
 - **The screen:** all the words, rounding and drawings, and keeping the labels clear of the road and
   each other. On a crowded circuit of your own, a number or "Start" may have nowhere clear to go.
 
@@ -240,8 +248,8 @@ with under two samples, but the page drives neither.
 - If any of the saved banking can't be read, or is for a corner that isn't there, none of it is
   used. A notice above the map and the tabs says so, and that the original banking is in use. What
   was saved is left alone until a corner is banked, which replaces it and ends the notice. A tab
-  that was already open keeps the banking that it had, and so does one whose new banking can't be
-  saved. There the notice says that the tab's unsaved banking is in use, and Restore isn't offered.
+  that was already open keeps the banking that it had. There the notice says that the tab's unsaved
+  banking is in use, and Restore isn't offered. New banking that can't be saved isn't used then either.
 - The car is a point with grip, power and drag, and the drivers try five approaches. So a verdict is
   about these laps, and a close one can change with the next day's.
 - A corner's number is outside the middle of its bend. If it would cover a road there, even on a

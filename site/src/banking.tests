@@ -191,22 +191,39 @@ test "the notice follows what other tabs save, and restoring doesn't replace it"
   tab.click("Restore the original banking")
   tab.store(:local, "design", "damaged", is_heard: each(true, false))
   tab.click("Undo it")
-  expect tab.texts(role(:alert)) == [unsaved_notice] and tab.stored(:local, "design") == "damaged"
+  not_restored = "The original banking couldn’t be saved, so it hasn’t been restored."
+  expect tab.texts(role(:alert)) == [unsaved_notice, not_restored]
+  expect tab.stored(:local, "design") == "damaged"
   expect first_shapes(tab)[1] == "Right kink, banked 12°"
   expect not tab.is_visible("Restore the original banking")
 
   other = open_tab("/")
   open_corner(other, 2)
   other.type("Banking", "3")
-  expect tab.count(role(:alert)) == 0 and first_shapes(tab)[1] == "Right kink, banked 3°"
+  expect tab.texts(role(:alert)) == [not_restored]
+  expect first_shapes(tab)[1] == "Right kink, banked 3°"
 }
 
-test "if new banking can't be saved, the notice stays, and doesn't say that the original is in use" {
+test "if new banking can't be saved, the notice stays, and the original is still in use" {
   tab = open_with("damaged")
   tab.set_storage_full(true)
   open_corner(tab, 2)
   tab.type("Banking", "3")
-  expect tab.texts(role(:alert)).has(unsaved_notice) and text_of(tab, ".banking strong") == "3°"
+  expect tab.texts(role(:alert)) == [notice, not_saved] and text_of(tab, ".banking strong") == "0°"
   tab.reload()
   expect shows_notice(tab) and tab.stored(:local, "design") == "damaged"
+}
+
+test "saved text that couldn't be read in full is put aside when it's replaced" {
+  (saved, aside) = each(
+    (Text("damaged"), "design.unread"),
+    (one_change.replace("]}", `],"author":"Ada"}`), "design.replaced"),
+  )
+
+  tab = open_with(saved)
+  open_corner(tab, 3)
+  for degrees in ["3", "4"] {
+    tab.type("Banking", degrees)
+    expect tab.stored_keys(:local) == ["design", aside] and tab.stored(:local, aside) == saved
+  }
 }

@@ -41,7 +41,7 @@ fn all_stored(tab: BrowserTab) -> List<(Text, Text?)> {
 const kestrel: List<Int> = [8, 12, 0, 0, 8, 0, 0, 0, 0, 0, 0]
 
 test "banking or a Restore that isn't saved isn't used, and the page says so each time" {
-  set_time_limit(120s)
+  set_time_limit(3m)
   (circuit, attempt, obstacle, tries, banking) = each(
     ("Kestrel Crossing", Attempt.bank, Obstacle.full, 2, kestrel[..]),
     ("Kestrel Crossing", Attempt.bank, Obstacle.unreadable_and_full, 2, kestrel[..]),

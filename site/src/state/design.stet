@@ -13,7 +13,10 @@ Change is Json
 data Design { changes: List<Change> = [] }
 Design is Json
 
-live saved = storage.slot("design", Design {}, from_text: read_design)
+const key = "design"
+
+// The slot is only read. It would go on using a change that it couldn't save.
+live saved = storage.slot(key, Design {}, from_text: read_design)
 
 // While this is true, only `bank` replaces what was saved.
 pub live is_unreadable = @saved.is_unreadable
@@ -26,11 +29,12 @@ fn read_design(text: Str) -> Design? {
   design = try json.try_decode<Design>(text)
 
   // Changes that are under another name are skipped, and would pass for none.
-  if design.changes.is_empty() {
-    return json.decode_strict<Design>(text) catch _ { none }
-  }
-
+  if design.changes.is_empty() { return read_exactly(text) }
   if design.changes.all(is_at_a_corner) { design } else { none }
+}
+
+fn read_exactly(text: Str) -> Design? {
+  json.decode_strict<Design>(text) catch _ { none }
 }
 
 fn is_at_a_corner(change: Change) -> Bool { 1 <= change.turn <= corner_counts[Int(change.circuit)] }
@@ -44,18 +48,32 @@ pub fn is_changed(circuit: Circuit) -> Bool {
   @saved.value.changes.any(it => it.circuit == circuit)
 }
 
-pub fn bank(circuit: Circuit, turn: Int, banking: Degrees) {
-  @saved.change(design => {
-    design.changes.retain(it => it.circuit != circuit or it.turn != turn)
-    if banking != built_banking(circuit, turn) {
-      design.changes.push(Change { circuit, turn, banking })
-    }
-  })
+// These two return false if the change isn't saved, and then it isn't used.
+pub fn bank(circuit: Circuit, turn: Int, banking: Degrees) -> Bool {
+  @saved.read_again()
+  var changes = @saved.value.changes.filter(it => it.circuit != circuit or it.turn != turn)
+  if banking != built_banking(circuit, turn) { changes.push(Change { circuit, turn, banking }) }
+  keep(Design { changes })
 }
 
-pub fn restore(circuit: Circuit) {
+pub fn restore(circuit: Circuit) -> Bool {
   // Another tab may have saved since the designer was asked.
   @saved.read_again()
-  if @is_unreadable { return }
-  @saved.change(design => design.changes.retain(it => it.circuit != circuit))
+  if @is_unreadable { return false }
+  keep(Design { changes: @saved.value.changes.filter(it => it.circuit != circuit) })
+}
+
+fn keep(design: Design) -> Bool {
+  before = Storage.get(:local, key)
+  if not Storage.set(:local, key, json.encode(design)) { return false }
+
+  // Text that this page couldn't read in full is put aside if there's room, where a slot puts it.
+  if before is some(text) and read_design(text) is none {
+    _ = Storage.set(:local, "{key}.unread", text)
+  } else if before is some(text) and read_exactly(text) is none {
+    _ = Storage.set(:local, "{key}.replaced", text)
+  }
+
+  @saved.read_again()
+  true
 }

@@ -43,16 +43,6 @@ pub live study = Study(@track, test_laps(@track, @corners, @banking, @day_number
 
 pub fn choose_circuit(circuit: Pick) { @picked = circuit }
 
-// Returns false if the designer's own circuit couldn't be saved with it.
-pub fn bank(turn: Int, banking: Degrees) -> Bool {
-  match copy @day.circuit {
-    :built_in(circuit) => design.bank(circuit, turn, banking)
-    :own(key) => return library.bank(key, copy @blueprint, turn, banking)
-  }
-
-  true
-}
-
 pub fn set_tolerance(ms: Int) { @tolerance = ms }
 
 pub fn drive_new_laps() { @day_number += 1 }

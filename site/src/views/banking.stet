@@ -3,19 +3,19 @@ import widgets/dialog
 import ../rules/circuits { Circuit }
 import ../rules/study { Turn }
 import ../simulation/banking { Degrees, steepest_banking }
+import ../state/banking as corner_banking
 import ../state/design
 import ../state/session
 
 // Driving the laps again takes a moment, so it waits until the slider is let go.
 pub view BankingSlider(turn: Turn) {
   var dragged_to: Int? = none
-  var has_failed = false
   live banking: Int = session.banking[turn.number - 1]
   live shown = @dragged_to else @banking
 
   fn finish_at(degrees: Int) {
     @dragged_to = none
-    if Degrees.of(degrees) is some(banking) { @has_failed = not session.bank(turn.number, banking) }
+    if Degrees.of(degrees) is some(valid) { corner_banking.set(turn.number, valid) }
   }
 
   <label class="slider banking">
@@ -32,9 +32,6 @@ pub view BankingSlider(turn: Turn) {
     />
     <small>"The longer way round gets more grip, and the same laps are driven again."</small>
   </label>
-  if @has_failed {
-    <p class="alert warning" role="alert">"That banking couldn’t be saved, so it isn’t in use."</p>
-  }
 }
 
 pub view RestoreButton() {
@@ -44,7 +41,7 @@ pub view RestoreButton() {
       accept: "Undo it",
       is_destructive: true,
     ) {
-      design.restore(circuit)
+      corner_banking.restore(circuit)
     }
   }
 

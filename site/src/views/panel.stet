@@ -5,7 +5,7 @@ import ./corner_detail { CornerDetail }
 import ./corner_list { CornerList }
 import ./gains { Gains }
 import ./laps { Laps }
-import ./radius { RadiusNotice }
+import ./notice { RefusalNotice }
 
 pub view Panel() {
   <aside class="panel" aria-label="Analysis">
@@ -25,7 +25,7 @@ pub view Panel() {
         :corners => if focus.turn is some(turn) {
           <CornerDetail turn={turn}/>
         } else {
-          <RadiusNotice/>
+          <RefusalNotice/>
           <CornerList/>
         }
       }

@@ -1,8 +1,6 @@
-// The slider that tightens or opens a corner, and the notice for when a radius isn't used.
-import ../drawing/faults { words_for }
+// The slider that tightens or opens a corner.
 import ../rules/limits { radius_limit }
 import ../rules/study { Turn }
-import ../state/library { RadiusRefusal }
 import ../state/radius
 import ../state/session
 
@@ -12,7 +10,6 @@ pub view RadiusControl(turn: Turn) {
   } else if radius.of(turn.corner) is some(meters) {
     <RadiusSlider turn={turn} meters={meters}/>
   }
-  <RadiusNotice/>
 }
 
 const sliding_keys: List<Text> = [
@@ -66,23 +63,4 @@ view RadiusSlider(turn: Turn, meters: Int) {
     />
     <small>"Letting go saves it, and the same test day is driven again."</small>
   </label>
-}
-
-pub view RadiusNotice() {
-  task reveal_notice {
-    run while radius.refusal is not none
-
-    Window.scroll_into_view("radius-notice")
-  }
-
-  if radius.refusal is some(refusal) {
-    <p class="alert warning" role="alert" id="radius-notice">{words_for_refusal(refusal)}</p>
-  }
-}
-
-fn words_for_refusal(refusal: RadiusRefusal) -> Text {
-  :breaks_limit(fault, tried) =
-    refusal else return "That radius couldn’t be saved, so it isn’t in use."
-
-  "That radius would break a limit, so it isn’t in use. {words_for(fault, tried)}"
 }

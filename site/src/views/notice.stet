@@ -1,0 +1,27 @@
+// The notice for a change that isn't used.
+import ../drawing/faults { words_for }
+import ../state/refusal { Refusal }
+
+pub view RefusalNotice() {
+  task reveal_notice {
+    run while refusal.latest is not none
+    restart on refusal.count
+
+    Window.scroll_into_view("refusal")
+  }
+
+  // A new element is read out again.
+  if refusal.latest is some(why) {
+    <p class="alert warning" role="alert" id="refusal" key={refusal.count}>{explain(why)}</p>
+  }
+}
+
+fn explain(why: Refusal) -> Text {
+  match why {
+    :banking => "That banking couldn’t be saved, so it isn’t in use."
+    :restore => "The original banking couldn’t be saved, so it hasn’t been restored."
+    :radius(:not_kept) => "That radius couldn’t be saved, so it isn’t in use."
+    :radius(:breaks_limit(fault, tried)) =>
+      "That radius would break a limit, so it isn’t in use. {words_for(fault, tried)}"
+  }
+}
