@@ -1,9 +1,9 @@
 // Presses that reach a slider, but aren't meant to set it. These need Chromium.
 import json
-import test_tabs { BrowserTab, css, open_blank_tab }
+import test_tabs { BrowserTab, css, open_blank_tab, wait }
 import ./reading { open_turn, store_circuit, text_of }
 import ./rules/blueprint { Blueprint }
-import ./rules/samples { box }
+import ./rules/samples { box, box_with }
 
 with test_tabs
 
@@ -50,4 +50,24 @@ test "a scroll that starts on Banking changes nothing, and a drag sideways saves
   tab.type("Circuit", circuit)
   open_turn(tab, 1)
   expect text_of(tab, ".banking strong") == "12°"
+}
+
+test "pressing the Radius thumb off its middle changes nothing, and dragging it does" {
+  set_time_limit(120s)
+  tab = open_on_phone(box_with(120, 110))
+  tab.type("Circuit", "Box")
+  open_turn(tab, 1)
+  (x, y) = place_on(tab, "Radius", 90.0 / 330.0)
+  swipe(tab, "Radius", (x + 3.0, y), (0.0, 0.0))
+  expect tab.stored(:local, "circuit/Box") == json.encode(box_with(120, 110))
+
+  wait(1s)
+  tab.point_at("Radius", x + 5.0, y)
+  tab.pointer_down()
+  tab.point_at("Radius", x + 5.0, y + 1.0)
+  tab.pointer_up()
+  expect tab.stored(:local, "circuit/Box") == json.encode(box_with(120, 110))
+
+  swipe(tab, "Radius", (x, y), (place_on(tab, "Radius", 40.0 / 330.0).0 - x, 0.0))
+  expect tab.stored(:local, "circuit/Box") == json.encode(box())
 }
