@@ -71,3 +71,88 @@ test "pressing the Radius thumb off its middle changes nothing, and dragging it 
   swipe(tab, "Radius", (x, y), (place_on(tab, "Radius", 40.0 / 330.0).0 - x, 0.0))
   expect tab.stored(:local, "circuit/Box") == json.encode(box())
 }
+
+// Each has its thumb at this share of its range, on the merged corner of `merged`.
+const sliders: List<(Text, F64)> = [
+  ("Radius", 90.0 / 330.0),
+  ("Banking", 10.0 / 16.0),
+  ("Equally quick within", 130.0 / 480.0),
+]
+
+// Its first corner's two points differ, so even saving the figure that's shown would change one.
+fn merged() -> Blueprint { box_with(120, 110) }
+
+fn is_untouched(tab: BrowserTab) -> Bool {
+  sliders.map(it => tab.value(it.0)) == ["110", "10", "150"]
+    and tab.texts(css(".slider strong")) == ["110 m", "10°", "0.150 s"]
+    and tab.stored(:local, "circuit/Box") == json.encode(merged())
+}
+
+fn open_merged() -> BrowserTab {
+  tab = open_on_phone(merged())
+  tab.type("Circuit", "Box")
+  open_turn(tab, 1)
+  tab.set_frame_rate(10)
+  expect tab.count(css("input[type=range]")) == sliders.size
+  tab
+}
+
+test "no slider is changed by a scroll, or by a touch that's interrupted" {
+  set_time_limit(3m)
+  tab = open_merged()
+  for (slider, thumb) in sliders {
+    for share in [0.05, thumb + 0.02, 0.9] {
+      for by in [(0.0, 20.0), (0.0, -90.0), (25.0, -90.0)] {
+        swipe(tab, slider, place_on(tab, slider, share), by)
+        expect is_untouched(tab)
+      }
+    }
+
+    (x, y) = place_on(tab, slider, 0.9)
+    tab.finger_down(slider, x, y)
+    tab.finger_move(slider, x - 50.0, y)
+    expect not is_untouched(tab)
+    tab.cancel_touch()
+    expect is_untouched(tab)
+  }
+}
+
+test "no slider is changed by a press anywhere on its thumb, with no move sideways" {
+  set_time_limit(3m)
+  tab = open_merged()
+  for (slider, thumb) in sliders {
+    for (beside, slip) in [(-8.0, 0.0), (-5.0, 1.0), (3.0, -3.0), (8.0, -40.0)] {
+      (middle, y) = place_on(tab, slider, thumb)
+      x = middle + beside
+      wait(1s)
+      tab.point_at(slider, x, y)
+      tab.pointer_down()
+      tab.point_at(slider, x, y + slip)
+      tab.pointer_up()
+      expect is_untouched(tab)
+
+      wait(1s)
+      swipe(tab, slider, (x, y), (0.0, slip))
+      expect is_untouched(tab)
+    }
+  }
+}
+
+test "a click or a tap beside the thumb sets that slider, and no other" {
+  set_time_limit(3m)
+  (slider, figures) =
+    each(("Radius", "86 10 150"), ("Banking", "110 3 150"), ("Equally quick within", "110 10 120"))
+
+  tab = open_merged()
+  (x, y) = place_on(tab, slider, 0.2)
+  if each(true, false) {
+    swipe(tab, slider, (x, y), (0.0, 0.0))
+  } else {
+    tab.point_at(slider, x, y)
+    tab.pointer_down()
+    tab.pointer_up()
+    expect tab.is_focused(slider)
+  }
+
+  expect sliders.map(it => tab.value(it.0)).join(" ") == figures
+}
