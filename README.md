@@ -20,6 +20,9 @@ It's written in Stet, whose pages are experimental. This one has only been tried
   is kept in the browser. Banking or a Restore that can't be saved isn't used, and the page says so
   each time. On your own circuits, you can change a corner's radius there too.
 - **Laps** has the best times, and shows why a lap was left out of them.
+- **A slider** is set by its keys, a drag sideways, or a click or a tap beside its thumb. A scroll that
+  starts on it changes nothing, and nor does a press on its thumb that's let go without a drag. A drag
+  begins after 3 px by mouse, or 8 px by finger or pen.
 - **Copy** opens an editor on a copy of the circuit, to lay out your own. **Edit** and **Delete** are
   only for those. Drag a point or move it with the arrow keys, add one on a side, remove one, type
   any figure, or paste over the text. Your circuits are kept in the browser.
@@ -158,6 +161,13 @@ Each rule has a part that's proved and a part that's only tested. REVIEWS.md has
   of those and no other.
 - Only tested: typing a figure, and that a copy has its original's laps.
 
+**A slider only saves a change that you made with it.**
+
+- Proved: a press that doesn't pick a place on the slider only counts once it has moved 3 px sideways.
+  A finger only drags the thumb once it has moved more sideways than up or down.
+- Only tested: which presses pick a place, that a scroll changes nothing, and which circuit, corner and
+  figure a slider passes on.
+
 **The banking that you see is saved, or the page says otherwise.**
 
 - Proved: after banking a corner or a Restore, either the browser took a write or a refusal was
@@ -179,7 +189,6 @@ These are only tested too, and the rules above rely on them:
 - **The road:** the lap's length, where each bend ends, and where its middle is.
 - **The laps:** generating them, measuring how far a car is from the center line, and working out
   its times, pedals and position across the road from its samples.
-- **The sliders:** what counts as letting go, and which circuit, corner and figure they pass on.
 - **The browser's storage:** that a circuit comes back unchanged from its text or a reload, saved
   banking that can't be read, and all that happens between tabs.
 - **The screen:** all the words, rounding and drawings, and keeping the labels clear of the road and
@@ -280,6 +289,8 @@ and icons. It leaves out these parts that might have fitted:
 
 - extra/zoomable's frame and the range slider each keep a view of their own, as a picture's scale or
   as whole numbers. Here the map and the traces have to follow one smoothly changing stretch of lap.
+- The browser's slider keeps its look and its keys, but the page follows the pointer on it, since the
+  browser moves the thumb before it knows whether a finger is scrolling.
 - A combobox would pick laps by typing, but they're chosen by rank, which a plain select shows.
 - extra/code_view's field keeps Tab until Escape is pressed, which would close the editor. So a
   circuit's text is in a plain field, with line numbers beside it.

@@ -101,6 +101,17 @@ test "a radius that's held when a shortcut opens the next corner doesn't go to t
   expect stored_radii(tab) == [60, 60, 60, 60]
 }
 
+test "a drag ends when a shortcut opens the next corner" {
+  set_time_limit(120s)
+  tab = open_slider(box(), 2)
+  point_at_radius(tab, 100)
+  tab.pointer_down()
+  tab.press("n")
+  point_at_radius(tab, 101)
+  tab.pointer_up()
+  expect turn_open(tab) == "3" and stored_radii(tab) == [60, 60, 60, 60]
+}
+
 test "on a phone, a finger sets the radius" {
   set_time_limit(120s)
   tab = open_blank_tab()

@@ -6,6 +6,7 @@ import ../simulation/banking { Degrees, steepest_banking }
 import ../state/banking as corner_banking
 import ../state/design
 import ../state/session
+import ./slider { Slider }
 
 // Driving the laps again takes a moment, so it waits until the slider is let go.
 pub view BankingSlider(turn: Turn) {
@@ -13,21 +14,23 @@ pub view BankingSlider(turn: Turn) {
   live banking: Int = session.banking[turn.number - 1]
   live shown = @dragged_to else @banking
 
-  fn finish_at(degrees: Int) {
-    @dragged_to = none
+  fn let_go() {
+    degrees = @dragged_to.take() else return
+    if degrees == @banking { return }
     if Degrees.of(degrees) is some(valid) { corner_banking.set(turn.number, valid) }
   }
 
   <label class="slider banking">
     <span>"Bank the outside by " <strong>"{@shown}°"</strong></span>
-    <input
-      type="range"
+    <Slider
+      id="banking-slider"
       aria-label="Banking"
-      min="0"
-      max={steepest_banking}
-      value={@shown}
-      on.input={@dragged_to = value}
-      on.change={finish_at(value)}
+      least={0}
+      most={steepest_banking}
+      figure={@shown}
+      on.slide={@dragged_to = value}
+      on.let_go={let_go()}
+      on.abandon={@dragged_to = none}
       on.blur={@dragged_to = none}
     />
     <small>"The longer way round gets more grip, and the same laps are driven again."</small>

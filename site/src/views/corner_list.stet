@@ -6,6 +6,7 @@ import ../state/focus
 import ../state/session
 import ./banking { RestoreButton }
 import ./parts { LineChip, TurnNumber }
+import ./slider { Slider }
 
 pub view CornerList() {
   live turns = session.study.turns
@@ -24,15 +25,16 @@ pub view CornerList() {
 pub view ToleranceSlider() {
   <label class="slider">
     <span>"Equally quick means within " <strong>"{seconds(session.tolerance)} s"</strong></span>
-    <input
-      type="range"
+    <Slider
+      id="tolerance-slider"
       aria-label="Equally quick within"
       aria-valuetext="{seconds(session.tolerance)} seconds"
-      min="20"
-      max="500"
-      step="10"
-      value={session.tolerance}
-      on.input={session.set_tolerance(value)}
+      least={20}
+      most={500}
+      step={10}
+      figure={session.tolerance}
+      on.slide={session.set_tolerance(value)}
+      on.abandon={session.set_tolerance(value)}
     />
   </label>
 }

@@ -3,6 +3,7 @@ import ../rules/limits { radius_limit }
 import ../rules/study { Turn }
 import ../state/radius
 import ../state/session
+import ./slider { Slider }
 
 pub view RadiusControl(turn: Turn) {
   if session.day.circuit is :built_in(_) {
@@ -44,22 +45,20 @@ view RadiusSlider(turn: Turn, meters: Int) {
 
   <label class="slider radius" id="radius">
     <span>"Radius " <strong>"{@shown} m"</strong></span>
-    <input
-      type="range"
+    <Slider
+      id="radius-slider"
       aria-label="Radius"
       aria-valuetext="{@shown} meters"
-      min={radius_limit.least}
-      max={radius_limit.most}
-      value={@shown}
-      on.input={hold_at(value)}
-      on.change={
-        hold_at(value)
-        if not @is_key_down { let_go() }
-      }
+      least={radius_limit.least}
+      most={radius_limit.most}
+      figure={@shown}
+      subject={turn.number}
+      on.slide={hold_at(value)}
+      on.let_go={if not @is_key_down { let_go() }}
+      on.abandon={@hold = none}
       on.keydown={if sliding_keys.has(event.key) { @is_key_down = true }}
       on.keyup={if sliding_keys.has(event.key) { let_go() }}
       on.blur={let_go()}
-      on.pointercancel={@hold = none}
     />
     <small>"Letting go saves it, and the same test day is driven again."</small>
   </label>
