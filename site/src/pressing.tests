@@ -2,6 +2,7 @@
 import json
 import test_tabs { BrowserTab, css, open_blank_tab, wait }
 import ./reading { open_turn, store_circuit, text_of }
+import ./radius { open_kestrel_copy, text_in_editor, turn_open }
 import ./rules/blueprint { Blueprint }
 import ./rules/samples { box, box_with }
 
@@ -155,4 +156,42 @@ test "a click or a tap beside the thumb sets that slider, and no other" {
   }
 
   expect sliders.map(it => tab.value(it.0)).join(" ") == figures
+}
+
+// The pointer stays where it is, whatever moves under it.
+fn click_twice(tab: BrowserTab, target: Str, x: F64, y: F64) {
+  tab.point_at(target, x, y)
+  for _ in 0..2 {
+    tab.pointer_down()
+    tab.pointer_up()
+    wait(150ms)
+  }
+}
+
+test "a double click on Radius doesn't bank the corner, though that slider moves under it" {
+  set_time_limit(120s)
+  tab = open_kestrel_copy()
+  tab.resize(1400, 900)
+  before = text_in_editor(tab)
+  open_turn(tab, 9)
+  slider = tab.bounding_box("Radius")
+  click_twice(tab, "Radius", slider.width / 4.0, slider.height / 2.0)
+  expect tab.bounding_box("Banking").overlaps(slider)
+  expect text_in_editor(tab) == before.replace("110 90 42 0", "110 90 99 0")
+}
+
+test "a double click on a corner's row only opens it, though its Radius slider appears there" {
+  set_time_limit(120s)
+  tab = open_kestrel_copy()
+  tab.resize(1280, 720)
+  before = text_in_editor(tab)
+  tab.click("Corners")
+  for (x, y) in [(80.0, 24.0), (300.0, 36.0), (200.0, 5.0), (440.0, 48.0)] {
+    tab.press("w")
+    tab.scroll_by(css("#corner-5"), 0.0, 2000.0)
+    click_twice(tab, css("#corner-11"), x, y)
+    expect turn_open(tab) == "11" and tab.value("Radius") == "48"
+  }
+
+  expect text_in_editor(tab) == before
 }

@@ -32,14 +32,14 @@ fn best_lap(tab: BrowserTab) -> (Text, Text) {
   (row[1], row[3])
 }
 
-fn text_in_editor(tab: BrowserTab) -> Text {
+pub fn text_in_editor(tab: BrowserTab) -> Text {
   tab.click("Edit")
   text = tab.value("Circuit as text")
   tab.click("Cancel")
   text
 }
 
-fn open_kestrel_copy() -> BrowserTab {
+pub fn open_kestrel_copy() -> BrowserTab {
   tab = open_tab("/")
   tab.click("Copy")
   tab.click("Save")
