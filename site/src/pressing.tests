@@ -195,3 +195,32 @@ test "a double click on a corner's row only opens it, though its Radius slider a
 
   expect text_in_editor(tab) == before
 }
+
+fn press_at(tab: BrowserTab, target: Str, place: (F64, F64), is_finger: Bool) {
+  if is_finger { return swipe(tab, target, place, (0.0, 0.0)) }
+  tab.point_at(target, place.0, place.1)
+  tab.pointer_down()
+  tab.pointer_up()
+}
+
+test "no slider is set by the rest of a double click or tap, whatever brought it there" {
+  set_time_limit(3m)
+  (slider, is_finger) = (each(sliders).0, each(false, true))
+  tab = open_merged()
+  (x, y) = place_on(tab, slider, 0.1)
+  there = tab.bounding_box(slider)
+
+  // The first press is on whatever is in the slider's place while the page is scrolled back.
+  tab.scroll_by(css(".banking"), 0.0, -24.0)
+  body = tab.bounding_box(css(".panel"))
+  press_at(tab, css(".panel"), (there.x + x - body.x, there.y + y - body.y), is_finger)
+  wait(150ms)
+  _ = place_on(tab, slider, 0.1)
+  press_at(tab, slider, (x - 2.0, y + 2.0), is_finger)
+  expect is_untouched(tab)
+
+  // After a pause, the same press is meant.
+  wait(1s)
+  press_at(tab, slider, place_on(tab, slider, 0.1), is_finger)
+  expect not is_untouched(tab)
+}
