@@ -22,7 +22,9 @@ It's written in Stet, whose pages are experimental. This one has only been tried
 - **Laps** has the best times, and shows why a lap was left out of them.
 - **A slider** is set by its keys, a drag sideways, or a click or a tap beside its thumb. A scroll that
   starts on it changes nothing, and nor does a press on its thumb that's let go without a drag. A drag
-  begins after 3 px by mouse, or 8 px by finger or pen.
+  begins after 3 px by mouse, or 8 px by finger or pen. The second half of a double click or tap
+  doesn't set one either. That's a press within 8 px of the last, or 30 px by finger, and within half
+  a second of the page's answer to it, unless a key was pressed in between.
 - **Copy** opens an editor on a copy of the circuit, to lay out your own. **Edit** and **Delete** are
   only for those. Drag a point or move it with the arrow keys, add one on a side, remove one, type
   any figure, or paste over the text. Your circuits are kept in the browser.
@@ -165,7 +167,7 @@ Each rule has a part that's proved and a part that's only tested. REVIEWS.md has
 
 - Proved: a press that doesn't pick a place on the slider only counts once it has moved 3 px sideways.
   A finger only drags the thumb once it has moved more sideways than up or down.
-- Only tested: which presses pick a place, that a scroll changes nothing, and which circuit, corner and
+- Only tested: which presses pick a place, that a scroll or a second click changes nothing, and which circuit, corner and
   figure a slider passes on.
 
 **The banking that you see is saved, or the page says otherwise.**

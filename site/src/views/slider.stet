@@ -2,6 +2,7 @@
 // that's only scrolling past, and centers the thumb on a press that was meant to hold it.
 import ../rules/point { Point }
 import ../rules/press { Press }
+import ../state/clicks
 
 // As slider.css has it.
 const thumb_pixels = 16.0
@@ -50,7 +51,10 @@ pub view Slider(
     if event.button != 0 { return }
 
     can_scroll = event.touch or event.pen
-    press = Press(place_of(event), can_scroll, not is_on_thumb(event))
+    is_aimed = not is_on_thumb(event)
+    if is_aimed and clicks.is_second_click(place_of(event), can_scroll) { return }
+
+    press = Press(place_of(event), can_scroll, is_aimed)
     @grip = Grip { pointer: event.id, press, before: figure }
     if not can_scroll { Window.focus(id) }
     follow(event)
