@@ -1,4 +1,5 @@
 import test_tabs { css, open_tab }
+import ./reading { real_choices }
 
 with test_tabs
 
@@ -14,6 +15,21 @@ test "another circuit and another day's laps can be chosen" {
   tab.click("New laps")
   expect tab.texts(css(".facts")) == ["3,390 m · 10 corners · 60 laps from test day 2"]
   expect tab.count(css(".pin")) == 10
+}
+
+test "the built-in circuits have their corners, best laps and real choices" {
+  set_time_limit(120s)
+  (circuit, corners, best, choices) = each(
+    ("Kestrel Crossing", 11, "1:12.461", "1 3 5 8"),
+    ("Paperclip Quay", 10, "1:18.745", "2 5 7 10"),
+    ("Long Meadow", 11, "1:05.401", "3 11"),
+  )
+
+  tab = open_tab("/")
+  tab.type("Circuit", circuit)
+  tab.click("Laps")
+  expect tab.count(css(".pin")) == corners and real_choices(tab).join(" ") == choices
+  expect tab.texts(css(".records dd"))[0] == best
 }
 
 test "every topic fits a phone" {
