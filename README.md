@@ -20,11 +20,11 @@ It's written in Stet, whose pages are experimental. This one has only been tried
   is kept in the browser. Banking or a Restore that can't be saved isn't used, and the page says so
   each time. On your own circuits, you can change a corner's radius there too.
 - **Laps** has the best times, and shows why a lap was left out of them.
-- **A slider** is set by its keys, a drag sideways, or a click or a tap beside its thumb. A scroll that
-  starts on it changes nothing, and nor does a press on its thumb that's let go without a drag. A drag
-  begins after 3 px by mouse, or 8 px by finger or pen. The second half of a double click or tap
-  doesn't set one either. That's a press within 8 px of the last, or 30 px by finger, and within half
-  a second of the page's answer to it, unless a key was pressed in between.
+- **A slider** is set by its keys, a drag sideways, or a click or a tap beside its thumb. A scroll
+  that starts on it changes nothing, and nor does a press on its thumb that's let go without a drag.
+  A drag begins after 3 px by mouse, or 8 px by finger or pen. The second half of a double click or
+  tap doesn't set one either. That's a press within 8 px of the last, or 30 px by finger, and within
+  half a second of the page's answer to it, unless a key was pressed in between.
 - **Copy** opens an editor on a copy of the circuit, to lay out your own. **Edit** and **Delete** are
   only for those. Drag a point or move it with the arrow keys, add one on a side, remove one, type
   any figure, or paste over the text. Your circuits are kept in the browser.
@@ -94,7 +94,7 @@ These were decided along the way:
 
 ## The rules that it keeps
 
-Each rule has a part that's proved and a part that's only tested. REVIEWS.md has the known bugs.
+Each rule has a part that's proved and a part that's only tested. Limits has the known gaps.
 
 **Gains and losses add up exactly.**
 
@@ -115,8 +115,8 @@ Each rule has a part that's proved and a part that's only tested. REVIEWS.md has
   road, however close that is. A car's place only jumps by more than 16 m if it goes on to drive 50 m
   along the road that it jumps to, and then its lap is never clean. A clean lap is followed from the
   start to the finish in steps of at most 16 m.
-- Only tested: that the place found is the true one, and that after a cut a lap is followed along the
-  road that it really drives. Limits has the exception.
+- Only tested: that the place found is the true one, and that after a cut a lap is followed along
+  the road that it really drives. Limits has the exception.
 
 **Shortcuts and resets stay out of the best times.**
 
@@ -165,17 +165,17 @@ Each rule has a part that's proved and a part that's only tested. REVIEWS.md has
 
 **A slider only saves a change that you made with it.**
 
-- Proved: a press that doesn't pick a place on the slider only counts once it has moved 3 px sideways.
-  A finger only drags the thumb once it has moved more sideways than up or down.
-- Only tested: which presses pick a place, that a scroll or a second click changes nothing, and which circuit, corner and
-  figure a slider passes on.
+- Proved: a press that doesn't pick a place on the slider only counts once it has moved 3 px
+  sideways. A finger only drags the thumb once it has moved more sideways than up or down.
+- Only tested: which presses pick a place, that a scroll or a second click changes nothing, and
+  which circuit, corner and figure a slider passes on.
 
 **The banking that you see is saved, or the page says otherwise.**
 
 - Proved: after banking a corner or a Restore, either the browser took a write or a refusal was
   reported.
-- Only tested: that what's written is that change, that a refused one isn't used, and that the refusal
-  is shown.
+- Only tested: that what's written is that change, that a refused one isn't used, and that the
+  refusal is shown.
 
 **The Radius slider changes its corner's radii, and nothing else.**
 
@@ -218,14 +218,14 @@ with under two samples, but the page drives neither.
 - After a reset, the time spent driving some road again is shown as lost at the far end of that
   road, and not beyond it.
 - Any bend whose two sides differ in direction by 12° or more is in a *corner*. Slighter bends make
-  one if they're joined, and together turn the road by that much. A corner reaches as far as the road
-  has a radius of 400 m or less, and the degrees that it reads can leave out its gentle ends.
+  one if they're joined, and together turn the road by that much. A corner reaches as far as the
+  road has a radius of 400 m or less, and the degrees that it reads can leave out its gentle ends.
 - Bends with less than 40 m between them are joined into one corner. That's measured on the road as
   it's driven, which is eased into each bend, from where its radius rises above 400 m to where it's
   back down to that. Easing lengthens a tight bend and shortens an open one. So two right angles are
   joined across a straight of up to about 57 m at a radius of 20, 48 m at 60, and 19 m at 350.
-- A corner's *radius* is the smallest among its points, in its description as on its slider. The road
-  is eased into each bend, so a very short one is driven wider than that.
+- A corner's *radius* is the smallest among its points, in its description as on its slider. The
+  road is eased into each bend, so a very short one is driven wider than that.
 - A lap is *braking* when that pedal is over 10%, and takes a corner *flat out* if it stays above
   90% throttle all the way through the corner. *Most* is more than half.
 - A section begins where the first clean lap brakes for its corner, or where the corner starts if
@@ -260,7 +260,8 @@ with under two samples, but the page drives neither.
   used. A notice above the map and the tabs says so, and that the original banking is in use. What
   was saved is left alone until a corner is banked, which replaces it and ends the notice. A tab
   that was already open keeps the banking that it had. There the notice says that the tab's unsaved
-  banking is in use, and Restore isn't offered. New banking that can't be saved isn't used then either.
+  banking is in use, and Restore isn't offered. New banking that can't be saved isn't used then
+  either.
 - The car is a point with grip, power and drag, and the drivers try five approaches. So a verdict is
   about these laps, and a close one can change with the next day's.
 - A corner's number is outside the middle of its bend. If it would cover a road there, even on a
@@ -271,18 +272,36 @@ with under two samples, but the page drives neither.
 
 ## Limits
 
-- A cut that saves no distance isn't a shortcut. It counts as running wide, so that lap is clean, even
-  if it's the best. Drivers make such cuts on some circuits of your own.
-- A corner that turns by well over 180° can bring its way out onto its way in, or close by. A car that
-  cuts it may never leave the road, or land too soon to be followed there in steps of 16 m. It's then
-  found late, when the roads part, or not at all if the lap ends first. It still has its shortcut,
-  but that can be put at another turn, and its traces and gains are wrong until it's found.
+- A cut that saves no distance isn't a shortcut. It counts as running wide, so that lap is clean,
+  even if it's the best by seconds, and nothing marks it. Drivers make such cuts on some circuits of
+  your own.
+- A corner that turns by well over 180° can bring its way out onto its way in, or close by. A car
+  that cuts it may never leave the road, or land too soon to be followed there in steps of 16 m.
+  It's then found late, when the roads part, or not at all if the lap ends first. It still has its
+  shortcut, but that can be put at another turn, and its traces and gains are wrong until it's
+  found.
+- One lap's dab of the brakes can take away nearly all of a corner's straight.
+- The last corner's straight ends at the start line, so moving that line can change its verdict.
+- A verdict can be close to a toss-up, and nothing shows it. Kestrel Crossing's turn 3 is a real
+  choice on 38 of the first 60 days, and a reload always opens day 1.
+- Save in the editor undoes a radius or banking that another tab gave that circuit meanwhile, with
+  no warning.
+- Escape closes the editor and drops all the work in it.
+- Adding a point on the last side keeps the start line in place, but removing it again doesn't.
+- An emptied field blocks Save only until a point is moved. It then goes back to its last whole
+  number, which may be half deleted, as 1 is of 10.
+- Pasted text that can't be read is dropped if you change a field before mending it, and Ctrl+Z
+  doesn't bring it back.
+- While the Circuit list has the focus, as it does after you pick one, the page's keys go to the
+  list. They do nothing, or open another circuit.
+- On a phone, the map is over a screen above the sliders, so you can't watch a corner as you change
+  it.
 
 ## The code
 
-All of it is in site/src. rules/ is the analysis, and simulation/ generates the laps. Neither has
-vars or views. drawing/ turns figures into paths and words, state/ has the vars, and views/ has the
-markup. The page tests are at the top. Check it with `stet prove --thorough` and
+All of it is in site/src. rules/ has the analysis and the other rules, and simulation/ generates the
+laps. Neither has vars or views. drawing/ turns figures into paths and words, state/ has the vars,
+and views/ has the markup. The page tests are at the top. Check it with `stet prove --thorough` and
 `stet test --thorough --scripts`. The claims state this page's figures, such as 0.5 m and 50 m, apart
 from the code's constants. That's on purpose, so changing a limit means changing both.
 
@@ -291,8 +310,8 @@ and icons. It leaves out these parts that might have fitted:
 
 - extra/zoomable's frame and the range slider each keep a view of their own, as a picture's scale or
   as whole numbers. Here the map and the traces have to follow one smoothly changing stretch of lap.
-- The browser's slider keeps its look and its keys, but the page follows the pointer on it, since the
-  browser moves the thumb before it knows whether a finger is scrolling.
+- The browser's slider keeps its look and its keys, but the page follows the pointer on it, since
+  the browser moves the thumb before it knows whether a finger is scrolling.
 - A combobox would pick laps by typing, but they're chosen by rank, which a plain select shows.
 - extra/code_view's field keeps Tab until Escape is pressed, which would close the editor. So a
   circuit's text is in a plain field, with line numbers beside it.

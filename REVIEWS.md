@@ -1,5 +1,7 @@
 # Reviews
 
+Bugs 1 to 9 have since been fixed. README.md gives the rest as limits.
+
 ## 2027-01-09, of commit f5f9463
 
 I used the built page in Chromium, by mouse and by emulated touch at 390x800. I tried the Radius
