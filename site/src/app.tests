@@ -1,5 +1,5 @@
 import test_tabs { css, open_tab }
-import ./reading { real_choices }
+import ./helpers/reading { real_choices }
 
 with test_tabs
 

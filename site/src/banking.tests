@@ -1,13 +1,9 @@
 import test_tabs { BrowserTab, css, open_blank_tab, open_tab, role }
-import ./reading { banking_shown, ms_in, text_of }
+import ./helpers/reading { banking_shown, ms_in, text_of }
+import ./helpers/steps { open_turn }
 import ./rules/circuits { Circuit }
 
 with test_tabs
-
-fn open_corner(tab: BrowserTab, number: Int) {
-  tab.click("Corners")
-  tab.click("Turn {number} on the map")
-}
 
 fn wide_line_ms(tab: BrowserTab) -> Int {
   ms_in(text_of(tab, ".lines tbody tr:has(.kind-wide) td:last-child"))
@@ -16,7 +12,7 @@ fn wide_line_ms(tab: BrowserTab) -> Int {
 test "banking a corner opens up its wide line, and is kept after a reload" {
   set_time_limit(120s)
   tab = open_tab("/")
-  open_corner(tab, 9)
+  open_turn(tab, 9)
   expect text_of(tab, ".title .verdict") == "One right line" and wide_line_ms(tab) > 400
   tab.type("Banking", "12")
   expect text_of(tab, ".title .verdict") == "Real choice" and wide_line_ms(tab) < 100
@@ -24,14 +20,14 @@ test "banking a corner opens up its wide line, and is kept after a reload" {
   tab.click("Next corner")
   expect text_of(tab, ".banking strong") == "0°"
   tab.reload()
-  open_corner(tab, 9)
+  open_turn(tab, 9)
   expect text_of(tab, ".banking strong") == "12°" and wide_line_ms(tab) < 100
 }
 
 test "banking belongs to one circuit, and restoring it asks first" {
   set_time_limit(120s)
   tab = open_tab("/")
-  open_corner(tab, 1)
+  open_turn(tab, 1)
   tab.type("Banking", "2")
   tab.type("Circuit", "Long Meadow")
   expect not tab.is_visible("Restore the original banking")
@@ -52,13 +48,13 @@ test "banking or restoring one circuit leaves every other change as it was" {
   set_time_limit(120s)
   tab = open_tab("/")
   for (number, degrees) in [(1, "2"), (2, "3")] {
-    open_corner(tab, number)
+    open_turn(tab, number)
     tab.type("Banking", degrees)
   }
 
   tab.type("Circuit", "Long Meadow")
   expect first_shapes(tab).all(shape => not shape.contains("banked"))
-  open_corner(tab, 1)
+  open_turn(tab, 1)
   tab.type("Banking", "5")
   tab.click("All corners")
   tab.click("Restore the original banking")
@@ -75,7 +71,7 @@ test "banking that the storage has no room for isn't used, and later banking is 
   set_time_limit(120s)
   tab = open_tab("/")
   tab.set_storage_full(true)
-  open_corner(tab, 9)
+  open_turn(tab, 9)
   for _ in 0..2 {
     tab.type("Banking", "12")
     expect tab.value("Banking") == "0" and text_of(tab, ".banking strong") == "0°"
@@ -87,10 +83,10 @@ test "banking that the storage has no room for isn't used, and later banking is 
 
   tab.set_storage_full(false)
   other = open_tab("/")
-  open_corner(other, 6)
+  open_turn(other, 6)
   other.type("Banking", "7")
   for number in [10, 11] {
-    open_corner(tab, number)
+    open_turn(tab, number)
     tab.type("Banking", "16")
   }
 
@@ -124,13 +120,13 @@ test "saved banking that can't be read gets a notice, and is kept until a corner
   tab.reload()
   expect shows_notice(tab) and tab.stored(:local, "design") == saved
 
-  open_corner(tab, 1)
+  open_turn(tab, 1)
   expect text_of(tab, ".banking strong") == "8°"
-  open_corner(tab, 9)
+  open_turn(tab, 9)
   tab.type("Banking", "12")
   expect tab.count(role(:alert)) == 0
   tab.reload()
-  open_corner(tab, 9)
+  open_turn(tab, 9)
   expect tab.count(role(:alert)) == 0 and text_of(tab, ".banking strong") == "12°"
 }
 
@@ -198,7 +194,7 @@ test "the notice follows what other tabs save, and restoring doesn't replace it"
   expect not tab.is_visible("Restore the original banking")
 
   other = open_tab("/")
-  open_corner(other, 2)
+  open_turn(other, 2)
   other.type("Banking", "3")
   expect tab.texts(role(:alert)) == [not_restored]
   expect first_shapes(tab)[1] == "Right kink, banked 3°"
@@ -207,7 +203,7 @@ test "the notice follows what other tabs save, and restoring doesn't replace it"
 test "if new banking can't be saved, the notice stays, and the original is still in use" {
   tab = open_with("damaged")
   tab.set_storage_full(true)
-  open_corner(tab, 2)
+  open_turn(tab, 2)
   tab.type("Banking", "3")
   expect tab.texts(role(:alert)) == [notice, not_saved] and text_of(tab, ".banking strong") == "0°"
   tab.reload()
@@ -221,7 +217,7 @@ test "saved text that couldn't be read in full is put aside when it's replaced" 
   )
 
   tab = open_with(saved)
-  open_corner(tab, 3)
+  open_turn(tab, 3)
   for degrees in ["3", "4"] {
     tab.type("Banking", degrees)
     expect tab.stored_keys(:local) == ["design", aside] and tab.stored(:local, aside) == saved

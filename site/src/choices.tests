@@ -1,7 +1,8 @@
 // Test days on which a corner's equally quick lines may or may not be different ways through.
 import test_tabs { BrowserTab, css, open_tab }
 import ./drawing/story { reason_for }
-import ./reading { study_on, text_of }
+import ./helpers/reading { text_of }
+import ./helpers/studies { study_on }
 import ./rules/circuits { Circuit }
 import ./rules/study { Turn }
 

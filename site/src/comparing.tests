@@ -1,5 +1,7 @@
 import test_tabs { css, open_tab }
-import ./reading { first_recordings, first_study, pick, sample_at, text_of, trace_of }
+import ./helpers/reading { text_of, trace_of }
+import ./helpers/steps { pick }
+import ./helpers/studies { first_recordings, first_study, sample_at }
 import ./rules/telemetry { Sample }
 
 with test_tabs

@@ -1,20 +1,18 @@
 import test_tabs { BrowserTab, css, open_tab, wait }
-import ./reading { first_study, ms_in, points_of, text_of, trace_of }
+import ./helpers/reading { column, ms_in, points_of, text_of, trace_of }
+import ./helpers/studies { first_study }
 import ./rules/point { Point }
 import ./rules/study { Study, Turn }
 
 with test_tabs
 
-fn open_corner(number: Int) -> BrowserTab {
+// Opens the page, chooses a corner from the list, and waits for the zoom.
+fn open_from_list(number: Int) -> BrowserTab {
   tab = open_tab("/")
   tab.click("Corners")
   tab.click(css("#corner-{number}"))
   wait(1s)
   tab
-}
-
-fn column(tab: BrowserTab, n: Int) -> List<Text> {
-  tab.texts(css(".lines tbody td:nth-child({n})"))
 }
 
 // A slow model of a real choice, which goes back to the laps for each line's path.
@@ -56,21 +54,22 @@ test "a corner's table has each line's time in the corner and on the straight" {
   corner = clocks.map(ms => ms[turn.section.end] - ms[turn.section.from])
   straight = clocks.map(ms => ms[turn.section.to] - ms[turn.section.end])
 
-  tab = open_corner(5)
-  expect column(tab, 1) == turn.lines.map(line => line.name.text())
-  expect column(tab, 2) == turn.lines.map(line => "{line.laps.size}")
-  expect column(tab, 3).map(ms_in) == corner.map(ms => ms - corner[0])
-  expect column(tab, 4).map(ms_in) == straight.map(ms => ms - straight[0])
-  totals = column(tab, 5).map(ms_in)
+  tab = open_from_list(5)
+  expect column(tab, ".lines", 1) == turn.lines.map(line => line.name.text())
+  expect column(tab, ".lines", 2) == turn.lines.map(line => "{line.laps.size}")
+  expect column(tab, ".lines", 3).map(ms_in) == corner.map(ms => ms - corner[0])
+  expect column(tab, ".lines", 4).map(ms_in) == straight.map(ms => ms - straight[0])
+  totals = column(tab, ".lines", 5).map(ms_in)
   expect totals == totals.sorted() and totals == turn.lines.map(line => line.ms - turn.lines[0].ms)
   expect tab.count(css(".lines .quick")) == totals.count(ms => ms <= 150)
-  expect text_of(tab, ".reason")
-    .starts_with("{column(tab, 1)[0]} and {column(tab, 1)[1]} are within 0.150 s")
+  expect text_of(tab, ".reason").starts_with(
+    "{column(tab, ".lines", 1)[0]} and {column(tab, ".lines", 1)[1]} are within 0.150 s"
+  )
 }
 
 test "a corner's best time is the least of the clean laps' times there" {
   study = first_study()
-  tab = open_corner(1)
+  tab = open_from_list(1)
   for turn in study.turns {
     times = study.laps.filter(lap => lap.incident is none).map(lap => {
       (lap.timing.ms[turn.section.to] - lap.timing.ms[turn.section.from], lap.number)
@@ -89,7 +88,7 @@ test "a corner's best time is the least of the clean laps' times there" {
 
 test "the map draws each lap of each line where it was driven" {
   study = first_study()
-  tab = open_corner(8)
+  tab = open_from_list(8)
   for n, line in study.turns[7].lines {
     group = ".driving-lines > :nth-child({n + 1})"
     expect tab.count(css("{group}.kind-{line.name.kind.name} polyline")) == line.laps.size
@@ -104,9 +103,9 @@ test "the map draws each lap of each line where it was driven" {
 test "the traces show each line, with its gap counted from the braking point" {
   study = first_study()
   turn = study.turns[7]
-  tab = open_corner(8)
-  expect tab.texts(css(".key .line-chip")) == column(tab, 1)
-  totals = column(tab, 5).map(ms_in)
+  tab = open_from_list(8)
+  expect tab.texts(css(".key .line-chip")) == column(tab, ".lines", 1)
+  totals = column(tab, ".lines", 5).map(ms_in)
   for n, line in turn.lines {
     ink = "polyline.kind-{line.name.kind.name}"
     speed = study.laps[line.typical].readings[1000].speed * 3.6
@@ -125,23 +124,23 @@ test "the traces show each line, with its gap counted from the braking point" {
 }
 
 test "a ringed dot is in the green band just when its line is equally quick" {
-  tab = open_corner(8)
+  tab = open_from_list(8)
   band = tab.bounding_box(css(".tolerance"))
-  for n, total in column(tab, 5).map(ms_in) {
+  for n, total in column(tab, ".lines", 5).map(ms_in) {
     dot = tab.bounding_box(css(".dot-row:nth-child({n + 2}) .typical"))
     expect (dot.x + dot.width / 2.0).is_near(band.x + band.width * F64(total) / 150.0, 1.0)
   }
 }
 
 test "comparing the top two lines shows the same difference under Time" {
-  tab = open_corner(5)
-  behind = column(tab, 5)[1]
+  tab = open_from_list(5)
+  behind = column(tab, ".lines", 5)[1]
   tab.click("Compare the top two")
   expect text_of(tab, ".gains tbody tr:has([aria-current]) .total") == behind
 }
 
 test "a flat-out corner says so, and All corners goes back to the list" {
-  tab = open_corner(2)
+  tab = open_from_list(2)
   expect text_of(tab, ".reason").starts_with("Most laps take it without lifting")
   tab.click("All corners")
   expect tab.count(css(".corner")) == 11 and tab.count(css(".driving-line")) == 0
@@ -157,7 +156,7 @@ test "the list names the equally quick lines, and a corner says how far ahead it
   }
 
   tab.click(css("#corner-6"))
-  margin = column(tab, 5)[1].replace("+", "")
+  margin = column(tab, ".lines", 5)[1].replace("+", "")
   expect text_of(tab, ".reason")
     .starts_with("Classic beats every other line by at least {margin} s")
   meters = (turns[6].section.from - turns[5].corner.end) * 2
@@ -170,7 +169,7 @@ test "a line becomes equally quick everywhere on the page, just when the slider 
   expect lines.map(line => line.ms - lines[0].ms) == [0, 41, 60, 126, 186]
   names = lines.map(line => line.name.text())
 
-  tab = open_corner(1)
+  tab = open_from_list(1)
   for (tolerance, quick, verdict, reason) in [
     (40, 1, "One right line", "{names[0]} beats every other line by at least 0.041 s"),
     (50, 2, "Real choice", "{names[0]} and {names[1]} are within 0.050 s"),
@@ -186,7 +185,7 @@ test "a line becomes equally quick everywhere on the page, just when the slider 
 }
 
 test "the slider stays where it is when a corner's words get longer" {
-  tab = open_corner(1)
+  tab = open_from_list(1)
   tab.resize(1280, 1000)
   tab.type("Equally quick within", "40")
   top = tab.bounding_box("Equally quick within").y

@@ -1,6 +1,8 @@
 // The editor's drawing. These need Chromium's layout.
-import test_tabs { BoundingBox, BrowserTab, css, open_blank_tab, open_tab }
-import ./reading { is_inside, open_editor, open_own, paste_over, points_of, problems, text_of }
+import test_tabs { BrowserTab, css, open_tab }
+import ./helpers/boxes { is_inside, middle_of }
+import ./helpers/reading { points_of, problems, text_of }
+import ./helpers/steps { open_editor, open_own, open_phone, paste_over }
 import ./rules/circuit_text { read, write }
 import ./rules/circuits { Circuit }
 import ./rules/point { Point }
@@ -9,10 +11,6 @@ import ./rules/samples { box, box_text, eight, tall }
 with test_tabs
 
 const plan = css(".plan")
-
-fn middle_of(box: BoundingBox) -> Point {
-  Point { x: box.x + box.width / 2.0, y: box.y + box.height / 2.0 }
-}
 
 // Where an element's middle is, in pixels from the drawing's corner.
 fn place_of(tab: BrowserTab, target: Str) -> Point {
@@ -79,10 +77,7 @@ test "a point is added by a button on its side" {
 
 test "on a phone, the editor fits, and a finger drags a point or adds one" {
   set_time_limit(120s)
-  tab = open_blank_tab()
-  tab.add_touch_screen()
-  tab.visit("/")
-  tab.resize(360, 640)
+  tab = open_phone([], width: 360, height: 640)
   tab.tap("Copy")
   paste_over(tab, box_text.replace("\n0 0 60", "\n-5000 -5000 350"))
   expect not tab.overflows_horizontally(css(".editor, .workbench, .points, .points input"))

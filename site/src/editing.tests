@@ -1,6 +1,7 @@
 // Changing a circuit's points in the editor.
 import test_tabs { BrowserTab, css, open_tab }
-import ./reading { banking_shown, open_editor, paste_over, problems, real_choices, text_of }
+import ./helpers/reading { banking_shown, problems, real_choices, text_of }
+import ./helpers/steps { open_editor, paste_over }
 import ./rules/circuit_text { write }
 import ./rules/samples { box_text, ring }
 

@@ -1,14 +1,13 @@
 import test_tabs { BrowserTab, css, open_tab, wait }
-import ./reading {
-  first_recordings, first_study, ms_in, number_in, pick, points_of, sample_at, text_of, trace_of,
-}
+import ./helpers/reading { column, ms_in, number_in, points_of, text_of, trace_of }
+import ./helpers/steps { pick }
+import ./helpers/studies { first_recordings, first_study, sample_at }
 import ./rules/circuits { Circuit }
 
 with test_tabs
 
-fn column(tab: BrowserTab, n: Int) -> List<Int> {
-  tab.texts(css(".gains tbody td:nth-child({n})")).map(ms_in)
-}
+// The milliseconds in a column of the table.
+fn gains(tab: BrowserTab, n: Int) -> List<Int> { column(tab, ".gains", n).map(ms_in) }
 
 test "the figures that are shown add up exactly to the difference in lap times" {
   (recordings, study) = (first_recordings(), first_study())
@@ -18,8 +17,7 @@ test "the figures that are shown add up exactly to the difference in lap times" 
   for (a, b) in [(3, 8), (41, 2), (7, 7)] + unfair.map(number => (60, number)) {
     pick(tab, "A", a)
     pick(tab, "B", b)
-    (entry, exit, straight, total) =
-      (column(tab, 2), column(tab, 3), column(tab, 4), column(tab, 5))
+    (entry, exit, straight, total) = (gains(tab, 2), gains(tab, 3), gains(tab, 4), gains(tab, 5))
     expect total.size == 11 and total.sum() == times[b - 1] - times[a - 1]
     for i in 0..11 { expect entry[i] + exit[i] + straight[i] == total[i] }
     expect ms_in(text_of(tab, ".sum strong").replace(" s", "")) == total.sum()
@@ -30,9 +28,9 @@ test "each figure is the rise of the running gap over its part of the corner" {
   tab = open_tab("/")
   gaps = trace_of(tab, ".running-gap").map(ms => ms.to_int_clamped())
   sections = first_study().sections.all
-  expect column(tab, 2) == sections.map(it => gaps[it.middle] - gaps[it.from])
-  expect column(tab, 3) == sections.map(it => gaps[it.end] - gaps[it.middle])
-  expect column(tab, 4) == sections.map(it => gaps[it.to] - gaps[it.end])
+  expect gains(tab, 2) == sections.map(it => gaps[it.middle] - gaps[it.from])
+  expect gains(tab, 3) == sections.map(it => gaps[it.end] - gaps[it.middle])
+  expect gains(tab, 4) == sections.map(it => gaps[it.to] - gaps[it.end])
 
   // A figure has the color of the lap that was quicker.
   expect tab.texts(css(".gains .lap-a")).all(text => ms_in(text) > 0)
@@ -42,13 +40,13 @@ test "each figure is the rise of the running gap over its part of the corner" {
 
 test "the story is about the biggest difference, until a row is chosen" {
   tab = open_tab("/")
-  totals = column(tab, 5).map(ms => ms.abs())
+  totals = gains(tab, 5).map(ms => ms.abs())
   biggest = totals.find(totals.max() else 0) else panic("no rows")
   expect text_of(tab, ".story .turn-number") == "{biggest + 1}"
 
   // Turn 5 ends at station 533.
   speed = trace_of(tab, ".speed polyline.lap-b")[533] - trace_of(tab, ".speed polyline.lap-a")[533]
-  straight = column(tab, 4)[4]
+  straight = gains(tab, 4)[4]
   expect speed < -5.0 and straight > 100
   tab.click("Show turn 5")
   expect text_of(tab, ".story h2") == "5 Left sweeper"
@@ -60,9 +58,9 @@ test "the story is about the biggest difference, until a row is chosen" {
 
 test "a row still shows its own corner once the table is sorted" {
   tab = open_tab("/")
-  totals = column(tab, 5)
+  totals = gains(tab, 5)
   tab.click(css(".gains th button", text: "Total"))
-  expect column(tab, 5) == totals.sorted()
+  expect gains(tab, 5) == totals.sorted()
   tab.click(css(".gains tbody tr:has([aria-label='Show turn 4']) button"))
   wait(1s)
   expect text_of(tab, ".story h2") == "4 Chicane"
@@ -99,6 +97,6 @@ test "what a reset costs isn't shown as lost on the straight, which the car drov
   tab = open_tab("/")
   pick(tab, "B", 26)
   expect text_of(tab, ".alert").starts_with("Lap B has a reset at turn 3")
-  expect (column(tab, 4)[2] - (behind[1] - behind[0])).abs() <= 100
-  expect column(tab, 3)[2] > 5000
+  expect (gains(tab, 4)[2] - (behind[1] - behind[0])).abs() <= 100
+  expect gains(tab, 3)[2] > 5000
 }

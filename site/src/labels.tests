@@ -1,6 +1,8 @@
 // Whether the labels on the map and the traces can be read. These need Chromium's layout.
 import test_tabs { BoundingBox, BrowserTab, css, open_tab }
-import ./reading { is_inside, numbers_of, open_own }
+import ./helpers/boxes { is_inside, middle_of }
+import ./helpers/reading { numbers_of }
+import ./helpers/steps { open_own }
 import ./rules/blueprint { Anchor, Blueprint }
 import ./rules/circuits { Circuit }
 import ./rules/point { Point }
@@ -18,10 +20,6 @@ fn open_circuit(circuit: Circuit, width: Int, height: Int) -> BrowserTab {
   tab.resize(width, height)
   tab.type("Circuit", circuit.title)
   tab
-}
-
-fn middle_of(box: BoundingBox) -> Point {
-  Point { x: box.x + box.width / 2.0, y: box.y + box.height / 2.0 }
 }
 
 // The road's center line on the screen, and its width there.

@@ -1,5 +1,6 @@
 import test_tabs { BrowserTab, css, open_tab, wait }
-import ./reading { first_recordings, first_study, ms_in, numbers_of, points_of, text_of }
+import ./helpers/reading { column, ms_in, numbers_of, points_of, text_of }
+import ./helpers/studies { first_recordings, first_study }
 
 with test_tabs
 
@@ -8,8 +9,6 @@ fn open_laps() -> BrowserTab {
   tab.click("Laps")
   tab
 }
-
-fn column(tab: BrowserTab, n: Int) -> List<Text> { tab.texts(css(".laps tbody td:nth-child({n})")) }
 
 // The numbers in buttons such as "Lap 12: reset, T3".
 fn left_out(tab: BrowserTab) -> List<Int> {
@@ -29,14 +28,14 @@ test "the best times leave out the laps with incidents, even the quickest of all
 
   records = tab.texts(css(".records dd"))
   expect ms_in(records[0]) == best and records[2] == "54 of 60"
-  expect column(tab, 1)[..3] == ["1", "2", "3"]
-  expect column(tab, 2)[..54].map(ms_in) == fair
-  expect column(tab, 4)[..54].map(ms_in) == fair.map(lap => times[lap - 1])
-  expect column(tab, 5)[..54].map(ms_in) == fair.map(lap => times[lap - 1] - best)
+  expect column(tab, ".laps", 1)[..3] == ["1", "2", "3"]
+  expect column(tab, ".laps", 2)[..54].map(ms_in) == fair
+  expect column(tab, ".laps", 4)[..54].map(ms_in) == fair.map(lap => times[lap - 1])
+  expect column(tab, ".laps", 5)[..54].map(ms_in) == fair.map(lap => times[lap - 1] - best)
 
   // Sorted by time alone, the shortcut comes first, but it has no rank.
   tab.click(css(".laps th button", text: "Time"))
-  expect column(tab, 1)[0] == "–" and column(tab, 5)[0] == "shortcut"
+  expect column(tab, ".laps", 1)[0] == "–" and column(tab, ".laps", 5)[0] == "shortcut"
 }
 
 test "the best of every corner adds up the clean laps' least times" {
@@ -50,10 +49,10 @@ test "the best of every corner adds up the clean laps' least times" {
 
 test "a lap is chosen from its row" {
   tab = open_laps()
-  third = ms_in(column(tab, 2)[2])
+  third = ms_in(column(tab, ".laps", 2)[2])
   tab.click("Make lap {third} B")
   expect tab.value("Lap B") == "{third - 1}" and tab.value("Lap A") == "59"
-  expect text_of(tab, ".outcome") == "B is {column(tab, 5)[2].replace("+", "")} s slower"
+  expect text_of(tab, ".outcome") == "B is {column(tab, ".laps", 5)[2].replace("+", "")} s slower"
 }
 
 test "choosing a lap that was left out shows its own path at that corner" {

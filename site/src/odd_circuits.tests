@@ -1,6 +1,9 @@
 // The page, on circuits that are unlike the built-in ones.
 import test_tabs { BrowserTab, css, role }
-import ./reading { is_inside, ms_in, open_own, pick, real_choices, store_circuit, text_of }
+import ./helpers/boxes { is_inside }
+import ./helpers/reading { ms_in, real_choices, text_of }
+import ./helpers/steps { open_own, pick }
+import ./helpers/storing { store_circuit }
 import ./rules/samples { beside_itself, eight, one_corner, ring, tall, twice_round, zigzag }
 
 with test_tabs

@@ -1,5 +1,6 @@
 import test_tabs { BrowserTab, css, open_tab, wait }
-import ./reading { first_study, number_in, text_of }
+import ./helpers/reading { number_in, text_of }
+import ./helpers/studies { first_study }
 
 with test_tabs
 

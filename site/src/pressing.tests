@@ -1,21 +1,12 @@
 // Presses that reach a slider, but aren't meant to set it. These need Chromium.
 import json
-import test_tabs { BrowserTab, css, open_blank_tab, wait }
-import ./reading { open_turn, store_circuit, text_of }
-import ./radius { open_kestrel_copy, text_in_editor, turn_open }
+import test_tabs { BrowserTab, css, wait }
+import ./helpers/reading { text_of, turn_open }
+import ./helpers/steps { open_kestrel_copy, open_phone, open_turn, text_in_editor }
 import ./rules/blueprint { Blueprint }
 import ./rules/samples { box, box_with }
 
 with test_tabs
-
-fn open_on_phone(blueprint: Blueprint) -> BrowserTab {
-  tab = open_blank_tab()
-  tab.add_touch_screen()
-  store_circuit(tab, blueprint)
-  tab.visit("/")
-  tab.resize(390, 800)
-  tab
-}
 
 // Scrolls down to the sliders, and gives the place where one's thumb has its middle at this share
 // of its range. The thumb is 16 px wide.
@@ -34,7 +25,7 @@ fn swipe(tab: BrowserTab, slider: Str, from: (F64, F64), by: (F64, F64)) {
 test "a scroll that starts on Banking changes nothing, and a drag sideways saves" {
   set_time_limit(120s)
   (circuit, banking) = each(("Kestrel Crossing", "8°"), ("Box", "10°"))
-  tab = open_on_phone(box())
+  tab = open_phone([box()])
   tab.type("Circuit", circuit)
   open_turn(tab, 1)
   (x, y) = place_on(tab, "Banking", 0.1)
@@ -55,7 +46,7 @@ test "a scroll that starts on Banking changes nothing, and a drag sideways saves
 
 test "pressing the Radius thumb off its middle changes nothing, and dragging it does" {
   set_time_limit(120s)
-  tab = open_on_phone(box_with(120, 110))
+  tab = open_phone([box_with(120, 110)])
   tab.type("Circuit", "Box")
   open_turn(tab, 1)
   (x, y) = place_on(tab, "Radius", 90.0 / 330.0)
@@ -90,7 +81,7 @@ fn is_untouched(tab: BrowserTab) -> Bool {
 }
 
 fn open_merged() -> BrowserTab {
-  tab = open_on_phone(merged())
+  tab = open_phone([merged()])
   tab.type("Circuit", "Box")
   open_turn(tab, 1)
   tab.set_frame_rate(10)

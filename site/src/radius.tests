@@ -1,7 +1,9 @@
 // The Radius slider, under Corners.
 import json
 import test_tabs { BrowserTab, css, open_tab, role, wait }
-import ./reading { numbers_of, open_own, open_turn, real_choices, store_circuit, text_of }
+import ./helpers/reading { lap_facts, numbers_of, radius_shown, real_choices, text_of, turn_open }
+import ./helpers/steps { open_kestrel_copy, open_own, open_turn, text_in_editor }
+import ./helpers/storing { store_circuit }
 import ./rules/blueprint { Anchor, Blueprint }
 import ./rules/circuit_text { write }
 import ./rules/samples {
@@ -12,38 +14,12 @@ with test_tabs
 
 const not_saved = "That radius couldn’t be saved, so it isn’t in use."
 
-// The figure, which has to agree with the slider.
-pub fn radius_shown(tab: BrowserTab) -> Text {
-  expect text_of(tab, ".radius strong") == "{tab.value("Radius")} m"
-  tab.value("Radius")
-}
-
-pub fn turn_open(tab: BrowserTab) -> Text { text_of(tab, ".title .turn-number") }
-
-pub fn lap_facts(tab: BrowserTab) -> Text {
-  text_of(tab, ".facts").replace(" · 60 laps from test day 1", "")
-}
-
 // The best lap's number and time.
 fn best_lap(tab: BrowserTab) -> (Text, Text) {
   tab.click("Laps")
   row = tab.texts(css(".laps tbody tr"))[0].words().list().map(word => Text(word))
   tab.click("Corners")
   (row[1], row[3])
-}
-
-pub fn text_in_editor(tab: BrowserTab) -> Text {
-  tab.click("Edit")
-  text = tab.value("Circuit as text")
-  tab.click("Cancel")
-  text
-}
-
-pub fn open_kestrel_copy() -> BrowserTab {
-  tab = open_tab("/")
-  tab.click("Copy")
-  tab.click("Save")
-  tab
 }
 
 test "Kestrel Crossing's kink is tightened until it has one right line" {

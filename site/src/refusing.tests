@@ -1,6 +1,8 @@
 // Whatever stops banking from being saved, it isn't used, and the page says so each time.
 import test_tabs { BrowserTab, css, open_blank_tab, role }
-import ./reading { banking_shown, open_turn, store_circuit }
+import ./helpers/reading { banking_shown }
+import ./helpers/steps { open_turn }
+import ./helpers/storing { store_circuit }
 import ./rules/samples { box, box_with }
 
 with test_tabs

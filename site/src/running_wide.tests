@@ -1,6 +1,7 @@
 // Test days on which a clean lap runs wide, and brakes while it's getting back to the road.
 import test_tabs { css, open_tab }
-import ./reading { study_on, text_of }
+import ./helpers/reading { column, text_of }
+import ./helpers/studies { study_on }
 import ./rules/study { Study }
 
 // How many meters of straight each turn is charged for.
@@ -24,10 +25,8 @@ test "a corner keeps its straight when a lap runs wide, and that lap is still ra
   tab.click("Corners")
   tab.click(css("#corner-8"))
   expect text_of(tab, ".title .note").ends_with("charged for the next 126 m")
-  expect tab.texts(css(".lines tbody td:nth-child(1)"))
-    == ["Tight", "Classic", "Late apex", "Early apex", "Wide"]
-  expect tab.texts(css(".lines tbody td:nth-child(5)"))
-    == ["0.000", "+0.006", "+0.115", "+0.281", "+0.325"]
+  expect column(tab, ".lines", 1) == ["Tight", "Classic", "Late apex", "Early apex", "Wide"]
+  expect column(tab, ".lines", 5) == ["0.000", "+0.006", "+0.115", "+0.281", "+0.325"]
   expect tab.count(css(".lines .quick")) == 3
 }
 

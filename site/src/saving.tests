@@ -1,10 +1,9 @@
 // Copying, saving and deleting circuits.
 import json
 import test_tabs { BrowserTab, css, open_tab, role }
-import ./reading {
-  banking_shown, listed, open_editor, open_own, paste_over, problems, real_choices, store_circuit,
-  text_of,
-}
+import ./helpers/reading { banking_shown, listed, problems, real_choices, text_of }
+import ./helpers/steps { open_editor, open_own, open_turn, paste_over }
+import ./helpers/storing { store_circuit }
 import ./rules/circuit_text { write }
 import ./rules/circuits { Circuit }
 import ./rules/samples { box, box_text, box_with, eight, ring, tall }
@@ -24,8 +23,7 @@ test "an unchanged copy has its original's laps, with the present banking on the
   tab = open_tab("/")
   tab.type("Circuit", circuit.title)
   tab.click("New laps")
-  tab.click("Corners")
-  tab.click("Turn 4 on the map")
+  open_turn(tab, 4)
   tab.type("Banking", "13")
   original = lap_table(tab)
   expect original.size == 60 and not tab.is_visible("Edit") and not tab.is_visible("Delete")

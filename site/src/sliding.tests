@@ -1,17 +1,13 @@
 // Holding the Radius slider and letting it go, by pointer, finger and key. These need Chromium.
-import json
-import test_tabs { BrowserTab, css, open_blank_tab, role }
-import ./radius { lap_facts, radius_shown, turn_open }
-import ./reading { is_inside, open_own, open_turn, store_circuit }
+import test_tabs { BrowserTab, css, role }
+import ./helpers/boxes { is_inside }
+import ./helpers/reading { lap_facts, radius_shown, turn_open }
+import ./helpers/steps { open_own, open_phone, open_turn }
+import ./helpers/storing { radius_of, store_circuit, stored }
 import ./rules/blueprint { Blueprint }
 import ./rules/samples { box, box_with }
 
 with test_tabs
-
-fn stored_radii(tab: BrowserTab) -> List<Int> {
-  text = tab.stored(:local, "circuit/Box") else panic("Box is gone")
-  json.decode<Blueprint>(text).points.map(point => point.radius)
-}
 
 fn open_slider(blueprint: Blueprint, turn: Int) -> BrowserTab {
   tab = open_own(blueprint)
@@ -41,9 +37,9 @@ test "the figure follows a drag, and only letting go saves it" {
   tab.pointer_down()
   point_at_radius(tab, 120)
   expect radius_shown(tab) == "120" and lap_facts(tab) == "1,594 m · 4 corners"
-  expect stored_radii(tab) == [60, 60, 60, 60]
+  expect stored(tab, radius_of) == [60, 60, 60, 60]
   tab.pointer_up()
-  expect stored_radii(tab) == [60, 60, 120, 60] and lap_facts(tab) == "1,570 m · 4 corners"
+  expect stored(tab, radius_of) == [60, 60, 120, 60] and lap_facts(tab) == "1,570 m · 4 corners"
 }
 
 test "letting go where it was changes nothing, even after a drag away and back" {
@@ -54,26 +50,26 @@ test "letting go where it was changes nothing, even after a drag away and back" 
     tab.pointer_down()
     for meters in way { point_at_radius(tab, meters) }
     tab.pointer_up()
-    expect radius_shown(tab) == "110" and stored_radii(tab) == [120, 110, 60, 60]
+    expect radius_shown(tab) == "110" and stored(tab, radius_of) == [120, 110, 60, 60]
   }
 
   // Nothing of that drag is left to hide a later change.
   store_circuit(tab, box())
   expect radius_shown(tab) == "60"
   tab.press("tab")
-  expect stored_radii(tab) == [60, 60, 60, 60]
+  expect stored(tab, radius_of) == [60, 60, 60, 60]
 }
 
 test "the keys go by a meter, from 20 to 350, and the slider keeps the focus through a merge" {
   set_time_limit(120s)
   tab = open_slider(box_with(110, 70), 2)
   tab.press("pageup")
-  expect stored_radii(tab) == [110, 103, 60, 60]
+  expect stored(tab, radius_of) == [110, 103, 60, 60]
   expect turn_open(tab) == "1" and tab.is_focused("Radius")
   tab.press("home")
-  expect stored_radii(tab) == [20, 20, 60, 60]
+  expect stored(tab, radius_of) == [20, 20, 60, 60]
   tab.press("right")
-  expect stored_radii(tab) == [21, 20, 60, 60]
+  expect stored(tab, radius_of) == [21, 20, 60, 60]
   tab.key_down("end")
   expect radius_shown(tab) == "350"
   tab.key_up("end")
@@ -85,10 +81,10 @@ test "a held key is one change, so both points get there though the corner split
   tab = open_slider(box_with(110, 110), 1)
   tab.key_down("left")
   for _ in 0..19 { tab.key_repeat("left") }
-  expect radius_shown(tab) == "90" and stored_radii(tab) == [110, 110, 60, 60]
+  expect radius_shown(tab) == "90" and stored(tab, radius_of) == [110, 110, 60, 60]
   if each(true, false) { tab.press("tab") }
   tab.key_up("left")
-  expect stored_radii(tab) == [90, 90, 60, 60] and lap_facts(tab).ends_with("4 corners")
+  expect stored(tab, radius_of) == [90, 90, 60, 60] and lap_facts(tab).ends_with("4 corners")
 }
 
 test "a radius that's held when a shortcut opens the next corner doesn't go to that one" {
@@ -98,7 +94,7 @@ test "a radius that's held when a shortcut opens the next corner doesn't go to t
   tab.press("n")
   tab.key_up("right")
   expect turn_open(tab) == "3" and radius_shown(tab) == "60"
-  expect stored_radii(tab) == [60, 60, 60, 60]
+  expect stored(tab, radius_of) == [60, 60, 60, 60]
 }
 
 test "a drag ends when a shortcut opens the next corner" {
@@ -109,16 +105,12 @@ test "a drag ends when a shortcut opens the next corner" {
   tab.press("n")
   point_at_radius(tab, 101)
   tab.pointer_up()
-  expect turn_open(tab) == "3" and stored_radii(tab) == [60, 60, 60, 60]
+  expect turn_open(tab) == "3" and stored(tab, radius_of) == [60, 60, 60, 60]
 }
 
 test "on a phone, a finger sets the radius" {
   set_time_limit(120s)
-  tab = open_blank_tab()
-  tab.add_touch_screen()
-  store_circuit(tab, box())
-  tab.visit("/")
-  tab.resize(390, 800)
+  tab = open_phone([box()])
   tab.type("Circuit", "Box")
   open_turn(tab, 3)
   tab.focus("Radius")
@@ -126,13 +118,14 @@ test "on a phone, a finger sets the radius" {
   tab.finger_down("Radius", from, y)
   tab.finger_move("Radius", from + 20.0, y)
   tab.finger_move("Radius", to, y)
-  expect radius_shown(tab) == "120" and stored_radii(tab) == [60, 60, 60, 60]
+  expect radius_shown(tab) == "120" and stored(tab, radius_of) == [60, 60, 60, 60]
   if each(true, false) {
     tab.finger_up()
-    expect stored_radii(tab) == [60, 60, 120, 60] and not tab.overflows_horizontally(css("html"))
+    expect stored(tab, radius_of) == [60, 60, 120, 60]
+      and not tab.overflows_horizontally(css("html"))
   } else {
     tab.cancel_touch()
-    expect radius_shown(tab) == "60" and stored_radii(tab) == [60, 60, 60, 60]
+    expect radius_shown(tab) == "60" and stored(tab, radius_of) == [60, 60, 60, 60]
   }
 }
 

@@ -1,5 +1,5 @@
 // Rules that hold of a whole day's generated laps, on every circuit.
-import ./reading { recordings_on, study_on }
+import ./helpers/studies { recordings_on, study_on }
 import ./rules/circuits { Circuit }
 import ./rules/study { Study }
 

@@ -1,5 +1,7 @@
 import test_tabs { BrowserTab, css, open_tab, wait }
-import ./reading { first_study, ms_in, number_in, numbers_of, pick, points_of, text_of, trace_of }
+import ./helpers/reading { ms_in, number_in, numbers_of, points_of, text_of, trace_of }
+import ./helpers/steps { pick }
+import ./helpers/studies { first_study }
 import ./rules/circuits { Circuit }
 import ./rules/point { Point }
 
