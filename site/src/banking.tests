@@ -1,7 +1,10 @@
-import test_tabs { BrowserTab, css, open_blank_tab, open_tab, role }
-import ./helpers/reading { banking_shown, ms_in, text_of }
-import ./helpers/steps { open_turn }
+// What banking a corner does, and how it's kept. Banking that isn't saved is in refusals.tests.
+import test_tabs { BrowserTab, css, open_tab, role }
+import ./helpers/reading { banking_shown, listed, ms_in, real_choices, text_of, unreadable_notice }
+import ./helpers/steps { open_own, open_turn, open_with_banking, paste_over }
+import ./helpers/storing { banking_of, store_circuit, stored }
 import ./rules/circuits { Circuit }
+import ./rules/samples { box, box_with }
 
 with test_tabs
 
@@ -65,55 +68,67 @@ test "banking or restoring one circuit leaves every other change as it was" {
   expect first_shapes(tab) == ["Left-hander, banked 2°", "Right kink, banked 3°"]
 }
 
-const not_saved = "That banking couldn’t be saved, so it isn’t in use."
-
-test "banking that the storage has no room for isn't used, and later banking is saved" {
-  set_time_limit(120s)
-  tab = open_tab("/")
-  tab.set_storage_full(true)
-  open_turn(tab, 9)
-  for _ in 0..2 {
-    tab.type("Banking", "12")
-    expect tab.value("Banking") == "0" and text_of(tab, ".banking strong") == "0°"
-    expect tab.texts(role(:alert)) == [not_saved]
-  }
-
-  tab.click("Laps")
-  expect tab.texts(css(".records dd"))[0] == "1:12.461"
-
-  tab.set_storage_full(false)
-  other = open_tab("/")
-  open_turn(other, 6)
-  other.type("Banking", "7")
-  for number in [10, 11] {
-    open_turn(tab, number)
-    tab.type("Banking", "16")
-  }
-
+test "the slider banks all of a corner's points and saves at once, and there's no Restore" {
+  tab = open_own(box_with(110, 110))
+  open_turn(tab, 1)
+  expect text_of(tab, ".banking strong") == "10°"
+  tab.type("Banking", "12")
+  expect stored(tab, banking_of) == [12, 12, 0, 0] and tab.stored(:local, "design") is none
   tab.click("All corners")
-  expect banking_shown(tab) == [8, 0, 0, 0, 8, 7, 0, 0, 0, 16, 16] and tab.count(role(:alert)) == 0
-  tab.reload()
+  expect banking_shown(tab) == [12, 0, 0] and not tab.is_visible("Restore the original banking")
+}
+
+test "banking keeps another tab's, and never goes to points that the corner no longer has" {
+  tab = open_own(box())
+  open_turn(tab, 2)
+  var other = box()
+  other.points[3].banking = 4
+  store_circuit(tab, other, is_heard: false)
+  tab.type("Banking", "7")
+  expect stored(tab, banking_of) == [10, 7, 0, 4]
+
+  store_circuit(tab, box_with(110, 110), is_heard: false)
+  tab.type("Banking", "9")
+  expect stored(tab, banking_of) == [10, 0, 0, 0] and tab.count(css(".pin")) == 3
+}
+
+test "banking stays with its point as corners merge and split" {
+  set_time_limit(120s)
+  tab = open_own(box())
   tab.click("Corners")
-  expect banking_shown(tab) == [8, 0, 0, 0, 8, 7, 0, 0, 0, 16, 16]
+  set_radii(tab, "60", "110")
+  expect banking_shown(tab) == [10, 0, 0] and text_of(tab, ".facts").starts_with("1,552 m")
+  set_radii(tab, "110", "60")
+  expect banking_shown(tab) == [10, 0, 0, 0]
+  set_radii(tab, "60", "110")
+  tab.click("Turn 1 on the map")
+  tab.type("Banking", "12")
+  set_radii(tab, "110", "60")
+  expect banking_shown(tab) == [12, 12, 0, 0] and real_choices(tab) == ["1", "2"]
+  expect listed(tab)[3..] == ["Box"]
 }
 
-const notice = "Your saved banking couldn’t be read, so the original banking is in use. Banking a corner will replace what was saved."
-
-const unsaved_notice = notice.replace("the original", "this tab’s unsaved")
-
-fn open_with(saved: Str) -> BrowserTab {
-  tab = open_blank_tab()
-  tab.store(:local, "design", saved)
-  tab.visit("/")
-  tab
+// Changes the radius of Box's first two points, and saves it.
+fn set_radii(tab: BrowserTab, from: Str, to: Str) {
+  tab.click("Edit")
+  text = tab.value("Circuit as text")
+  paste_over(
+    tab,
+    text.replace("600 0 {from}", "600 0 {to}").replace("600 250 {from}", "600 250 {to}"),
+  )
+  tab.click("Save")
 }
 
-fn shows_notice(tab: BrowserTab) -> Bool { tab.texts(role(:alert)).has(notice) }
+// Saved banking that can't be read.
+
+const unsaved_notice = unreadable_notice.replace("the original", "this tab’s unsaved")
+
+fn shows_notice(tab: BrowserTab) -> Bool { tab.texts(role(:alert)).has(unreadable_notice) }
 
 test "saved banking that can't be read gets a notice, and is kept until a corner is banked" {
   set_time_limit(120s)
   saved = `{"changes":[{"circuit":"kestrel","turn":2,"banking":12},{"circuit":"kestrel","turn":1,"banking":900}]}`
-  tab = open_with(saved)
+  tab = open_with_banking(saved)
   expect shows_notice(tab)
   tab.click("Corners")
   expect first_shapes(tab) == ["Left-hander, banked 8°", "Right kink"]
@@ -153,7 +168,7 @@ test "whatever happens to the saved text, its banking is in use or else there's 
   )
 
   saved = one_change.replace(part, replacement)
-  tab = open_with(saved)
+  tab = open_with_banking(saved)
   tab.click("Corners")
   is_in_use = tab.texts(css(".corner .shape")).any(shape => shape.ends_with("banked 12°"))
   expect is_in_use != shows_notice(tab)
@@ -162,13 +177,13 @@ test "whatever happens to the saved text, its banking is in use or else there's 
 
 test "there's no notice with nothing saved, or with banking that can be read" {
   expect open_tab("/").count(role(:alert)) == 0
-  expect open_with(`{"changes":[]}`).count(role(:alert)) == 0
-  expect open_with(one_change).count(role(:alert)) == 0
+  expect open_with_banking(`{"changes":[]}`).count(role(:alert)) == 0
+  expect open_with_banking(one_change).count(role(:alert)) == 0
 }
 
 test "looking around neither hides the notice nor touches what was saved" {
   set_time_limit(120s)
-  tab = open_with("damaged")
+  tab = open_with_banking("damaged")
   for circuit in Circuit.all {
     tab.type("Circuit", circuit.title)
     for control in ["Time", "Laps", "Corners", "New laps", "Turn 3 on the map", "All corners"] {
@@ -182,7 +197,7 @@ test "looking around neither hides the notice nor touches what was saved" {
 
 test "the notice follows what other tabs save, and restoring doesn't replace it" {
   set_time_limit(120s)
-  tab = open_with(one_change)
+  tab = open_with_banking(one_change)
   tab.click("Corners")
   tab.click("Restore the original banking")
   tab.store(:local, "design", "damaged", is_heard: each(true, false))
@@ -200,23 +215,13 @@ test "the notice follows what other tabs save, and restoring doesn't replace it"
   expect first_shapes(tab)[1] == "Right kink, banked 3°"
 }
 
-test "if new banking can't be saved, the notice stays, and the original is still in use" {
-  tab = open_with("damaged")
-  tab.set_storage_full(true)
-  open_turn(tab, 2)
-  tab.type("Banking", "3")
-  expect tab.texts(role(:alert)) == [notice, not_saved] and text_of(tab, ".banking strong") == "0°"
-  tab.reload()
-  expect shows_notice(tab) and tab.stored(:local, "design") == "damaged"
-}
-
 test "saved text that couldn't be read in full is put aside when it's replaced" {
   (saved, aside) = each(
     (Text("damaged"), "design.unread"),
     (one_change.replace("]}", `],"author":"Ada"}`), "design.replaced"),
   )
 
-  tab = open_with(saved)
+  tab = open_with_banking(saved)
   open_turn(tab, 3)
   for degrees in ["3", "4"] {
     tab.type("Banking", degrees)

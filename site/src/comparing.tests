@@ -1,3 +1,4 @@
+// Choosing two laps, and their traces.
 import test_tabs { css, open_tab }
 import ./helpers/reading { text_of, trace_of }
 import ./helpers/steps { pick }

@@ -1,3 +1,4 @@
+// The Corners tab: its list, a corner's table and its driving lines.
 import test_tabs { BrowserTab, css, open_tab, wait }
 import ./helpers/reading { column, ms_in, points_of, text_of, trace_of }
 import ./helpers/studies { first_study }

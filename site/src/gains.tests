@@ -1,3 +1,4 @@
+// The Time tab.
 import test_tabs { BrowserTab, css, open_tab, wait }
 import ./helpers/reading { column, ms_in, number_in, points_of, text_of, trace_of }
 import ./helpers/steps { pick }

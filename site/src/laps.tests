@@ -1,3 +1,4 @@
+// The Laps tab.
 import test_tabs { BrowserTab, css, open_tab, wait }
 import ./helpers/reading { column, ms_in, numbers_of, points_of, text_of }
 import ./helpers/studies { first_recordings, first_study }

@@ -1,9 +1,9 @@
 // The page, on circuits that the designer has already saved.
 import json
 import test_tabs { css, open_blank_tab, open_tab, role, wait }
-import ./helpers/reading { banking_shown, listed, real_choices, text_of }
+import ./helpers/reading { listed, real_choices, text_of }
 import ./helpers/steps { open_own, open_turn }
-import ./helpers/storing { banking_of, store_circuit, stored }
+import ./helpers/storing { store_circuit }
 import ./rules/blueprint { Blueprint }
 import ./rules/samples { box, box_with, eight, tall }
 
@@ -19,49 +19,6 @@ test "a saved circuit is listed after the built-in ones, and is studied as they 
   expect records[0] == "0:35.217" and records[2] == "54 of 60"
   tab.reload()
   expect tab.value("Circuit") == "kestrel" and listed(tab).has("Box")
-}
-
-test "the slider banks all of a corner's points and saves at once, and there's no Restore" {
-  tab = open_own(box_with(110, 110))
-  open_turn(tab, 1)
-  expect text_of(tab, ".banking strong") == "10°"
-  tab.type("Banking", "12")
-  expect stored(tab, banking_of) == [12, 12, 0, 0] and tab.stored(:local, "design") is none
-  tab.click("All corners")
-  expect banking_shown(tab) == [12, 0, 0] and not tab.is_visible("Restore the original banking")
-}
-
-test "banking that can't be saved isn't used, and the page says so" {
-  tab = open_own(box())
-  open_turn(tab, 2)
-  tab.set_storage_full(true)
-  tab.type("Banking", "12")
-  expect tab.texts(role(:alert)) == ["That banking couldn’t be saved, so it isn’t in use."]
-  expect text_of(tab, ".banking strong") == "0°" and stored(tab, banking_of) == [10, 0, 0, 0]
-}
-
-test "banking keeps another tab's, and never goes to points that the corner no longer has" {
-  tab = open_own(box())
-  open_turn(tab, 2)
-  var other = box()
-  other.points[3].banking = 4
-  store_circuit(tab, other, is_heard: false)
-  tab.type("Banking", "7")
-  expect stored(tab, banking_of) == [10, 7, 0, 4]
-
-  store_circuit(tab, box_with(110, 110), is_heard: false)
-  tab.type("Banking", "9")
-  expect stored(tab, banking_of) == [10, 0, 0, 0] and tab.count(css(".pin")) == 3
-}
-
-test "if another tab merged two corners unheard, banking the last one says that it isn't saved" {
-  tab = open_own(box())
-  open_turn(tab, 4)
-  store_circuit(tab, box_with(110, 110), is_heard: false)
-  tab.type("Banking", "7")
-  expect tab.count(css(".corners li")) == 3
-  expect tab.texts(role(:alert)) == ["That banking couldn’t be saved, so it isn’t in use."]
-  expect tab.stored(:local, "circuit/Box") == json.encode(box_with(110, 110))
 }
 
 test "the page follows a circuit that another tab shortens or deletes" {

@@ -1,3 +1,4 @@
+// The replay and the keyboard's shortcuts.
 import test_tabs { BrowserTab, css, open_tab, wait }
 import ./helpers/reading { number_in, text_of }
 import ./helpers/studies { first_study }

@@ -1,18 +1,16 @@
-// The Radius slider, under Corners.
+// What giving a corner a radius does. A radius that isn't saved is in refusals.tests.
 import json
 import test_tabs { BrowserTab, css, open_tab, role, wait }
 import ./helpers/reading { lap_facts, numbers_of, radius_shown, real_choices, text_of, turn_open }
 import ./helpers/steps { open_kestrel_copy, open_own, open_turn, text_in_editor }
 import ./helpers/storing { store_circuit }
-import ./rules/blueprint { Anchor, Blueprint }
+import ./rules/blueprint { Anchor }
 import ./rules/circuit_text { write }
 import ./rules/samples {
   box, box_text, box_with, eight, kinked_box, one_corner, pear, tall, zigzag,
 }
 
 with test_tabs
-
-const not_saved = "That radius couldn’t be saved, so it isn’t in use."
 
 // The best lap's number and time.
 fn best_lap(tab: BrowserTab) -> (Text, Text) {
@@ -182,54 +180,6 @@ test "a bend of 14.1° or 12.2° is a corner with a slider, and one of 9.5° isn
   expect lap_facts(tab).ends_with("4 corners")
 }
 
-test "a radius that can't be saved isn't used, and the page says so" {
-  set_time_limit(120s)
-  tab = open_own(box())
-  open_turn(tab, 3)
-  tab.set_storage_full(true)
-  tab.type("Radius", "120")
-  expect tab.texts(role(:alert)) == [not_saved] and radius_shown(tab) == "60"
-  expect lap_facts(tab).starts_with("1,594 m") and text_in_editor(tab) == box_text
-
-  tab.set_storage_full(false)
-  tab.type("Radius", "120")
-  expect tab.count(role(:alert)) == 0 and lap_facts(tab).starts_with("1,570 m")
-}
-
-test "a radius that would break a limit isn't used, and the page names the fault" {
-  set_time_limit(120s)
-  (circuit, radius, fault) = each(
-    (box(), "191", "The bends at points 1 and 2 overlap. Tighten one, or move them apart."),
-    (
-      Blueprint { ..box(), start: 490 },
-      "61",
-      "The start line has to be on its straight, at least 50 m from the bends at points 4 and 1. The start can be 110 to 489 m.",
-    ),
-    (longest(), "20", "The lap is too long, at 6,002 m. It has to be 500 to 6,000 m."),
-  )
-
-  tab = open_own(circuit)
-  open_turn(tab, 1)
-  (facts, shown) = (lap_facts(tab), radius_shown(tab))
-  tab.type("Radius", radius)
-  expect tab.texts(role(:alert)) == ["That radius would break a limit, so it isn’t in use. {fault}"]
-  expect (lap_facts(tab), radius_shown(tab)) == (facts, shown)
-  expect tab.stored(:local, "circuit/{circuit.name}") == json.encode(circuit)
-
-  // The notice is about that one try.
-  tab.click("Next corner")
-  expect tab.count(role(:alert)) == 0
-  tab.click("Previous corner")
-  expect tab.count(role(:alert)) == 0
-}
-
-// It's only short enough with its first hairpin as wide as it can be.
-fn longest() -> Blueprint {
-  var long = tall(2960)
-  for i in 0..2 { long.points[i].radius = 30 }
-  long
-}
-
 test "a radius keeps the banking that another tab saved, even if this one wasn't told" {
   tab = open_own(box())
   open_turn(tab, 2)
@@ -239,17 +189,6 @@ test "a radius keeps the banking that another tab saved, even if this one wasn't
   tab.type("Radius", "45")
   other.points[1].radius = 45
   expect tab.stored(:local, "circuit/Box") == json.encode(other)
-}
-
-test "if another tab changed the road unheard, the page says so, even if the corner has gone" {
-  set_time_limit(120s)
-  there: Text? = each(some(json.encode(box_with(110, 110))), some("damaged"), none)
-  tab = open_own(box())
-  open_turn(tab, each(2, 4))
-  tab.store(:local, "circuit/Box", there, is_heard: false)
-  tab.type("Radius", "45")
-  expect tab.texts(css(".panel [role=alert]")) == [not_saved]
-  expect tab.stored(:local, "circuit/Box") == there
 }
 
 test "the last of 40 corners on the longest lap gets a radius" {

@@ -1,7 +1,7 @@
 // Copying, saving and deleting circuits.
 import json
 import test_tabs { BrowserTab, css, open_tab, role }
-import ./helpers/reading { banking_shown, listed, problems, real_choices, text_of }
+import ./helpers/reading { listed, problems, real_choices, text_of }
 import ./helpers/steps { open_editor, open_own, open_turn, paste_over }
 import ./helpers/storing { store_circuit }
 import ./rules/circuit_text { write }
@@ -178,33 +178,6 @@ test "a circuit that goes bad or is deleted while it's edited is saved beside wh
   tab.click("Save")
   expect tab.stored(:local, "circuit/Box") == there and listed(tab)[3..] == ["Box"]
   expect text_of(tab, ".facts").starts_with("1,594 m")
-}
-
-test "banking stays with its point as corners merge and split" {
-  set_time_limit(120s)
-  tab = open_own(box())
-  tab.click("Corners")
-  set_radii(tab, "60", "110")
-  expect banking_shown(tab) == [10, 0, 0] and text_of(tab, ".facts").starts_with("1,552 m")
-  set_radii(tab, "110", "60")
-  expect banking_shown(tab) == [10, 0, 0, 0]
-  set_radii(tab, "60", "110")
-  tab.click("Turn 1 on the map")
-  tab.type("Banking", "12")
-  set_radii(tab, "110", "60")
-  expect banking_shown(tab) == [12, 12, 0, 0] and real_choices(tab) == ["1", "2"]
-  expect listed(tab)[3..] == ["Box"]
-}
-
-// Changes the radius of Box's first two points, and saves it.
-fn set_radii(tab: BrowserTab, from: Str, to: Str) {
-  tab.click("Edit")
-  text = tab.value("Circuit as text")
-  paste_over(
-    tab,
-    text.replace("600 0 {from}", "600 0 {to}").replace("600 250 {from}", "600 250 {to}"),
-  )
-  tab.click("Save")
 }
 
 test "the longest name fits a phone" {

@@ -1,3 +1,4 @@
+// Zooming, moving along the lap and pointing, on the map and the traces.
 import test_tabs { BrowserTab, css, open_tab, wait }
 import ./helpers/reading { ms_in, number_in, numbers_of, points_of, text_of, trace_of }
 import ./helpers/steps { pick }

@@ -62,3 +62,5 @@ pub fn turn_open(tab: BrowserTab) -> Text { text_of(tab, ".title .turn-number") 
 pub fn lap_facts(tab: BrowserTab) -> Text {
   text_of(tab, ".facts").replace(" · 60 laps from test day 1", "")
 }
+
+pub const unreadable_notice = "Your saved banking couldn’t be read, so the original banking is in use. Banking a corner will replace what was saved."

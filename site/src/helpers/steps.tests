@@ -12,6 +12,14 @@ pub fn open_own(blueprint: Blueprint) -> BrowserTab {
   tab
 }
 
+// Opens the page with this text saved as the built-in circuits' banking.
+pub fn open_with_banking(saved: Str) -> BrowserTab {
+  tab = open_blank_tab()
+  tab.store(:local, "design", saved)
+  tab.visit("/")
+  tab
+}
+
 // Opens the page on a touch screen, with these circuits saved.
 pub fn open_phone(saved: [Blueprint], width: Int = 390, height: Int = 800) -> BrowserTab {
   tab = open_blank_tab()

@@ -1,4 +1,5 @@
-// Test days on which a clean lap runs wide, and brakes while it's getting back to the road.
+// The straight that each corner is charged for. On most of these days a clean lap runs wide, and
+// brakes while it's getting back to the road.
 import test_tabs { css, open_tab }
 import ./helpers/reading { column, text_of }
 import ./helpers/studies { study_on }
