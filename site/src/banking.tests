@@ -1,8 +1,10 @@
 // What banking a corner does, and how it's kept. Banking that isn't saved is in refusals.tests.
+import json
 import test_tabs { BrowserTab, css, open_tab, role }
 import ./helpers/reading { banking_shown, listed, ms_in, real_choices, text_of, unreadable_notice }
 import ./helpers/steps { open_own, open_turn, open_with_banking, paste_over }
 import ./helpers/storing { banking_of, store_circuit, stored }
+import ./rules/blueprint { Blueprint }
 import ./rules/circuits { Circuit }
 import ./rules/samples { box, box_with }
 
@@ -42,6 +44,17 @@ test "banking belongs to one circuit, and restoring it asks first" {
   tab.click("Undo it")
   expect tab.texts(css(".corner .shape"))[..2] == ["Left-hander, banked 8°", "Right kink"]
   expect not tab.is_visible("Restore the original banking")
+}
+
+test "there's nothing to restore once a corner is back at its original banking" {
+  set_time_limit(120s)
+  tab = open_tab("/")
+  for (degrees, is_offered) in [("3", true), ("8", false)] {
+    open_turn(tab, 1)
+    tab.type("Banking", degrees)
+    tab.click("All corners")
+    expect tab.is_visible("Restore the original banking") == is_offered
+  }
 }
 
 // The first two corners of the circuit, as the list has them.
@@ -90,6 +103,17 @@ test "banking keeps another tab's, and never goes to points that the corner no l
   store_circuit(tab, box_with(110, 110), is_heard: false)
   tab.type("Banking", "9")
   expect stored(tab, banking_of) == [10, 0, 0, 0] and tab.count(css(".pin")) == 3
+}
+
+test "banking keeps the name and the width that another tab gave the circuit, unheard" {
+  tab = open_own(box())
+  open_turn(tab, 2)
+  var crate = Blueprint { ..box(), name: "Crate", width: 10 }
+  tab.store(:local, "circuit/Box", json.encode(crate), is_heard: false)
+  tab.type("Banking", "6")
+  crate.points[1].banking = 6
+  expect tab.stored(:local, "circuit/Box") == json.encode(crate)
+  expect tab.count(role(:alert)) == 0 and listed(tab)[3..] == ["Crate"]
 }
 
 test "banking stays with its point as corners merge and split" {

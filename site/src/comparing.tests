@@ -1,8 +1,9 @@
 // Choosing two laps, and their traces.
 import test_tabs { css, open_tab }
-import ./helpers/reading { text_of, trace_of }
-import ./helpers/steps { pick }
+import ./helpers/reading { lap_facts, text_of, trace_of }
+import ./helpers/steps { open_own, open_turn, pick }
 import ./helpers/studies { first_recordings, first_study, sample_at }
+import ./rules/samples { box }
 import ./rules/telemetry { Sample }
 
 with test_tabs
@@ -76,6 +77,20 @@ test "new laps start again from the best one" {
   tab.click("New laps")
   expect tab.value("Lap A")
     == tab.attribute(css(".lap-a optgroup:first-child option:first-child"), "value")
+}
+
+test "the same two laps are compared after a corner is changed" {
+  set_time_limit(120s)
+  tab = open_own(box())
+  pick(tab, "A", 3)
+  pick(tab, "B", 8)
+  expect text_of(tab, ".outcome") == "B is 0.183 s slower"
+  open_turn(tab, 2)
+  tab.type("Banking", "12")
+  tab.type("Radius", "100")
+  tab.click("Time")
+  expect lap_facts(tab).starts_with("1,578 m") and text_of(tab, ".outcome") == "B is 0.991 s slower"
+  expect (tab.value("Lap A"), tab.value("Lap B")) == ("2", "7")
 }
 
 test "the gray band is the range of the clean laps" {

@@ -1,10 +1,13 @@
 // The page, on circuits that are unlike the built-in ones.
 import test_tabs { BrowserTab, css, role }
 import ./helpers/boxes { is_inside }
-import ./helpers/reading { ms_in, real_choices, text_of }
+import ./helpers/reading { lap_facts, ms_in, real_choices, text_of }
 import ./helpers/steps { open_own, pick }
 import ./helpers/storing { store_circuit }
-import ./rules/samples { beside_itself, eight, one_corner, ring, tall, twice_round, zigzag }
+import ./rules/blueprint { Blueprint }
+import ./rules/samples {
+  beside_itself, circuit_of, eight, one_corner, ring, tall, twice_round, zigzag,
+}
 
 with test_tabs
 
@@ -47,6 +50,18 @@ test "a lap that cuts over the road beside it has its shortcut there, and its ow
   totals = tab.texts(css(".gains tbody td:last-child")).map(ms_in)
   for i, ms in [-2122, 151, 321, 174, -360] { expect (totals[3 + i] - ms).abs() <= 5 }
   expect text_of(tab, ".sum strong") == "−1.205 s"
+}
+
+test "a lap that cuts the last corner has its shortcut there" {
+  set_time_limit(120s)
+  points = [(230, 90, 25), (70, 140, 25), (-420, -130, 150), (150, -310, 200)]
+  tab = open_own(Blueprint { ..circuit_of(16, 304, points), name: "Sweep" })
+  tab.click("Laps")
+  expect lap_facts(tab) == "1,260 m · 3 corners" and tab.texts(css(".records dd"))[0] == "0:25.135"
+  expect tab.texts(css(".left-out button")) == [
+    "Lap 6: shortcut, T3", "Lap 7: reset, T1", "Lap 32: reset, T1", "Lap 41: shortcut, T3",
+    "Lap 56: reset, T1", "Lap 60: shortcut, T1",
+  ]
 }
 
 test "all of a tall circuit fits the map, with its numbers" {

@@ -75,6 +75,15 @@ fn radius_described(tab: BrowserTab) -> Text {
   rest.cut(' ').0
 }
 
+test "each of Kestrel Crossing's corners reads its radius" {
+  tab = open_tab("/")
+  tab.click("Corners")
+  for meters in [30, 260, 62, 30, 110, 55, 22, 34, 42, 75, 48] {
+    tab.press("n")
+    expect radius_described(tab) == "{meters}"
+  }
+}
+
 test "a long bend reads the radius that it was given" {
   set_time_limit(120s)
   tab = open_own(pear())

@@ -228,3 +228,26 @@ test "the slider and its notice stay on the screen" {
   expect notice.y + notice.height < panel.y + panel.height + 1.0
   expect is_inside(tab.bounding_box("Radius"), panel)
 }
+
+// The sliders and the notices, from the top down.
+fn sliders_and_notices(tab: BrowserTab) -> List<Text> {
+  tab.texts(css(".panel :is(.slider > span, [role=alert])"))
+}
+
+test "a notice is under the slider that it's about, until another corner opens" {
+  set_time_limit(120s)
+  radius: Text = "Radius 60 m"
+  banking: Text = "Bank the outside by 0°"
+  quick: Text = "Equally quick means within 0.150 s"
+  tab = open_own(box())
+  tab.set_storage_full(true)
+  open_turn(tab, 2)
+  tab.type("Radius", "100")
+  expect sliders_and_notices(tab) == [radius, radius_not_saved, banking, quick]
+  tab.type("Banking", "5")
+  expect sliders_and_notices(tab) == [radius, banking, banking_not_saved, quick]
+  tab.click("New laps")
+  expect sliders_and_notices(tab) == [radius, banking, banking_not_saved, quick]
+  tab.click("Next corner")
+  expect sliders_and_notices(tab) == [radius, banking, quick]
+}

@@ -1,9 +1,9 @@
 // How the sliders answer to a mouse, a finger and the keys. These need Chromium.
 import json
-import test_tabs { BrowserTab, css, role, wait }
-import ./helpers/reading { lap_facts, radius_shown, text_of, turn_open }
+import test_tabs { BrowserTab, css, open_tab, role, wait }
+import ./helpers/reading { lap_facts, radius_shown, real_choices, text_of, turn_open }
 import ./helpers/steps { open_kestrel_copy, open_own, open_phone, open_turn, text_in_editor }
-import ./helpers/storing { radius_of, store_circuit, stored }
+import ./helpers/storing { banking_of, radius_of, store_circuit, stored }
 import ./rules/blueprint { Blueprint }
 import ./rules/samples { box, box_with }
 
@@ -132,6 +132,76 @@ test "a drag ends when a shortcut opens the next corner" {
   point_at_figure(tab, "Radius", 101)
   tab.pointer_up()
   expect turn_open(tab) == "3" and stored(tab, radius_of) == [60, 60, 60, 60]
+}
+
+test "each step of a held key saves Banking, unlike Radius" {
+  set_time_limit(120s)
+  tab = open_slider("Banking", box(), 2)
+  tab.key_down("right")
+  for _ in 0..2 { tab.key_repeat("right") }
+  expect stored(tab, banking_of) == [10, 3, 0, 0]
+  tab.key_up("right")
+  expect stored(tab, banking_of) == [10, 3, 0, 0] and text_of(tab, ".banking strong") == "3°"
+}
+
+// Takes hold of the thumb on Box's turn 2, and drags it without letting go.
+fn drag_thumb(slider: Str, from: Int, to: Int) -> BrowserTab {
+  tab = open_slider(slider, box(), 2)
+  point_at_figure(tab, slider, from)
+  tab.pointer_down()
+  point_at_figure(tab, slider, to)
+  expect tab.value(slider) == "{to}" and tab.stored(:local, "circuit/Box") == json.encode(box())
+  tab
+}
+
+test "a drag on Banking ends when a shortcut opens the next corner" {
+  set_time_limit(120s)
+  tab = drag_thumb("Banking", 0, 8)
+  expect text_of(tab, ".banking strong") == "8°"
+  tab.press("n")
+  point_at_figure(tab, "Banking", 12)
+  tab.pointer_up()
+  expect turn_open(tab) == "3" and text_of(tab, ".banking strong") == "0°"
+  expect tab.stored(:local, "circuit/Box") == json.encode(box())
+}
+
+test "a drag that's let go far above the slider is saved" {
+  set_time_limit(120s)
+  tab = drag_thumb("Banking", 0, 8)
+  (x, y) = thumb_at(tab, "Banking", share_of("Banking", 8))
+  tab.point_at("Banking", x, y - 200.0)
+  tab.pointer_up()
+  expect stored(tab, banking_of) == [10, 8, 0, 0]
+}
+
+test "losing the focus in the middle of a drag saves Radius, and drops Banking" {
+  set_time_limit(120s)
+  (slider, from, to, kept) = each(("Radius", 60, 100, 100), ("Banking", 0, 8, 0))
+  tab = drag_thumb(slider, from, to)
+  tab.press("tab")
+  expect stored(tab, if slider == "Radius" { radius_of } else { banking_of })[1] == kept
+  expect tab.value(slider) == "{kept}"
+}
+
+test "when another corner opens, Radius keeps the focus and Banking doesn't" {
+  set_time_limit(120s)
+  slider = each("Radius", "Banking")
+  tab = open_slider(slider, box(), 2)
+  tab.press("n")
+  expect turn_open(tab) == "3" and tab.is_focused(slider) == (slider == "Radius")
+}
+
+test "the verdicts follow a drag on Equally quick before it's let go" {
+  set_time_limit(120s)
+  slider = "Equally quick within"
+  tab = open_tab("/")
+  tab.click("Corners")
+  expect text_of(tab, ".headline").starts_with("4 of 11 corners")
+  point_at_figure(tab, slider, 150)
+  tab.pointer_down()
+  point_at_figure(tab, slider, 500)
+  expect text_of(tab, ".headline").starts_with("7 of 11 corners")
+  expect real_choices(tab) == ["1", "3", "5", "7", "8", "9", "10"]
 }
 
 test "on a phone, a finger sets the radius" {
