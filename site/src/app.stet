@@ -20,8 +20,7 @@ claim before library.delete(_) { dialog.confirm returned true }
 claim never uses Storage.set except [
   library.delete,
   library.save,
-  library.bank,
-  library.set_radius,
+  library.set_corner,
   design.bank,
   design.restore,
 ]

@@ -1,10 +1,8 @@
 // A circuit as its designer gives it, in whole meters and degrees. It may break any limit.
 import json { Json }
 import unicode
-import ./corners { find_corners }
 import ./layout { Vertex, lay_out }
 import ./point { Point }
-import ./point_banking { bank_corner, corner_banking }
 import ./track { Track }
 
 // One of a circuit's points, which the road rounds with a bend.
@@ -60,18 +58,6 @@ pub fn Blueprint.middles(self) -> List<Int> {
   claim result.size == @points.size
 
   @track().bends[1..].map(bend => bend.middle)
-}
-
-// The banking that each corner is driven with.
-pub fn Blueprint.banking(self) -> List<Int> {
-  middles = @middles()
-  find_corners(@track()).map(corner => corner_banking(@points, middles, corner))
-}
-
-// Banks the points of the corner that has this number.
-pub fn Blueprint.bank(edit self, turn: Int, banking: Int) {
-  (middles, corner) = (@middles(), find_corners(@track())[turn - 1])
-  bank_corner(edit @points, middles, corner, banking)
 }
 
 // All that decides where the road goes.

@@ -1,6 +1,8 @@
 // What a copy of a circuit begins as.
 import unicode
 import ./blueprint { Blueprint, tidied }
+import ./corner_points { with_setting }
+import ./corners { find_corners }
 import ./limits { is_free, is_taken, name_limit }
 
 // The name with the first free number from 2. A long name is cut short to make room for that.
@@ -18,7 +20,11 @@ pub fn name_for_copy(name: Str, taken: [Text]) -> Text {
 
 // Gives each point its corner's banking. There's an entry for each corner.
 pub fn banked_by_corner(take blueprint: Blueprint, banking: [Int]) -> Blueprint {
-  for i, degrees in banking { blueprint.bank(i + 1, degrees) }
+  middles = blueprint.middles()
+  for i, corner in find_corners(blueprint.track()) {
+    blueprint = with_setting(blueprint, middles, corner, :banking, banking[i])
+  }
+
   blueprint
 }
 

@@ -1,3 +1,4 @@
+import ./corner_points { driven_banking }
 import ./limits { review }
 import ./samples { box, box_text, box_with }
 
@@ -30,7 +31,7 @@ test "a new point on any side leaves the road and the start line where they were
   expect (added.x, added.y) == [(600, 125), (300, 250), (0, 125), (180, 0)][side]
   expect draft.blueprint.start_line() == box().start_line()
   expect review(draft.blueprint, []) == review(box(), [])
-  expect draft.blueprint.banking() == [10, 0, 0, 0]
+  expect driven_banking(draft.blueprint) == [10, 0, 0, 0]
 }
 
 type Step =

@@ -1,5 +1,6 @@
 import ../rules/blueprint { Blueprint }
 import ../rules/circuits { Circuit }
+import ../rules/corner_points { driven_banking }
 import ../rules/corners { find_corners }
 import ../rules/incidents { Offense }
 import ../rules/lap { align }
@@ -103,7 +104,7 @@ fn expect_good_day(blueprint: Blueprint, day: Int) {
   corners = find_corners(track)
   expect corners.all(corner => middles.any(middle => corner.holds(middle)))
 
-  recordings = test_laps(track, corners, blueprint.banking().map(it => Degrees(it)), day)
+  recordings = test_laps(track, corners, driven_banking(blueprint).map(it => Degrees(it)), day)
   study = Study(track, recordings)
   for i, plan in plan_day(corners, day) {
     lap = study.laps[i]

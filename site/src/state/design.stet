@@ -1,4 +1,5 @@
-// The designer's changes to the circuits, which are kept in the browser.
+// The banking that the designer has given the built-in circuits, which is kept in the browser.
+// Their own circuits keep theirs in their points, and are in library.stet.
 import json { Json }
 import storage
 import ../rules/circuits { Circuit }

@@ -4,9 +4,9 @@
 import page
 import storage
 import ../rules/blueprint { Blueprint }
+import ../rules/corner_points { Setting, with_setting }
 import ../rules/corners { Corner }
 import ../rules/limits { Approved, Fault, approve, review }
-import ../rules/point_radius { with_radius }
 import ../rules/shelf { Saved, saved_text, shelve }
 
 const prefix = "circuit/"
@@ -77,34 +77,27 @@ fn latest_of(key: Str, seen: Blueprint) -> Blueprint? {
   if latest.blueprint.sketch() == seen.sketch() { latest.blueprint } else { none }
 }
 
-// Banks a corner of the circuit that the designer was looking at. Returns false if it isn't saved.
-pub fn bank(key: Str, seen: Blueprint, turn: Int, banking: Int) -> Bool {
-  var blueprint = latest_of(key, seen) else return false
-  blueprint.bank(turn, banking)
-  keep(key, approve(blueprint, []) else panic("banking a corner broke a limit"))
-}
-
 // `tried` is the circuit as it would have been.
-pub type RadiusRefusal = not_kept | breaks_limit(fault: Fault, tried: Blueprint)
+pub type NotSet = not_kept | breaks_limit(fault: Fault, tried: Blueprint)
 
-// Gives a radius to a corner of the circuit that the designer was looking at.
-pub fn set_radius(key: Str, seen: Blueprint, corner: Corner, radius: Int) fails RadiusRefusal {
-  // All that it writes is that circuit as it's saved now, with that radius at that corner.
+// Sets the banking or the radius at a corner of the circuit that the designer was looking at.
+pub fn set_corner(key: Str, seen: Blueprint, corner: Corner, setting: Setting, figure: Int)
+    fails NotSet {
+  // All that it writes is that circuit as it's saved now, with that figure at that corner.
   claim never uses Storage.set except [keep]
-  claim before with_radius(changed, middles, at, to) {
+  claim before with_setting(changed, middles, at, what, to) {
     latest_of(key: key, seen: seen) returned some(changed)
       and middles == changed.middles()
       and identical(at, corner)
-      and to == radius
+      and what == setting
+      and to == figure
   }
 
-  claim before keep(written, kept) { written == key and with_radius returned kept.blueprint }
+  claim before keep(written, kept) { written == key and with_setting returned kept.blueprint }
   claim if succeeds { keep returned true }
 
-  latest = latest_of(key, seen) else fail RadiusRefusal.not_kept
-  tried = with_radius(latest, latest.middles(), corner, radius)
-  circuit =
-    approve(tried, []) else fail RadiusRefusal.breaks_limit(review(tried, []).faults[0], tried)
-
-  if not keep(key, circuit) { fail RadiusRefusal.not_kept }
+  latest = latest_of(key, seen) else fail NotSet.not_kept
+  tried = with_setting(latest, latest.middles(), corner, setting, figure)
+  circuit = approve(tried, []) else fail NotSet.breaks_limit(review(tried, []).faults[0], tried)
+  if not keep(key, circuit) { fail NotSet.not_kept }
 }

@@ -1,11 +1,19 @@
 // Why the designer's latest change isn't in use. It's shown until they move on. It isn't kept in
 // the control, since what another tab did can be the reason for it, and take the control away too.
 import ../rules/blueprint { Blueprint }
+import ../rules/corner_points { Setting }
 import ./focus
-import ./library { RadiusRefusal }
+import ./library { NotSet }
 import ./session
 
-pub type Refusal = banking | restore | radius(RadiusRefusal)
+pub type Refusal = not_set(setting: Setting, why: NotSet) | not_restored
+
+pub fn Refusal.setting(self) -> Setting {
+  match self {
+    :not_set(setting, _) => setting
+    :not_restored => :banking
+  }
+}
 
 data Scene { blueprint: Blueprint, topic: focus.Topic, turn: Int? }
 data Refused { why: Refusal, scene: Scene }

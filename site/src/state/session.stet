@@ -1,7 +1,8 @@
 // The circuit and its test laps.
 import ../rules/blueprint { Blueprint }
 import ../rules/circuits { Circuit }
-import ../rules/corners { find_corners }
+import ../rules/corner_points { corner_radius, driven_banking }
+import ../rules/corners { Corner, find_corners }
 import ../rules/study { Study }
 import ../simulation/banking { Degrees }
 import ../simulation/drivers { test_laps }
@@ -36,10 +37,15 @@ pub live corners = find_corners(@track)
 
 pub live banking: List<Degrees> = match @day.circuit {
   :built_in(circuit) => List.filled_by(@corners.size, i => design.banking_of(circuit, i + 1))
-  :own(_) => @blueprint.banking().map(degrees => Degrees(degrees))
+  :own(_) => driven_banking(@blueprint).map(degrees => Degrees(degrees))
 }
 
+// The station at the middle of each point's bend.
+pub live middles = @blueprint.middles()
+
 pub live study = Study(@track, test_laps(@track, @corners, @banking, @day_number))
+
+pub fn radius_of(corner: Corner) -> Int? { corner_radius(@blueprint.points, @middles, corner) }
 
 pub fn choose_circuit(circuit: Pick) { @picked = circuit }
 

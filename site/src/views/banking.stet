@@ -3,7 +3,7 @@ import widgets/dialog
 import ../rules/circuits { Circuit }
 import ../rules/study { Turn }
 import ../simulation/banking { Degrees, steepest_banking }
-import ../state/banking as corner_banking
+import ../state/changes
 import ../state/design
 import ../state/session
 import ./slider { Slider }
@@ -17,7 +17,7 @@ pub view BankingSlider(turn: Turn) {
   fn let_go() {
     degrees = @dragged_to.take() else return
     if degrees == @banking { return }
-    if Degrees.of(degrees) is some(valid) { corner_banking.set(turn.number, valid) }
+    if Degrees.of(degrees) is some(valid) { changes.set_banking(turn, valid) }
   }
 
   <label class="slider banking">
@@ -44,7 +44,7 @@ pub view RestoreButton() {
       accept: "Undo it",
       is_destructive: true,
     ) {
-      corner_banking.restore(circuit)
+      changes.restore_banking(circuit)
     }
   }
 

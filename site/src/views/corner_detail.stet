@@ -9,7 +9,6 @@ import ../rules/study { Turn }
 import ../rules/track { station_meters }
 import ../state/focus
 import ../state/pair
-import ../state/radius as radii
 import ../state/refusal
 import ../state/session
 import ./banking { BankingSlider }
@@ -21,8 +20,9 @@ import ./notice { RefusalNotice }
 pub view CornerDetail(turn: Turn) {
   live verdict = turn.verdict(session.tolerance)
   live straight_meters = (turn.section.to - turn.section.end) * station_meters
-  live tightness = radii.of(turn.corner).map(meters => " down to a radius of {meters} m,") else ""
-  live is_radius_refused = refusal.latest is some(:radius(_))
+  live tightness =
+    session.radius_of(turn.corner).map(meters => " down to a radius of {meters} m,") else ""
+  live is_radius_refused = refusal.latest?.setting() == :radius
 
   <Stepper/>
   <div class="title is-{@verdict.name}">

@@ -18,10 +18,9 @@ pub view RefusalNotice() {
 
 fn explain(why: Refusal) -> Text {
   match why {
-    :banking => "That banking couldn’t be saved, so it isn’t in use."
-    :restore => "The original banking couldn’t be saved, so it hasn’t been restored."
-    :radius(:not_kept) => "That radius couldn’t be saved, so it isn’t in use."
-    :radius(:breaks_limit(fault, tried)) =>
-      "That radius would break a limit, so it isn’t in use. {words_for(fault, tried)}"
+    :not_set(setting, :not_kept) => "That {setting.name} couldn’t be saved, so it isn’t in use."
+    :not_set(setting, :breaks_limit(fault, tried)) =>
+      "That {setting.name} would break a limit, so it isn’t in use. {words_for(fault, tried)}"
+    :not_restored => "The original banking couldn’t be saved, so it hasn’t been restored."
   }
 }

@@ -1,14 +1,14 @@
 // The slider that tightens or opens a corner.
 import ../rules/limits { radius_limit }
 import ../rules/study { Turn }
-import ../state/radius
+import ../state/changes
 import ../state/session
 import ./slider { Slider }
 
 pub view RadiusControl(turn: Turn) {
   if session.day.circuit is :built_in(_) {
     <p class="radius note">"Copy this circuit to change a corner's radius."</p>
-  } else if radius.of(turn.corner) is some(meters) {
+  } else if session.radius_of(turn.corner) is some(meters) {
     <RadiusSlider turn={turn} meters={meters}/>
   }
 }
@@ -37,7 +37,7 @@ view RadiusSlider(turn: Turn, meters: Int) {
     to = copy @shown
     (@hold, @is_key_down) = (none, false)
     if to == meters { return }
-    radius.set(turn.corner, to)
+    changes.set_radius(turn, to)
 
     // The table above it may have grown.
     Window.scroll_into_view("radius")
