@@ -2,11 +2,10 @@
 // That gives the longer way round more grip, which is how a designer opens up a second line.
 import ../rules/circuits { Circuit }
 import ../rules/corners { Corner, find_corners }
+import ../rules/limits { banking_limit }
 import ../rules/track { Track }
 
-pub const steepest_banking = 16
-
-pub type Degrees = Int where 0 <= it <= steepest_banking
+pub type Degrees = Int where banking_limit.least <= it <= banking_limit.most
 
 // For tires like these, each degree of banking adds this share to what they hold in a bend.
 const grip_per_degree = 0.036

@@ -5,12 +5,11 @@ import ../rules/corners { find_corners }
 import ../rules/incidents { Offense }
 import ../rules/lap { align }
 import ../rules/projection { project }
-import ../rules/limits { approve }
+import ../rules/limits { approve, banking_limit }
 import ../rules/samples {
   beside_itself, circuit_of, notched, one_corner, overlapping, random_circuit, tall, twice_round,
 }
 import ../rules/study { Study }
-import ./banking { steepest_banking }
 
 fn offense_for(mishap: Mishap) -> Offense? {
   match mishap {
@@ -44,7 +43,7 @@ test "the analysis finds just the shortcuts and resets that were planned" {
 test "the steepest banking hides no shortcut or reset, and makes none" {
   track = each(Circuit.all).track()
   corners = find_corners(track)
-  banking: List<Degrees> = List.filled(corners.size, steepest_banking)
+  banking: List<Degrees> = List.filled(corners.size, banking_limit.most)
   for plan in plan_day(corners, 5) {
     lap = align(track, 1, record(plan, track, corners, banking))
     expected = if plan.mishap is some((mishap, _)) { offense_for(mishap) } else { none }

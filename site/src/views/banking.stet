@@ -1,8 +1,9 @@
 // The controls that change the circuit, and the notice for when those changes can't be read.
 import widgets/dialog
 import ../rules/circuits { Circuit }
+import ../rules/limits { banking_limit }
 import ../rules/study { Turn }
-import ../simulation/banking { Degrees, steepest_banking }
+import ../simulation/banking { Degrees }
 import ../state/changes
 import ../state/design
 import ../state/session
@@ -25,8 +26,8 @@ pub view BankingSlider(turn: Turn) {
     <Slider
       id="banking-slider"
       aria-label="Banking"
-      least={0}
-      most={steepest_banking}
+      least={banking_limit.least}
+      most={banking_limit.most}
       figure={@shown}
       on.slide={@dragged_to = value}
       on.let_go={let_go()}
