@@ -165,6 +165,18 @@ test "a drag on Banking ends when a shortcut opens the next corner" {
   expect tab.stored(:local, "circuit/Box") == json.encode(box())
 }
 
+test "a figure that was held when another corner opened is gone when its own opens again" {
+  set_time_limit(120s)
+  (slider, from, to) = each(("Radius", 60, 100), ("Banking", 0, 8))
+  tab = drag_thumb(slider, from, to)
+  tab.press("n")
+  tab.pointer_up()
+  tab.press("p")
+  expect turn_open(tab) == "2" and tab.value(slider) == "{from}"
+  tab.click("All corners")
+  expect tab.stored(:local, "circuit/Box") == json.encode(box())
+}
+
 test "a drag that's let go far above the slider is saved" {
   set_time_limit(120s)
   tab = drag_thumb("Banking", 0, 8)

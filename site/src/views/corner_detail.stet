@@ -9,20 +9,16 @@ import ../rules/study { Turn }
 import ../rules/track { station_meters }
 import ../state/focus
 import ../state/pair
-import ../state/refusal
 import ../state/session
-import ./banking { BankingSlider }
 import ./corner_list { ToleranceSlider }
 import ./parts { LineChip, TurnNumber }
-import ./radius { RadiusControl }
-import ./notice { RefusalNotice }
+import ./settings { BankingControl, RadiusControl }
 
 pub view CornerDetail(turn: Turn) {
   live verdict = turn.verdict(session.tolerance)
   live straight_meters = (turn.section.to - turn.section.end) * station_meters
   live tightness =
     session.radius_of(turn.corner).map(meters => " down to a radius of {meters} m,") else ""
-  live is_radius_refused = refusal.latest?.setting() == :radius
 
   <Stepper/>
   <div class="title is-{@verdict.name}">
@@ -40,9 +36,7 @@ pub view CornerDetail(turn: Turn) {
   }
   <Footer turn={turn}/>
   <RadiusControl turn={turn}/>
-  if @is_radius_refused { <RefusalNotice/> }
-  <BankingSlider key={turn.number} turn={turn}/>
-  if not @is_radius_refused { <RefusalNotice/> }
+  <BankingControl turn={turn}/>
   <ToleranceSlider/>
 }
 

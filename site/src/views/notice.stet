@@ -1,17 +1,25 @@
 // The notice for a change that isn't used.
 import ../drawing/faults { words_for }
+import ../rules/corner_points { Setting }
 import ../state/refusal { Refusal }
 
-pub view RefusalNotice() {
+// Under a slider, it's only for a refusal that's `about` that slider's setting.
+pub view RefusalNotice(about: Setting? = none) {
+  live shown = if about is none or refusal.latest?.setting() == about {
+    refusal.latest
+  } else {
+    none
+  }
+
   task reveal_notice {
-    run while refusal.latest is not none
+    run while @shown is not none
     restart on refusal.count
 
     Window.scroll_into_view("refusal")
   }
 
   // A new element is read out again.
-  if refusal.latest is some(why) {
+  if @shown is some(why) {
     <p class="alert warning" role="alert" id="refusal" key={refusal.count}>{explain(why)}</p>
   }
 }

@@ -11,7 +11,8 @@ const thumb_pixels = 16.0
 data Grip { pointer: Int, press: Press, before: Int }
 
 // on.slide gives each value on the way. Then comes on.let_go, or if the press is cut short,
-// on.abandon with the value that it began at. A press ends if the `subject` changes under it.
+// on.abandon with the value that it began at. A shortcut can change the `subject` at any time, as
+// by opening another corner. That ends any press, with just on.new_subject.
 pub view Slider(
   id: Literal,
   figure: Int,
@@ -22,14 +23,16 @@ pub view Slider(
   on.slide: Int,
   on.let_go,
   on.abandon: Int,
+  on.new_subject,
   ...input,
 ) {
   var grip: Grip? = none
 
-  task drop_grip {
+  task start_afresh {
     restart on subject
 
     @grip = none
+    on.new_subject()
   }
 
   fn slide_to(event: PointerEvent) {
