@@ -1,10 +1,8 @@
 // Spots shortcuts and resets in a lap, from its samples alone.
-import ./projection { Fix }
+import ./following { Fix }
+import ./resets { is_leap, is_reset }
 import ./telemetry { Sample }
 import ./track { Track, spacing }
-
-// A car can be this much farther on than its speed explains, before that counts as a reset.
-const leap_meters = 5.0
 
 // Leaving the road is a shortcut if it saves more than this. Running wide saves nothing.
 const saving_meters = 0.5
@@ -58,12 +56,6 @@ spec fn has_reset(samples: [Sample]) -> Bool {
   any i in 1..samples.size { is_reset(samples[i - 1], samples[i]) }
 }
 
-// The move is over 5 m longer than the car's speed explains.
-spec fn is_reset(before: Sample, after: Sample) -> Bool {
-  before.position.distance_to(after.position)
-    > max(before.speed, after.speed) * F64(after.ms - before.ms) / 1000.0 + 5.0
-}
-
 // The car leaves the road after sample `left`, and has saved over 0.5 m by the time it's back. One
 // that starts off the road is judged from where it starts.
 spec fn takes_shortcut(samples: [Sample], fixes: [Fix], left: Int) -> Bool {
@@ -86,13 +78,6 @@ spec fn meters_driven(samples: [Sample], from: Int, to: Int) -> F64 {
 
   if to == from { return 0.0 }
   meters_driven(samples, from, to - 1) + samples[to - 1].position.distance_to(samples[to].position)
-}
-
-pub fn is_leap(before: Sample, after: Sample) -> Bool {
-  claim result == is_reset(before, after)
-
-  driven = max(before.speed, after.speed) * F64(after.ms - before.ms) / 1000.0
-  before.position.distance_to(after.position) > driven + leap_meters
 }
 
 // Whether the car leaves the road after sample `left`, or starts off it, and gets farther along the

@@ -1,7 +1,9 @@
 // A lap that's aligned by distance: it has one reading and one time for each station.
-import ./incidents { Incident, find_incident, is_fair, is_leap }
+import ./following { Fix, curb_meters }
+import ./incidents { Incident, find_incident, is_fair }
 import ./point { Point, mix }
-import ./projection { Fix, curb_meters, project, segment_before }
+import ./projection { project, segment_before }
+import ./resets { is_leap }
 import ./telemetry { Recording, Sample }
 import ./timing { Timing }
 import ./track { Track, station_meters }

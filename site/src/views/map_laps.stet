@@ -1,8 +1,8 @@
 // What the map shows of the two laps: which is quicker where, their paths, and where they are at
 // the cursor.
 import ../drawing/paths { across, center_line, points_of }
-import ../rules/incidents { is_leap }
 import ../rules/lap { Lap }
+import ../rules/resets { is_leap }
 import ../state/focus
 import ../state/pair { Side }
 import ../state/racers
