@@ -24,6 +24,7 @@ pub data Fix {
   has_changed_road: Bool = false,
 }
 
+// The nearest place that's within reach of the segment where the car just was.
 pub fn follow(track: Track, position: Point, segment: Int) -> Fix {
   nearest(track, position, max(segment - reach, 0), min(segment + reach, track.finish() - 1))
 }
@@ -33,6 +34,29 @@ pub fn trail(track: Track, coming: [Sample], from: Int) -> List<Fix> {
   var fixes = List<Fix>(), segment = from
   for sample in coming {
     fix = follow(track, sample.position, segment)
+    segment = fix.segment
+    fixes.push(fix)
+  }
+
+  fixes
+}
+
+// The same, up to where the car leaves the road.
+pub fn trail_on_road(track: Track, coming: [Sample], from: Int) -> List<Fix> {
+  claim result.size <= coming.size
+  claim every i, fix in result {
+    fix.is_on_road
+      and not is_off_road(track, coming[i].position, fix.segment)
+      and not fix.has_changed_road
+      and (fix.segment - (if i == 0 { from } else { result[i - 1].segment })).abs() <= reach
+  }
+
+  var fixes = List<Fix>(), segment = from
+  for i, sample in coming {
+    invariant fixes.size == i and segment == (if i == 0 { from } else { fixes[i - 1].segment })
+
+    fix = follow(track, sample.position, segment)
+    if not fix.is_on_road { break }
     segment = fix.segment
     fixes.push(fix)
   }

@@ -1,13 +1,14 @@
 // Finds where on the center line each of a lap's samples is.
 //
 // The nearest point of the whole track is the wrong one on a bridge, or beside a neighboring
-// straight. So a car is only looked for close to where it just was. Off the road that can mislead
-// too, so there it's kept on the way to where it lands.
+// straight. So a car is only looked for close to where it just was, as following.stet does. Off the
+// road that can mislead too, so there it's kept on the way to where it lands, which landing.stet
+// finds. `next_fix` has the four things that can then become of it.
 import ./following {
   Fix, drives_50_meters, drives_along, follow, is_off_road, is_on_road_near, miss, nearest, reach,
-  trail,
+  trail, trail_on_road,
 }
-import ./resets { is_leap }
+import ./landing { Landing, Way, last_landing }
 import ./telemetry { Sample }
 import ./track { Track }
 
@@ -36,13 +37,15 @@ pub fn project(track: Track, samples: [Sample]) -> List<Fix> {
     if fix.has_changed_road { drives_50_meters(track, samples[i..], fix.segment) }
   }
 
-  var fixes = List<Fix>(), segment = 0, landing: Landing? = none
-  for i in 0..samples.size {
-    invariant fixes.size == i and segment == segment_before(fixes, i)
+  // Most laps keep to the road, and need no more than this.
+  var fixes = trail_on_road(track, samples, 0)
+  if fixes.size == samples.size { return fixes }
 
-    fix = next_fix(track, samples[i..], segment, edit landing)
-    segment = fix.segment
-    fixes.push(fix)
+  landing = last_landing(track, samples[fixes.size..])
+  for i in fixes.size..samples.size {
+    invariant fixes.size == i
+
+    fixes.push(next_fix(track, samples[i..], fixes.last()?.segment else 0, landing))
   }
 
   fixes
@@ -52,9 +55,9 @@ pub spec fn segment_before(fixes: [Fix], i: Int) -> Int {
   if i == 0 { 0 } else { fixes[i - 1].segment }
 }
 
-// The fix for the first of the samples that are still to come. Most laps keep to the road, so the
-// landing isn't looked for until it's needed.
-fn next_fix(track: Track, coming: [Sample], segment: Int, edit known: Landing?) -> Fix {
+// The fix for the first of the samples that are still to come, for a car that was just at
+// `segment`.
+fn next_fix(track: Track, coming: [Sample], segment: Int, landing: Landing?) -> Fix {
   require 0 <= segment < track.finish()
   claim 0 <= result.segment < track.finish()
   claim result.has_changed_road or (result.segment - segment).abs() <= reach
@@ -65,62 +68,33 @@ fn next_fix(track: Track, coming: [Sample], segment: Int, edit known: Landing?) 
   claim not (result.is_on_road and is_off_road(track, coming[0].position, result.segment))
   claim if result.has_changed_road { drives_50_meters(track, coming, result.segment) }
 
-  nearby = follow(track, coming[0].position, segment)
+  // 1. It's still on its road.
+  position = coming[0].position
+  nearby = follow(track, position, segment)
   if nearby.is_on_road { return nearby }
-  landing = known else last_landing(track, coming)
-  known = landing
 
-  if other_road(track, coming) is some(other)
-      and is_on_the_way(track, coming, segment, other, landing)
-      and not only_runs_wide(track, coming, nearby.segment, other) {
-    return Fix { ..nearest(track, coming[0].position, other, other), has_changed_road: true }
+  // 2. It has joined another road.
+  way = landing?.way_from(segment, coming)
+  if road_joined(track, coming, nearby.segment, way) is some(road) {
+    return Fix { ..nearest(track, position, road, road), has_changed_road: true }
   }
 
-  // A car that's put back doesn't drive to its landing, and may well pass it first.
-  if landing.is_reset or is_on_the_way(track, coming, segment, segment, landing) { return nearby }
+  // 3. It's between roads, where the nearest place would lead it astray.
+  if way is some(ahead) and ahead.is_missed_by_own_road(track, coming) {
+    next = ahead.next_segment()
+    return nearest(track, position, next, next)
+  }
 
-  // The nearest place would lead it astray, so it's moved toward its landing at an even pace.
-  pace = (landing.segment - segment).ceil_div(coming.size - landing.samples_left)
-  next = segment + min(pace, reach)
-  nearest(track, coming[0].position, next, next)
+  // 4. It's beside its road.
+  nearby
 }
 
-// Where a car gets back to the road for good. It keeps to it for the lap's last `samples_left`.
-data Landing { segment: Int, samples_left: Int, is_reset: Bool }
-
-// The car is followed backward from the finish line, where there's no doubt which road it's on.
-fn last_landing(track: Track, coming: [Sample]) -> Landing {
-  backward = coming.reversed()
-  fixes = trail(track, backward, track.finish() - 1)
-
-  // If it isn't on the road there, or always is, then there's no landing ahead to go by.
-  left = fixes.find_where(fix => not fix.is_on_road) else 0
-  if left == 0 {
-    return Landing { segment: 0, samples_left: coming.size, is_reset: false }
-  }
-
-  Landing {
-    segment: fixes[left - 1].segment,
-    samples_left: left,
-    is_reset: is_leap(backward[left], backward[left - 1]),
-  }
-}
-
-// Whether a car that was at `own` can be followed from `from`, and then be found at its landing. It
-// mustn't get past that first, or be taken for driving a part of the lap that it has already done.
-fn is_on_the_way(track: Track, coming: [Sample], own: Int, from: Int, landing: Landing) -> Bool {
-  // A landing is no guide once the car has made it, or if the car turns back to get there.
-  count = coming.size - landing.samples_left
-  if count <= 0 or (landing.segment <= own and not landing.is_reset) { return true }
-
-  way = trail(track, coming[..count + 1], from)
-  (first, last) = (min(own, landing.segment), max(own, landing.segment))
-  if way.any(fix => fix.segment > last + 1 or (fix.is_on_road and fix.segment < first)) {
-    return false
-  }
-
-  if way[count].is_on_road { return (way[count].segment - landing.segment).abs() <= 1 }
-  drives_along(track, coming[count..], landing.segment)
+// The road that a car has moved to from its `own`. It hasn't moved to one that wouldn't bring it to
+// its landing, or that it's only on because it runs wide.
+fn road_joined(track: Track, coming: [Sample], own: Int, way: Way?) -> Int? {
+  other = try other_road(track, coming)
+  if way is some(ahead) and not ahead.goes_by(track, coming, other) { return none }
+  if only_runs_wide(track, coming, own, other) { none } else { other }
 }
 
 // The segment that the car is on and drives along from, anywhere on the track. Where roads lie on
@@ -149,7 +123,14 @@ fn only_runs_wide(track: Track, coming: [Sample], own: Int, other: Int) -> Bool 
   moving[..back].all(fix => fix.is_on_road) and misfit(track, staying) < misfit(track, moving)
 }
 
-// A trail that gets to the finish line fits best, and then one that's off the road least.
-fn misfit(track: Track, fixes: [Fix]) -> (Bool, Int) {
-  (fixes[fixes.size - 1].segment < track.finish() - 1, fixes.count(fix => not fix.is_on_road))
+// How badly a trail fits the rest of a lap. The fields are compared in this order, so one that gets
+// to the finish line fits best, and then one that's off the road least.
+data Misfit { misses_finish: Bool, samples_off_road: Int }
+Misfit is Ordered
+
+fn misfit(track: Track, fixes: [Fix]) -> Misfit {
+  Misfit {
+    misses_finish: fixes[fixes.size - 1].segment < track.finish() - 1,
+    samples_off_road: fixes.count(fix => not fix.is_on_road),
+  }
 }
