@@ -57,7 +57,7 @@ pub fn Blueprint.track(self) -> Track { lay_out(@sketch(), F64(@width)) }
 pub fn Blueprint.middles(self) -> List<Int> {
   claim result.size == @points.size
 
-  @track().bends[1..].map(bend => bend.middle)
+  @track().bends.map(bend => bend.middle)
 }
 
 // All that decides where the road goes.

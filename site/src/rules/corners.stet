@@ -1,12 +1,12 @@
 // Finds a track's corners from the curvature of its center line, and the bends that were drawn.
-import ./track { Bend, Track, spacing }
+import ./track { Bend, Track, spacing, station_meters }
 
 // Anything gentler than a radius of 400 m counts as straight.
 const least_curvature = 1.0 / 400.0
 const least_degrees = 12.0
 
-// Bends with less than 40 m between them are driven as one corner.
-const least_straight = 20
+// Bends with less than this between them are driven as one corner.
+const least_straight_meters = 40
 
 pub data Corner {
   start: Int,
@@ -15,8 +15,9 @@ pub data Corner {
   end: Int,
   left_degrees: F64,
   right_degrees: F64,
-  // This is at the sharpest station, so it can be well off the radius that the designer gave.
-  tightest_radius: F64,
+  // The radius of the road as it's driven, at its sharpest station. It's never shown, since it can
+  // be well off the one that the designer gave, which is `corner_radius` in corner_points.stet.
+  eased_radius: F64,
 }
 
 // Whether the corners are all on the lap, and each ends before the next starts.
@@ -56,11 +57,9 @@ fn stretches(track: Track) -> List<(Int, Int)> {
   }
 
   var found = List<(Int, Int)>()
-  for i, station in track.stations {
-    // Easing can flatten a short bend, between two that turn the other way.
-    is_sharp_bend = track.bends.any(bend => is_sharp(bend) and i - 1 <= bend.middle <= i + 1)
-    if station.curvature.abs() < least_curvature and not is_sharp_bend { continue }
-    if found.last() is some((start, end)) and i - end < least_straight {
+  for i in 0..=track.finish() {
+    if is_straight(track, i) { continue }
+    if found.last() is some((start, end)) and (i - end) * station_meters < least_straight_meters {
       found[found.size - 1] = (start, i)
     } else {
       found.push((i, i))
@@ -70,6 +69,14 @@ fn stretches(track: Track) -> List<(Int, Int)> {
   found
 }
 
+// Easing can flatten a short bend, between two that turn the other way, so a sharp bend's middle is
+// never straight. Nor is the station on either side of it, or that corner would have no length.
+fn is_straight(track: Track, station: Int) -> Bool {
+  track.stations[station].curvature.abs() < least_curvature
+    and not track.bends.any(bend => is_sharp(bend) and (bend.middle - station).abs() <= 1)
+}
+
+// The corner that a stretch makes, if it turns far enough.
 fn corner_over(track: Track, start: Int, end: Int) -> Corner? {
   require 0 <= start <= end <= track.finish()
   claim if result is some(corner) {
@@ -80,37 +87,47 @@ fn corner_over(track: Track, start: Int, end: Int) -> Corner? {
     if is_sharp(bend) and start <= bend.middle <= end { result is not none }
   }
 
-  corner = measure(track, start, end)
-  if corner.degrees() >= least_degrees { return corner }
-
-  // Some of a bend's turning is in its gentle ends, which aren't measured.
-  drawn = track.bends.filter(bend => corner.holds(bend.middle))
-  if not drawn.any(is_sharp) { return none }
-  Corner {
-    ..corner,
-    left_degrees: drawn.sum(bend => max(-bend.degrees, 0.0)),
-    right_degrees: drawn.sum(bend => max(bend.degrees, 0.0)),
-  }
-}
-
-fn measure(track: Track, start: Int, end: Int) -> Corner {
-  require 0 <= start <= end <= track.finish()
-  claim result.start == start and start <= result.middle <= end and result.end == end
-
   stations = track.stations[start..end + 1]
   turns = stations.map(station => (station.curvature * spacing).to_degrees())
-  left_degrees = turns.sum(turn => max(-turn, 0.0))
-  right_degrees = turns.sum(turn => max(turn, 0.0))
+  measured = turning_of(turns)
+
+  // Some of a bend's turning is in its gentle ends, which aren't measured. So a stretch that falls
+  // short is still a corner if it has a sharp bend, and then it turns as far as it was drawn to.
+  drawn = track.bends.filter(bend => start <= bend.middle <= end)
+  turning = if measured.degrees() >= least_degrees {
+    measured
+  } else if drawn.any(is_sharp) {
+    turning_of(drawn.map(bend => bend.degrees))
+  } else {
+    return none
+  }
 
   var middle = start, turned = 0.0, sharpest = 0.0
   for i, station in stations {
-    if turned < (left_degrees + right_degrees) / 2.0 { middle = start + i }
+    if turned < measured.degrees() / 2.0 { middle = start + i }
     turned += turns[i].abs()
     sharpest = max(sharpest, station.curvature.abs())
   }
 
-  Corner { start, middle, end, left_degrees, right_degrees, tightest_radius: 1.0 / sharpest }
+  Corner {
+    start,
+    middle,
+    end,
+    left_degrees: turning.left,
+    right_degrees: turning.right,
+    eased_radius: 1.0 / sharpest,
+  }
 }
+
+// How many degrees the road turns each way.
+data Turning { left: F64, right: F64 }
+
+// Each turn is in degrees, and is positive to the right.
+fn turning_of(turns: [F64]) -> Turning {
+  Turning { left: turns.sum(turn => max(-turn, 0.0)), right: turns.sum(turn => max(turn, 0.0)) }
+}
+
+fn Turning.degrees(self) -> F64 { @left + @right }
 
 pub fn Corner.holds(self, station: Int) -> Bool { @start <= station <= @end }
 
@@ -123,6 +140,6 @@ pub fn Corner.shape(self) -> Text {
   if @is_chicane() { return "Chicane" }
   side = if @right_degrees > @left_degrees { "Right" } else { "Left" }
   if @degrees() < 30.0 { return "{side} kink" }
-  if @degrees() > 140.0 and @tightest_radius < 45.0 { return "{side} hairpin" }
-  if @tightest_radius > 57.0 { "{side} sweeper" } else { "{side}-hander" }
+  if @degrees() > 140.0 and @eased_radius < 45.0 { return "{side} hairpin" }
+  if @eased_radius > 57.0 { "{side} sweeper" } else { "{side}-hander" }
 }

@@ -19,7 +19,7 @@ test "a rounded square has four right angles, where they were drawn" {
   corners = find_corners(track)
   expect corners.map(corner => corner.shape()) == List.filled(4, "Right-hander")
   for i, corner in corners {
-    expect corner.degrees().is_near(90.0, 1.0) and corner.tightest_radius.is_near(50.0, 2.0)
+    expect corner.degrees().is_near(90.0, 1.0) and corner.eased_radius.is_near(50.0, 2.0)
 
     // The first arc is 78.5 m long and begins after 50 m. Another follows every 178 m.
     expect (F64(corner.middle) * spacing).is_near(89.0 + 178.0 * F64(i), 2.5)
@@ -96,7 +96,7 @@ test "a bend whose sides differ by 12° or more is in a corner that turns by as 
 test "a bend of 14° is in a corner even if easing flattens it" {
   corners = find_corners(notched().track())
   expect corners.size == 5 and corners[2].holds(notched().middles()[3])
-  expect corners[2].tightest_radius > 200.0
+  expect corners[2].eased_radius > 200.0
 }
 
 test "a long bend is a corner on a radius of 395 m, and not on one of 405 m" {

@@ -12,14 +12,17 @@ const smoothing_passes = 12
 const most_stations = 300_000
 
 pub fn lay_out(sketch: [Vertex], width: F64) -> Track {
-  claim result.bends.size == sketch.size
+  require sketch.size > 0
+  claim result.bends.size == sketch.size - 1
 
   arcs = outline(sketch)
   ring = eased(arcs)
   middles = middles_on(ring, arcs, sketch.size)
-  bends = List.filled_by(sketch.size, i => {
-    (arriving, leaving) = sides_of(sketch, i)
-    Bend { middle: middles[i], degrees: arriving.turn_to(leaving).to_degrees() }
+
+  // There's a bend at every vertex but the start line.
+  bends = List.filled_by(sketch.size - 1, i => {
+    (arriving, leaving) = sides_of(sketch, i + 1)
+    Bend { middle: middles[i + 1], degrees: arriving.turn_to(leaving).to_degrees() }
   })
 
   Track(spread_evenly(ring), width, bends: bends)

@@ -23,7 +23,7 @@ pub fn Sections.new(corners: [Corner], braking: [Int], finish: Int) -> Sections 
   claim result.all.size == corners.size and result.finish == finish
 
   // The straight after a corner is that corner's, all the way to the next braking point.
-  claim if are_in_order(corners, braking, finish) {
+  claim if is_braking_between(corners, braking, finish) {
     every i, section in result.all {
       section.middle == corners[i].middle
         and section.end == corners[i].end
@@ -44,7 +44,8 @@ pub fn Sections.new(corners: [Corner], braking: [Int], finish: Int) -> Sections 
   Sections { all, finish }
 }
 
-spec fn are_in_order(corners: [Corner], braking: [Int], finish: Int) -> Bool {
+// Whether the braking for each corner begins after the one before has ended, and by its own middle.
+spec fn is_braking_between(corners: [Corner], braking: [Int], finish: Int) -> Bool {
   (every i, corner in corners { 0 <= braking[i] <= corner.middle <= corner.end <= finish })
     and (every i in 1..corners.size { corners[i - 1].end <= braking[i] })
 }

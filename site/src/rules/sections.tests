@@ -1,5 +1,5 @@
 fn corner(start: Int, middle: Int, end: Int) -> Corner {
-  Corner { start, middle, end, left_degrees: 90.0, right_degrees: 0.0, tightest_radius: 30.0 }
+  Corner { start, middle, end, left_degrees: 90.0, right_degrees: 0.0, eased_radius: 30.0 }
 }
 
 fn two_corners() -> Sections { Sections([corner(1, 2, 3), corner(7, 8, 9)], [1, 6], 10) }

@@ -20,7 +20,7 @@ pub fn banked_grip(
 ) -> F64 {
   // The slope fades in and out with the bend itself.
   curvature = track.stations[station].curvature
-  fullness = min(curvature.abs() * corner.tightest_radius * 2.0, 1.0)
+  fullness = min(curvature.abs() * corner.eased_radius * 2.0, 1.0)
   outwardness = ((1.0 - offset * curvature.sign() / track.half_width) / 2.0).clamp(0.0, 1.0)
   1.0 + grip_per_degree * F64(banking) * outwardness * fullness
 }
