@@ -1,4 +1,5 @@
-// A place or a direction on the ground, in meters. As on a screen, y points down.
+// A place or a direction on a plane, where y points down as it does on a screen. It's in meters on
+// the ground, unless the code that uses it says pixels or percent.
 pub data Point { x: F64 = 0.0, y: F64 = 0.0 }
 pub Point is vector
 
@@ -10,7 +11,7 @@ pub fn Point.cross(self, other: Point) -> F64 { @x * other.y - @y * other.x }
 pub fn Point.length(self) -> F64 { @dot(self).sqrt() }
 pub fn Point.distance_to(self, other: Point) -> F64 { (other - self).length() }
 
-// The same direction, one meter long.
+// The same direction, with a length of 1.
 pub fn Point.unit(self) -> Point {
   if @length() == 0.0 { self } else { self / @length() }
 }

@@ -6,7 +6,7 @@ import ./lines { Line, find_lines, is_average_path, is_timed_fairly }
 import ./pedals { braking_points, is_first_braking, is_flat_out, most_are_flat_out }
 import ./sections { Loss, Section, Sections, is_loss_in }
 import ./telemetry { Recording }
-import ./track { Track }
+import ./track { Track, station_meters }
 import ./verdict { Verdict, has_two_quick_ways, judge }
 
 // One corner, with the straight that follows it.
@@ -160,6 +160,9 @@ pub fn Study.turn_near(self, station: Int) -> Turn {
   @turns.min_by(turn => max(turn.corner.start - station, station - turn.corner.end))
     else panic("a study has at least one turn")
 }
+
+// How much of the straight that follows is charged to this corner.
+pub fn Turn.straight_meters(self) -> Int { (@section.to - @section.end) * station_meters }
 
 pub fn Turn.verdict(self, tolerance: Int) -> Verdict {
   claim (result == :flat_out) == @is_flat_out

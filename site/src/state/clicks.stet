@@ -1,7 +1,6 @@
 // Where the pointer has just clicked or tapped. The first half of a double click can put a slider
 // under the second. Browsers don't count clicks for a pointer's events, or for every finger.
 import browser
-import ../rules/point { Point }
 
 const double_click_time = 500ms
 
@@ -12,10 +11,10 @@ const finger_reach = 30.0
 // Its place is only read when it's needed, since that takes a test to Chromium.
 var latest: MouseEvent? = none
 
-pub fn is_second_click(place: Point, is_finger: Bool) -> Bool {
+pub fn is_second_click(press: PointerEvent, is_finger: Bool) -> Bool {
   first = @latest else return false
   reach = if is_finger { finger_reach } else { mouse_reach }
-  place.distance_to(Point { x: first.client_x, y: first.client_y }) <= reach
+  (press.client_x - first.client_x).hypot(press.client_y - first.client_y) <= reach
 }
 
 // The window hears these even from a dialog, which can close over a slider.

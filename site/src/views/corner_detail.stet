@@ -6,7 +6,6 @@ import ../drawing/scale { scale_around }
 import ../drawing/story { reason_for }
 import ../drawing/words { seconds, signed_seconds }
 import ../rules/study { Turn }
-import ../rules/track { station_meters }
 import ../state/focus
 import ../state/pair
 import ../state/session
@@ -16,7 +15,6 @@ import ./settings { BankingControl, RadiusControl }
 
 pub view CornerDetail(turn: Turn) {
   live verdict = turn.verdict(session.tolerance)
-  live straight_meters = (turn.section.to - turn.section.end) * station_meters
   live tightness =
     session.radius_of(turn.corner).map(meters => " down to a radius of {meters} m,") else ""
 
@@ -26,7 +24,7 @@ pub view CornerDetail(turn: Turn) {
       <TurnNumber turn={turn}/>{turn.corner.shape()}<span class="verdict">{@verdict.title}</span>
     </h2>
     <p class="note">
-      "{turn.corner.degrees().to_fixed(0)}°,{@tightness} and charged for the next {@straight_meters} m"
+      "{turn.corner.degrees().to_fixed(0)}°,{@tightness} and charged for the next {turn.straight_meters()} m"
     </p>
   </div>
   <p class="reason">{reason_for(@verdict, turn.lines, session.tolerance)}</p>

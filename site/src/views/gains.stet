@@ -4,7 +4,6 @@ import extra/data_table
 import ../drawing/story { story_of }
 import ../drawing/words { km_per_hour, signed_seconds }
 import ../rules/study { Turn }
-import ../rules/track { station_meters }
 import ../state/focus
 import ../state/pair
 import ../state/session
@@ -86,7 +85,6 @@ view Warnings() {
 view Story(turn: Turn) {
   live end = turn.section.end
   live exit_speed = km_per_hour(pair.b.readings[@end].speed - pair.a.readings[@end].speed)
-  live straight_meters = (turn.section.to - @end) * station_meters
 
   <div class="story">
     <h2>
@@ -94,7 +92,7 @@ view Story(turn: Turn) {
       {turn.corner.shape()}
       if focus.turn is none and @biggest.total != 0 { <small>"The biggest difference"</small> }
     </h2>
-    <p>{story_of(pair.losses[turn.number - 1], @exit_speed, @straight_meters)}</p>
+    <p>{story_of(pair.losses[turn.number - 1], @exit_speed, turn.straight_meters())}</p>
   </div>
 }
 

@@ -1,6 +1,5 @@
 // The drawing of the track. Its SVG is in meters, and its labels are laid over that.
 import icons { Icon }
-import extra/gestures
 import extra/zoomable/buttons
 import ../drawing/paths { across, center_line }
 import ../drawing/spots { number_spots, reading_way, start_spot }
@@ -12,7 +11,7 @@ import ../state/replay
 import ../state/session
 import ./map_laps { Cars, GainTints, IncidentLabel, LapPath }
 import ./map_lines { DrivingLines, VerdictTints }
-import ./steering
+import ./steering { Steerable }
 
 live spots = number_spots(session.track, session.corners)
 
@@ -73,20 +72,7 @@ view ReplayButton() {
 }
 
 view Ground() {
-  var pointers = gestures.Pointers.new()
-
-  <div
-    class="ground"
-    on.pointerdown={if event.button == 0 { @pointers.press(event) }}
-    on.pointermove={
-      if @pointers.move(event) is some(motion) { steering.move_map(motion, event) }
-      steering.point_on_map(event)
-    }
-    on.pointerup={if @pointers.lift(event) { steering.point_on_map(event) }}
-    on.pointercancel={@pointers.cancel(event)}
-    on.pointerleave={if not event.touch { replay.point_at(none) }}
-    on.wheel.prevent={steering.move_map(gestures.wheel(event, always_zooms: true), event)}
-  >
+  <Steerable surface={:map} class="ground">
     <div class="frame">
       <svg
         viewBox={steering.frame.view_box()}
@@ -98,7 +84,7 @@ view Ground() {
         if focus.cursor is some(place) { <Cars place={place}/> }
       </svg>
     </div>
-  </div>
+  </Steerable>
 }
 
 view Markings() {

@@ -8,6 +8,7 @@ import ../rules/blueprint { Blueprint }
 import ../rules/draft { Draft, room_on }
 import ../rules/limits { count_limit, width_limit }
 import ../rules/point { Point }
+import ./pointer { pixel_of }
 
 // An arrow key moves a point by a meter, or with Shift by this many.
 const long_step = 10
@@ -95,8 +96,6 @@ pub view Plan(edit draft: Draft, marked: [Int]) {
     </p>
   </div>
 }
-
-fn pixel_of(event: PointerEvent) -> Point { Point { x: event.client_x, y: event.client_y } }
 
 fn way_of(key: Str) -> Point? {
   match key {

@@ -1,8 +1,8 @@
 // The browser's slider, with its keys but not its handling of the pointer. That jumps to a finger
 // that's only scrolling past, and centers the thumb on a press that was meant to hold it.
-import ../rules/point { Point }
 import ../rules/press { Press }
 import ../state/clicks
+import ./pointer { pixel_of }
 
 // As slider.css has it.
 const thumb_pixels = 16.0
@@ -55,9 +55,9 @@ pub view Slider(
 
     can_scroll = event.touch or event.pen
     is_aimed = not is_on_thumb(event)
-    if is_aimed and clicks.is_second_click(place_of(event), can_scroll) { return }
+    if is_aimed and clicks.is_second_click(event, can_scroll) { return }
 
-    press = Press(place_of(event), can_scroll, is_aimed)
+    press = Press(pixel_of(event), can_scroll, is_aimed)
     @grip = Grip { pointer: event.id, press, before: figure }
     if not can_scroll { Window.focus(id) }
     follow(event)
@@ -65,7 +65,7 @@ pub view Slider(
 
   fn follow(event: PointerEvent) {
     if edit @grip is some(grip) and grip.pointer == event.id {
-      grip.press.move_to(place_of(event))
+      grip.press.move_to(pixel_of(event))
       if grip.press.stage == :sliding { slide_to(event) }
     }
   }
@@ -101,5 +101,3 @@ pub view Slider(
     ...
   />
 }
-
-fn place_of(event: PointerEvent) -> Point { Point { x: event.client_x, y: event.client_y } }

@@ -1,5 +1,4 @@
 // The gap, speed and pedals of the racers, against distance.
-import extra/gestures
 import ../drawing/channels { Channel, area_points, line_points }
 import ../drawing/scale { Scale, scale_around }
 import ../drawing/words { signed_seconds }
@@ -8,7 +7,7 @@ import ../state/focus
 import ../state/racers { Racer }
 import ../state/replay
 import ../state/session
-import ./steering
+import ./steering { Steerable }
 
 // The stations that are in view.
 live along = Scale { low: focus.span.from, high: focus.span.to }
@@ -27,30 +26,14 @@ fn scale_in_view(traces: [List<F64>], least_range: F64) -> Scale {
 }
 
 pub view Traces() {
-  var pointers = gestures.Pointers.new()
-
   <div class="traces">
     <SectionStrip/>
-    <div
-      class="plots"
-      on.pointerdown={if event.button == 0 { @pointers.press(event) }}
-      on.pointermove={
-        if @pointers.move(event) is some(motion) { steering.move_traces(motion, event.width) }
-        steering.point_on_traces(event)
-      }
-      on.pointerup={if @pointers.lift(event) { steering.point_on_traces(event) }}
-      on.pointercancel={@pointers.cancel(event)}
-      on.pointerleave={if not event.touch { replay.point_at(none) }}
-      on.wheel.prevent={steering.move_traces(
-        gestures.wheel(event, always_zooms: true),
-        event.width,
-      )}
-    >
+    <Steerable surface={:traces} class="plots">
       <GapChart/>
       for channel in Channel.all { <ChannelChart channel={channel}/> }
       <DistanceAxis/>
       <Cursor/>
-    </div>
+    </Steerable>
   </div>
 }
 
