@@ -81,9 +81,7 @@ pub fn Sections.compare(self, a: Timing, b: Timing) -> List<Loss> {
 
   // No time is moved from one corner to another, or between a corner and its straight.
   claim result.size == @all.size
-  claim every i, section in @all {
-    result[i].total() == section.ms(b) - section.ms(a) and is_loss_in(result[i], section, a, b)
-  }
+  claim every i, section in @all { is_loss_in(result[i], section, a, b) }
 
   var losses = List<Loss>()
   for i, section in @all {

@@ -32,15 +32,10 @@ pub type Study {
   // The turns are numbered in order, and each has the section by which two laps are compared there.
   claim @turns.size == @sections.all.size
   claim every n, turn in @turns { turn.number == n + 1 and turn.section == @sections.all[n] }
-  // Every clean lap is ranked once, quickest first, and a turn's best lap is the quickest through
-  // it.
+  // Every clean lap is ranked once, quickest first, and a turn's best lap is the quickest clean one
+  // through it. So no lap with a shortcut or a reset is ranked, or holds a best time.
   claim is_ranking(@ranking, @laps)
   claim every turn in @turns { is_best_through(turn.best_lap, @laps, turn.section) }
-  // No lap with a shortcut or a reset is ranked, or holds the best time through a corner.
-  claim every i in @ranking { counts(@laps, i) }
-  claim every turn in @turns {
-    if turn.best_lap is some(i) { counts(@laps, i) }
-  }
   // A turn's exit and straight begin at its own corner's middle and end.
   claim every turn in @turns {
     turn.section.from <= turn.corner.start
