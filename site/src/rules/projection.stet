@@ -45,7 +45,9 @@ pub fn project(track: Track, samples: [Sample]) -> List<Fix> {
   for i in fixes.size..samples.size {
     invariant fixes.size == i
 
-    fixes.push(next_fix(track, samples[i..], fixes.last()?.segment else 0, landing))
+    // A car that starts off the road is looked for from the start line.
+    segment = fixes.last()?.segment else 0
+    fixes.push(next_fix(track, samples[i..], segment, landing))
   }
 
   fixes

@@ -5,7 +5,6 @@ import ../drawing/words { signed_seconds }
 import ../rules/track { spacing, station_meters }
 import ../state/focus
 import ../state/racers { Racer }
-import ../state/replay
 import ../state/session
 import ./steering { Steerable }
 
