@@ -1,5 +1,4 @@
 // What a corner asks of the player.
-import ./line_names { LineName }
 import ./lines { Line }
 
 pub table Verdict | title: Str {
