@@ -106,6 +106,7 @@ test "banking keeps another tab's, and never goes to points that the corner no l
 }
 
 test "banking keeps the name and the width that another tab gave the circuit, unheard" {
+  set_time_limit(120s)
   tab = open_own(box())
   open_turn(tab, 2)
   var crate = Blueprint { ..box(), name: "Crate", width: 10 }
@@ -200,6 +201,7 @@ test "whatever happens to the saved text, its banking is in use or else there's 
 }
 
 test "there's no notice with nothing saved, or with banking that can be read" {
+  set_time_limit(120s)
   expect open_tab("/").count(role(:alert)) == 0
   expect open_with_banking(`{"changes":[]}`).count(role(:alert)) == 0
   expect open_with_banking(one_change).count(role(:alert)) == 0

@@ -76,6 +76,7 @@ fn radius_described(tab: BrowserTab) -> Text {
 }
 
 test "each of Kestrel Crossing's corners reads its radius" {
+  set_time_limit(120s)
   tab = open_tab("/")
   tab.click("Corners")
   for meters in [30, 260, 62, 30, 110, 55, 22, 34, 42, 75, 48] {

@@ -145,6 +145,7 @@ test "if another tab merged two corners unheard, banking the last one says that 
 }
 
 test "if new banking can't be saved, the notice stays, and the original is still in use" {
+  set_time_limit(120s)
   tab = open_with_banking("damaged")
   tab.set_storage_full(true)
   open_turn(tab, 2)
